@@ -1,0 +1,39 @@
+fn two_crests() -> Ridge { Ridge([101.0, 60.0], 100) }
+
+fn count_breaks(edit ridge: Ridge, x: F64, ticks: Int) -> Int {
+  var breaks = 0
+  for _ in 0..ticks {
+    if ridge.tread(x) is not none { breaks += 1 }
+  }
+
+  breaks
+}
+
+test "the ridge rises to each crest, and ends in a hollow" {
+  ridge = two_crests()
+  expect ridge.length() == 1520.0
+  heights = [0.0, 380.0, 760.0, 1140.0, 1520.0].map(x => ridge.height(x))
+  expect heights == [0.0, 125.0, 0.0, 84.0, 0.0]
+}
+
+test "a hollow is sheltered, and a high crest isn't" {
+  expect two_crests().exposure(760.0) == 0.3 and two_crests().exposure(380.0) == 1.0
+}
+
+test "the far side of a crest tips the beetle toward its head" {
+  expect two_crests().downhill(560.0) > 15.0 and two_crests().downhill(200.0) < -15.0
+}
+
+test "a crust breaks once, and leaves a crater in that crest alone" {
+  var ridge = two_crests()
+  expect count_breaks(edit ridge, 380.0, 99) == 0
+  expect count_breaks(edit ridge, 380.0, 1) == 1
+  expect count_breaks(edit ridge, 380.0, 500) == 0
+  expect ridge.height(380.0) == 65.0 and ridge.height(1140.0) == 84.0
+}
+
+test "a crust neither wears nor mends while the beetle is off it" {
+  var ridge = two_crests()
+  expect count_breaks(edit ridge, 380.0, 50) + count_breaks(edit ridge, 500.0, 500) == 0
+  expect ridge.crust_at(380.0)?.damage() == 0.5
+}
