@@ -1,0 +1,93 @@
+// How the beetle walks, tilts and keeps its footing.
+import ./curves { mix }
+import ./weather { Percent }
+
+// These are in lengths of the ridge a tick.
+pub const flat_pace = 2.8
+const headstand_pace = 0.8
+
+// The beetle's legs can take this much wind for ever. Any more adds to its wobble.
+pub const footing = 2600
+const wobble_limit = 55_000
+const recovery = 700
+const daze_ticks = 50
+
+pub const max_tilt = 60
+
+// How far the rear is raised, in degrees.
+pub type Tilt = Int where 0 <= it <= max_tilt
+
+pub table Walk | sign: F64 {
+  back         | -1.0
+  stay         | 0.0
+  forward      | 1.0
+}
+
+// Ducking is quicker than rising, so that a gust can be dodged.
+pub table Lift | degrees: Int {
+  lower        | -2
+  hold         | 0
+  raise        | 1
+}
+
+pub data Input { walk: Walk = :stay, lift: Lift = :hold }
+
+// How much of the passing fog or wind meets a beetle at this tilt.
+pub fn intercepted(tilt: Tilt, air: Percent) -> Int { air * (tilt + 10) }
+
+pub proof fn steeper_catches_more(low: Tilt, high: Tilt, air: Percent) {
+  claim if low < high and air > 0 { intercepted(low, air) < intercepted(high, air) }
+}
+
+pub type Beetle {
+  pub readonly x: F64 = 0.0,
+  pub readonly pace: F64 = 0.0,
+  pub readonly tilt: Tilt = 0,
+  wobble: Int where 0 <= it < wobble_limit = 0,
+  // The ticks that are left until it's back on its feet after a stumble.
+  daze: Int where 0 <= it <= daze_ticks = 0,
+}
+
+pub fn Beetle.new() -> Beetle { Beetle {} }
+
+// This goes from 0 when the beetle is steady to 1 when it's about to fall.
+pub fn Beetle.unsteadiness(self) -> F64 { F64(@wobble) / F64(wobble_limit) }
+
+// This is 1 at a stumble, and goes to 0 as the beetle gets up.
+pub fn Beetle.dizziness(self) -> F64 { F64(@daze) / F64(daze_ticks) }
+
+pub fn Beetle.is_dazed(self) -> Bool { @daze > 0 }
+
+// Follows the player for a tick, on a ridge of this length.
+pub fn Beetle.advance(edit self, input: Input, ridge_length: F64) {
+  if @is_dazed() {
+    @daze -= 1
+    @tilt = max(@tilt - 5, 0)
+    @pace *= 0.9
+  } else {
+    @tilt = (@tilt + input.lift.degrees).clamp(0, max_tilt)
+    full_pace = mix(flat_pace, headstand_pace, F64(@tilt) / F64(max_tilt))
+    @pace = mix(@pace, input.walk.sign * full_pace, 0.25)
+  }
+
+  @x = (@x + @pace).clamp(0.0, ridge_length)
+}
+
+// Stands in the wind for a tick, and returns false if that's too much.
+pub fn Beetle.withstand(edit self, wind: Percent) -> Bool {
+  // Crouching is always safe, whatever has come before.
+  claim if old @tilt <= 15 { result }
+  claim identical(self, Beetle { ..old self, wobble: @wobble })
+
+  excess = intercepted(@tilt, wind) - footing
+  wobble = if excess > 0 and not @is_dazed() { @wobble + excess } else { @wobble - recovery }
+  if wobble >= wobble_limit { return false }
+  @wobble = max(wobble, 0)
+  true
+}
+
+pub fn Beetle.fall(edit self) {
+  @daze = daze_ticks
+  @wobble = 0
+  @pace = -6.0
+}
