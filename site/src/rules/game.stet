@@ -1,0 +1,138 @@
+// One morning on the ridge, a tick at a time. The same inputs always give the same game.
+import random
+import ./beetle { Beetle, Input, intercepted }
+import ./drop { Drop }
+import ./morning { Morning }
+import ./ridge { Crest, Ridge }
+import ./shell { Shell }
+import ./spot { Spot, bumps }
+import ./weather { Percent, Weather, to_percent }
+
+// It takes this much intercepted fog to make a unit of water, and this much dryness to lose one.
+const mist_per_unit = 8000
+const dryness_per_unit = 45_000
+
+pub type Outcome = home | sunstruck
+
+// What happened in a tick, for the page to show and play.
+pub type Event = drank(Int) | spilled(Drop) | crumbled(Crest) | stumbled
+
+pub type Game {
+  pub readonly morning: Morning,
+  pub readonly ridge: Ridge,
+  pub readonly weather: Weather,
+  pub readonly beetle: Beetle = Beetle(),
+  pub readonly shell: Shell = Shell(),
+  pub readonly tick: Int = 0,
+  pub readonly stumbles: Int = 0,
+  // These build up toward the next unit that's caught, and the next that evaporates.
+  mist: Int = 0,
+  dryness: Int = 0,
+  rng: random.Rng,
+}
+
+pub fn Game.new(morning: Morning) -> Game {
+  Game {
+    morning,
+    ridge: morning.ridge(),
+    weather: morning.weather(),
+    rng: random.new(Int(morning)),
+  }
+}
+
+pub fn Game.is_quenched(self) -> Bool { @shell.drunk >= @morning.thirst }
+
+pub fn Game.is_at_burrow(self) -> Bool { @beetle.x >= @ridge.length() }
+
+pub fn Game.ticks_left(self) -> Int { @morning.ticks() - @tick }
+
+// This goes from 0 at the start to 1 as the sun clears the dune.
+pub fn Game.dawn(self) -> F64 { F64(@tick) / F64(@morning.ticks()) }
+
+pub fn Game.outcome(self) -> Outcome? {
+  spec is_before_sunrise = @tick < @morning.seconds * 60
+  claim (result == :home)
+    == (is_before_sunrise and @shell.drunk >= @morning.thirst and @beetle.x >= @ridge.length())
+  claim (result == :sunstruck) == not is_before_sunrise
+
+  if @ticks_left() <= 0 { return :sunstruck }
+  if @is_quenched() and @is_at_burrow() { :home } else { none }
+}
+
+// The fog and the wind where the beetle stands.
+pub fn Game.fog(self) -> Percent { @felt(@weather.fog(@beetle.x)) }
+
+pub fn Game.wind(self) -> Percent { @felt(@weather.wind(@beetle.x)) }
+
+pub fn Game.wind_ahead(self, ticks: Int) -> Percent { @felt(@weather.wind_ahead(@beetle.x, ticks)) }
+
+fn Game.felt(self, strength: F64) -> Percent { to_percent(strength * @ridge.exposure(@beetle.x)) }
+
+// The slope of the shell is the beetle's own tilt and the ground's together.
+fn Game.slope(self) -> Int {
+  @beetle.tilt + @ridge.downhill(@beetle.x).round().to_int_clamped(-30, 30)
+}
+
+pub fn Game.advance(edit self, input: Input) -> List<Event> {
+  // A morning that has ended stays as it was, and one that hasn't moves toward sunrise.
+  claim if old @outcome() is none { @tick == old @tick + 1 } else { identical(self, old self) }
+
+  // Nothing takes back what has been drunk.
+  claim @shell.drunk >= old @shell.drunk
+
+  // Every stumble shakes every bead.
+  claim if @stumbles > old @stumbles {
+    every drop in @shell.drops { drop.skid != 0 }
+  }
+
+  var events = List<Event>()
+  if @outcome() is not none { return events }
+  @tick += 1
+  @weather.advance()
+  @beetle.advance(input, @ridge.length())
+  @catch_fog()
+  @dry_out()
+  @move_water(edit events)
+  @keep_footing(edit events)
+  events
+}
+
+fn Game.catch_fog(edit self) {
+  @mist += intercepted(@beetle.tilt, @fog())
+  if @mist < mist_per_unit { return }
+  @mist -= mist_per_unit
+  if @rng.chance(0.85) {
+    @shell.collect(bumps[@rng.below(bumps.size)], :bump)
+  } else {
+    @shell.collect(Spot { across: @rng.between(-900, 900), along: @rng.between(500, 7000) }, :wax)
+  }
+}
+
+// Many small beads dry faster than a few large ones, and more so in clear air and near sunrise.
+fn Game.dry_out(edit self) {
+  count = @shell.drops.size
+  @dryness += count * (100 - @fog() + to_percent(@dawn().powi(3)))
+  if @dryness < dryness_per_unit or count == 0 { return }
+  @dryness -= dryness_per_unit
+  @shell.evaporate(@rng.below(count))
+}
+
+fn Game.move_water(edit self, edit events: List<Event>) {
+  drunk_before = @shell.drunk
+  fallen = @shell.advance(@slope())
+  for drop in fallen { events.push(:spilled(drop)) }
+  if @shell.drunk > drunk_before { events.push(:drank(@shell.drunk - drunk_before)) }
+}
+
+fn Game.keep_footing(edit self, edit events: List<Event>) {
+  if @ridge.tread(@beetle.x) is some(crest) {
+    events.push(:crumbled(crest))
+  } else if @beetle.withstand(@wind()) {
+    return
+  }
+
+  @beetle.fall()
+  @shell.shake(if @rng.chance(0.5) { :left } else { :right })
+  @stumbles += 1
+  events.push(:stumbled)
+}

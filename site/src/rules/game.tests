@@ -1,0 +1,78 @@
+const walk = Input { walk: :forward }
+const headstand = Input { lift: :raise }
+const run_home = Input { walk: :forward, lift: :lower }
+
+fn play(edit game: Game, input: Input, seconds: F64) -> List<Event> {
+  var events = List<Event>()
+  for _ in 0..(60.0 * seconds).to_int_clamped() { events.append(game.advance(input)) }
+  events
+}
+
+fn on_first_crest() -> Game {
+  var game = Game(:first_fog)
+  _ = play(edit game, walk, 2.25)
+  game
+}
+
+test "a headstand catches far more than a crouch, and only it gets a drink" {
+  var steep = on_first_crest(), flat = on_first_crest()
+  on_the_way = flat.shell.caught
+  _ = play(edit steep, headstand, 6.0)
+  _ = play(edit flat, Input {}, 6.0)
+  expect steep.shell.caught - on_the_way > 6 * (flat.shell.caught - on_the_way) > 0
+  expect steep.shell.drunk > 0 and flat.shell.drunk == 0
+}
+
+test "a gust topples a headstand, and the events add up to the account" {
+  var game = on_first_crest(), drunk = 0, spilled = 0, stumbles = 0
+  for event in play(edit game, headstand, 9.0) {
+    match event {
+      :drank(amount) => drunk += amount
+      :spilled(drop) => spilled += drop.amount
+      :stumbled => stumbles += 1
+      :crumbled(_) => panic("the crust broke early")
+    }
+  }
+
+  expect stumbles == game.stumbles == 1
+  expect drunk == game.shell.drunk and spilled == game.shell.spilled and spilled > 0
+}
+
+test "the crust gives way under a beetle that lingers, even in a crouch" {
+  var game = on_first_crest()
+  expect play(edit game, Input {}, 13.0).is_empty()
+  expect play(edit game, Input {}, 1.0) is [:crumbled(_), :stumbled, ..]
+}
+
+test "a thirsty beetle can't go home, and the sun finds it at the door" {
+  var game = Game(:first_fog)
+  _ = play(edit game, walk, 69.0)
+  expect game.is_at_burrow() and game.outcome() is none
+  _ = play(edit game, walk, 5.0)
+  expect game.outcome() == :sunstruck and game.tick == 4200
+  expect game.shell.evaporated > 0
+}
+
+test "a beetle that has drunk enough still has to reach the burrow" {
+  var game = on_first_crest()
+  _ = play(edit game, headstand, 50.0)
+  expect game.is_quenched() and game.outcome() is none
+
+  var dawdler = copy game
+  _ = play(edit game, run_home, 30.0)
+  _ = play(edit dawdler, headstand, 30.0)
+  expect game.outcome() == :home and dawdler.outcome() == :sunstruck
+}
+
+test "the thickest fog makes no more than the one unit that a tick can catch" {
+  expect intercepted(60, 100) <= mist_per_unit
+}
+
+test "however it's played, nothing is spilled without a stumble" (
+  morning: Morning,
+  moves: [Input; 12],
+) {
+  var game = Game(morning)
+  for input in moves { _ = play(edit game, input, 1.0) }
+  expect game.stumbles > 0 or game.shell.spilled == 0
+}

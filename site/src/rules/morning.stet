@@ -1,0 +1,56 @@
+// The five mornings. Each has the same weather every time, so that a player can learn it.
+import ./ridge { Ridge }
+import ./weather { Climate, Weather }
+
+pub const ticks_per_second = 60
+
+// The beetle has to drink its `thirst`. `plenty` and `feast` earn the second and third stars.
+pub table Morning | title: Str   | seconds: Int | thirst: Int | plenty: Int | feast: Int {
+  first_fog       | "First fog"  | 70           | 200         | 500         | 800
+  sea_wind        | "Sea wind"   | 75           | 300         | 500         | 800
+  thin_crust      | "Thin crust" | 80           | 300         | 500         | 800
+  wisps           | "Wisps"      | 85           | 200         | 500         | 800
+  gale            | "Gale"       | 90           | 300         | 500         | 800
+}
+
+pub table Morning.forecast(self) -> Str {
+  :first_fog  => "Thick fog, and only a few gusts."
+  :sea_wind   => "One gust after another. Duck, and get straight back up."
+  :thin_crust => "The crests give way quickly, so keep moving."
+  :wisps      => "Fog is scarce. Be on a crest when a bank comes by."
+  :gale       => "Even the lulls are too strong for a full headstand on a high crest."
+}
+
+table Morning.climate(self) -> Climate {
+  :first_fog  => Climate { haze: 0.5, bank_gap: 1300.0, breeze: 0.16, gust_gap: 4600.0, gust_strength: 0.62 }
+  :sea_wind   => Climate { haze: 0.35, bank_gap: 1400.0, breeze: 0.26, gust_gap: 2300.0, gust_strength: 0.7 }
+  :thin_crust => Climate { haze: 0.35, bank_gap: 1400.0, breeze: 0.22, gust_gap: 3400.0, gust_strength: 0.65 }
+  :wisps      => Climate { haze: 0.06, bank_gap: 2100.0, breeze: 0.2, gust_gap: 3400.0, gust_strength: 0.65 }
+  :gale       => Climate { haze: 0.3, bank_gap: 1400.0, breeze: 0.44, gust_gap: 2000.0, gust_strength: 0.7 }
+}
+
+pub table Morning.ridge(self) -> Ridge {
+  :first_fog  => Ridge([80.0, 100.0, 90.0], 14 * ticks_per_second)
+  :sea_wind   => Ridge([70.0, 105.0, 80.0, 100.0], 11 * ticks_per_second)
+  :thin_crust => Ridge([90.0, 70.0, 105.0, 85.0, 100.0, 95.0], 5 * ticks_per_second)
+  :wisps      => Ridge([95.0, 60.0, 105.0, 70.0, 100.0], 10 * ticks_per_second)
+  :gale       => Ridge([65.0, 100.0, 75.0, 110.0, 85.0, 110.0], 8 * ticks_per_second)
+}
+
+// The sun clears the dune after this many ticks.
+pub fn Morning.ticks(self) -> Int { @seconds * ticks_per_second }
+
+pub fn Morning.weather(self) -> Weather {
+  Weather(@climate(), Int(self), @ridge().length(), @ticks())
+}
+
+pub fn Morning.next(self) -> Morning? { Morning.all.get(Int(self) + 1) }
+
+// The stars for coming home with this much drunk.
+pub fn Morning.stars(self, drunk: Int) -> Int {
+  [@thirst, @plenty, @feast].count(goal => drunk >= goal)
+}
+
+claim every morning: Morning { 0 < morning.thirst < morning.plenty < morning.feast }
+
+expect Morning.first_fog.next() == :sea_wind and Morning.gale.next() is none
