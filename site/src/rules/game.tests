@@ -46,16 +46,16 @@ test "the crust gives way under a beetle that lingers, even in a crouch" {
 
 test "a thirsty beetle can't go home, and the sun finds it at the door" {
   var game = Game(:first_fog)
-  _ = play(edit game, walk, 69.0)
+  _ = play(edit game, walk, 59.0)
   expect game.is_at_burrow() and game.outcome() is none
   _ = play(edit game, walk, 5.0)
-  expect game.outcome() == :sunstruck and game.tick == 4200
+  expect game.outcome() == :sunstruck and game.tick == 3600
   expect game.shell.evaporated > 0
 }
 
 test "a beetle that has drunk enough still has to reach the burrow" {
   var game = on_first_crest()
-  _ = play(edit game, headstand, 50.0)
+  _ = play(edit game, headstand, 40.0)
   expect game.is_quenched() and game.outcome() is none
 
   var dawdler = copy game

@@ -6,11 +6,11 @@ pub const ticks_per_second = 60
 
 // The beetle has to drink its `thirst`. `plenty` and `feast` earn the second and third stars.
 pub table Morning | title: Str   | seconds: Int | thirst: Int | plenty: Int | feast: Int {
-  first_fog       | "First fog"  | 70           | 200         | 500         | 800
-  sea_wind        | "Sea wind"   | 75           | 300         | 500         | 800
-  thin_crust      | "Thin crust" | 80           | 300         | 500         | 800
-  wisps           | "Wisps"      | 85           | 200         | 500         | 800
-  gale            | "Gale"       | 90           | 300         | 500         | 800
+  first_fog       | "First fog"  | 60           | 400         | 800         | 1100
+  sea_wind        | "Sea wind"   | 70           | 500         | 800         | 1050
+  thin_crust      | "Thin crust" | 70           | 550         | 700         | 820
+  wisps           | "Wisps"      | 80           | 400         | 550         | 700
+  gale            | "Gale"       | 80           | 450         | 550         | 650
 }
 
 pub table Morning.forecast(self) -> Str {
@@ -33,7 +33,7 @@ pub table Morning.ridge(self) -> Ridge {
   :first_fog  => Ridge([80.0, 100.0, 90.0], 14 * ticks_per_second)
   :sea_wind   => Ridge([70.0, 105.0, 80.0, 100.0], 11 * ticks_per_second)
   :thin_crust => Ridge([90.0, 70.0, 105.0, 85.0, 100.0, 95.0], 5 * ticks_per_second)
-  :wisps      => Ridge([95.0, 60.0, 105.0, 70.0, 100.0], 10 * ticks_per_second)
+  :wisps      => Ridge([95.0, 60.0, 105.0, 70.0, 100.0], 14 * ticks_per_second)
   :gale       => Ridge([65.0, 100.0, 75.0, 110.0, 85.0, 110.0], 8 * ticks_per_second)
 }
 

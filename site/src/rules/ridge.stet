@@ -22,6 +22,8 @@ pub type Crest {
 
 pub fn Crest.is_broken(self) -> Bool { @wear >= @strength }
 
+pub fn Crest.ticks_left(self) -> Int { @strength - @wear }
+
 // This goes from 0 for a fresh crust to 1 for a broken one.
 pub fn Crest.damage(self) -> F64 { F64(@wear) / F64(@strength) }
 

@@ -1,0 +1,52 @@
+import ./morning { Morning }
+
+// Plays to the end, and looks at the game only once in so many ticks.
+fn play_out(morning: Morning, every_ticks: Int, player: fn(Game) -> Input) -> Game {
+  var game = Game(morning)
+  while game.outcome() is none {
+    input = player(game)
+    for _ in 0..every_ticks { _ = game.advance(input) }
+  }
+
+  game
+}
+
+// An expert rides out each gust as steeply as it can, and drinks on the way between crests.
+fn expert(game: Game) -> Input {
+  match advise(game) {
+    :run_home | :move_on => follow_advice(game)
+    else => Input { ..follow_advice(game), lift: lift_for_wind(game) }
+  }
+}
+
+// This player never ducks, and never leaves a crust until it breaks.
+fn reckless(game: Game) -> Input {
+  match advise(game) {
+    :run_home | :climb => follow_advice(game)
+    else => Input { lift: :raise }
+  }
+}
+
+// This player hides from the wind at the burrow's door.
+fn timid(game: Game) -> Input {
+  if game.is_at_burrow() { Input { lift: :raise } } else { Input { walk: :forward } }
+}
+
+test "the advice gets a slow player home without a stumble" (morning: Morning) {
+  game = play_out(morning, 25, follow_advice)
+  expect game.outcome() == :home and game.stumbles == 0
+}
+
+test "three stars can be won" (morning: Morning) {
+  games = [play_out(morning, 1, follow_advice), play_out(morning, 1, expert)]
+  expect games.any(game => game.outcome() == :home and morning.stars(game.shell.drunk) == 3)
+}
+
+test "recklessness spills water, and drinks less than care does" (morning: Morning) {
+  shell = play_out(morning, 10, reckless).shell
+  expect shell.spilled > 200 and shell.drunk < play_out(morning, 10, follow_advice).shell.drunk
+}
+
+test "a sheltered hollow never gives enough to drink" (morning: Morning) {
+  expect play_out(morning, 10, timid).outcome() == :sunstruck
+}
