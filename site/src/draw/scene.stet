@@ -1,0 +1,17 @@
+// The view of the ridge, from back to front.
+import browser
+import ../rules/game { Game }
+import ./camera { Camera }
+import ./figure
+import ./ground
+import ./pen { Pen, fit_to_screen }
+import ./sky
+
+pub fn draw(pen: Pen, game: Game) {
+  camera = Camera(fit_to_screen(pen), game.beetle.x)
+  pen.scale(camera.scale, camera.scale)
+  pen.translate(-camera.left, -camera.top)
+  sky.draw(pen, camera, game.dawn())
+  ground.draw(pen, camera, game)
+  figure.draw(pen, game)
+}
