@@ -40,6 +40,7 @@ fn pose(game: Game) -> Pose {
 pub fn draw(pen: Pen, game: Game) {
   body = pose(game)
   for leg in legs { draw_leg(pen, game, body, leg.far_twin(), "#2c2740") }
+  for leg in legs { draw_leg(pen, game, body, leg, "#14121f") }
 
   pen.save()
   pen.translate(body.neck.x, body.neck.y)
@@ -48,8 +49,6 @@ pub fn draw(pen: Pen, game: Game) {
   draw_body(pen, sheen.at(game.dawn()))
   for drop in game.shell.drops { draw_bead(pen, drop) }
   pen.restore()
-
-  for leg in legs { draw_leg(pen, game, body, leg, "#14121f") }
 }
 
 // A foot stays planted for half of each stride, and swings forward in the other half.

@@ -1,6 +1,7 @@
 // The view of the ridge, from back to front.
 import browser
 import ../rules/game { Game }
+import ./air
 import ./camera { Camera }
 import ./figure
 import ./ground
@@ -12,6 +13,8 @@ pub fn draw(pen: Pen, game: Game) {
   pen.scale(camera.scale, camera.scale)
   pen.translate(-camera.left, -camera.top)
   sky.draw(pen, camera, game.dawn())
+  air.draw_behind(pen, camera, game)
   ground.draw(pen, camera, game)
   figure.draw(pen, game)
+  air.draw_in_front(pen, camera, game)
 }
