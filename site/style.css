@@ -1,11 +1,36 @@
 @import "stet/look";
 
-@palette { color: #8fdcff }
+@palette { color: #6fcdff }
 
-:root { color-scheme: dark }
+:root {
+  color-scheme: dark;
+  --night: #15132a;
+  --glass: rgb(21 19 42 / 0.66);
+  --track: rgb(255 255 255 / 0.16);
+  --faint: #c3bedd;
+  --water: #6fcdff;
+  --sun: #ffcf70;
+  --alarm: #ff8a6b;
+  --font-heading: "Iowan Old Style", "Palatino Linotype", Palatino, Georgia, serif;
+}
 
-main { display: grid; height: 100dvh; overflow: hidden }
+body { background: var(--night); color: #f6f3ff }
 
-.stage { position: relative; min-height: 0 }
+main {
+  display: grid;
+  grid-template: "panel stage" minmax(0, 1fr) / clamp(15rem, 26vw, 30rem) minmax(0, 1fr);
+  height: 100dvh;
+  overflow: hidden;
+}
+
+.stage { grid-area: stage; position: relative }
 
 canvas { position: absolute; inset: 0; width: 100%; height: 100% }
+
+@media (orientation: portrait) {
+  main { grid-template: "stage" minmax(0, 1fr) "panel" 30% / minmax(0, 1fr) }
+}
+
+@media (max-width: 1000px), (max-height: 520px) {
+  main { font-size: 0.8rem }
+}

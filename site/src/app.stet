@@ -1,6 +1,7 @@
 import browser
 import ./draw/scene
 import ./play
+import ./shell_panel { ShellPanel }
 
 fn paint_scene(canvas: HTMLCanvasElement) {
   pen = canvas.get_context("2d") else return
@@ -20,5 +21,6 @@ view Page() {
         on.mount={await paint_scene(element)}
       ></canvas>
     </section>
+    <ShellPanel/>
   </main>
 }
