@@ -27,6 +27,13 @@ main {
 
 canvas { position: absolute; inset: 0; width: 100%; height: 100% }
 
+.overlay { position: absolute; inset: min(1rem, 2vmin); display: grid; grid-template-rows: auto 1fr auto; gap: 0.8em }
+.overlay > header { display: flex; align-items: center; gap: 0.5rem }
+.overlay .icon { border: 0; border-radius: 50%; background: var(--glass); color: inherit }
+
+dialog { width: 26rem; border-radius: 1.2rem; background: var(--night) }
+dialog::backdrop { background: rgb(21 19 42 / 0.3); backdrop-filter: none }
+
 @media (orientation: portrait) {
   main { grid-template: "stage" minmax(0, 1fr) "panel" 30% / minmax(0, 1fr) }
 }

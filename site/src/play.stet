@@ -1,16 +1,54 @@
 // The game that's on the screen, and the loop that runs it.
+import ./controls
 import ./rules/advice { follow_advice }
 import ./rules/game { Game }
-import ./rules/morning { ticks_per_second }
+import ./rules/morning { Morning, ticks_per_second }
 
 const tick_ms = 1000.0 / F64(ticks_per_second)
 
 // After a longer gap between frames the game slows down, so that it doesn't leap ahead unseen.
 const longest_frame_ms = 250.0
 
+// Behind the title, a beetle plays the chosen morning by itself.
+pub type Phase = title | playing | paused | ended
+
+pub var phase = Phase.title
 pub var game = Game(:first_fog)
 
+pub fn show_title(morning: Morning) { begin(morning, :title) }
+
+pub fn start(morning: Morning) { begin(morning, :playing) }
+
+fn begin(morning: Morning, first_phase: Phase) {
+  @game = Game(morning)
+  enter(first_phase)
+}
+
+pub fn pause() {
+  if @phase == :playing { enter(:paused) }
+}
+
+pub fn resume() {
+  if @phase == :paused { enter(:playing) }
+}
+
+// A key that's let go in a dialog or in another window may never be reported.
+fn enter(next: Phase) {
+  controls.release_all()
+  @phase = next
+}
+
+task pause_when_away {
+  loop {
+    await Window.wait_for(["blur", "visibilitychange"])
+    pause()
+  }
+}
+
 task keep_time {
+  run while @phase != :paused
+  restart on @phase
+
   var last_frame = await Window.next_frame(), owed_ms = 0.0
   loop {
     now = await Window.next_frame()
@@ -26,6 +64,15 @@ task keep_time {
 }
 
 fn tick() {
-  _ = @game.advance(follow_advice(@game))
-  if @game.outcome() is not none { @game = Game(@game.morning) }
+  match @phase {
+    :title => {
+      _ = @game.advance(follow_advice(@game))
+      if @game.outcome() is not none { show_title(@game.morning) }
+    }
+    :playing => {
+      _ = @game.advance(controls.input)
+      if @game.outcome() is not none { enter(:ended) }
+    }
+    :paused | :ended => return
+  }
 }

@@ -12,6 +12,8 @@ const spare_ticks = 4 * ticks_per_second
 pub table Advice | text: Str                                        | is_urgent: Bool {
   get_up         | "A stumble! The beads are shaken off course."    | true
   run_home       | "The sun is close. Get low and run for the burrow!" | true
+  hurry          | "The sun is close, and you’re still thirsty. Drink as you go!" | true
+  thirsty        | "You’re too thirsty to go in. Drink more first!" | true
   duck           | "Gust! Keep your rear low until it passes."      | true
   move_on        | "The crust is giving way. Move on!"              | true
   climb          | "Walk right to the next crest, where the fog is thickest." | false
@@ -22,13 +24,17 @@ pub table Advice | text: Str                                        | is_urgent:
 
 pub fn advise(game: Game) -> Advice {
   if game.beetle.is_dazed() { return :get_up }
-  if is_time_to_leave(game) { return :run_home }
+  if is_time_to_leave(game) {
+    return if game.is_quenched() { :run_home } else { :hurry }
+  }
+
+  if game.is_at_burrow() and not game.is_quenched() { return :thirsty }
   crust = game.ridge.crust_at(game.beetle.x)
   if crust is some(crest) and crest.ticks_left() < 2 * ticks_per_second { return :move_on }
   if is_gust_near(game) { return :duck }
   if is_below_a_crest(game) { return :climb }
-  if game.beetle.tilt < 35 { return :rise }
-  if game.is_quenched() { :linger } else { :hold }
+  if game.is_quenched() { return :linger }
+  if game.beetle.tilt < 35 { :rise } else { :hold }
 }
 
 fn is_time_to_leave(game: Game) -> Bool {
@@ -37,7 +43,7 @@ fn is_time_to_leave(game: Game) -> Bool {
 }
 
 // Whether the wind is about to be well beyond what a full headstand can take.
-pub fn is_gust_near(game: Game) -> Bool {
+fn is_gust_near(game: Game) -> Bool {
   intercepted(max_tilt, game.wind_ahead(warning_ticks)) > footing * 5 / 4
 }
 
@@ -50,9 +56,9 @@ fn is_below_a_crest(game: Game) -> Bool {
 // This plays the game behind the title screen.
 pub fn follow_advice(game: Game) -> Input {
   match advise(game) {
-    :run_home | :move_on | :climb => Input { walk: :forward, lift: :lower }
+    :run_home | :hurry | :move_on | :climb => Input { walk: :forward, lift: :lower }
     :get_up | :duck => Input { lift: :lower }
-    :rise | :hold | :linger => Input { lift: lift_for_wind(game) }
+    :thirsty | :rise | :hold | :linger => Input { lift: lift_for_wind(game) }
   }
 }
 

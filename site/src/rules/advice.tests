@@ -44,7 +44,8 @@ test "three stars can be won" (morning: Morning) {
 
 test "recklessness spills water, and drinks less than care does" (morning: Morning) {
   shell = play_out(morning, 10, reckless).shell
-  expect shell.spilled > 200 and shell.drunk < play_out(morning, 10, follow_advice).shell.drunk
+  expect shell.spilled > shell.caught / 6
+  expect shell.drunk < play_out(morning, 10, follow_advice).shell.drunk
 }
 
 test "a sheltered hollow never gives enough to drink" (morning: Morning) {

@@ -72,7 +72,7 @@ fn weighted_mean(a: Int, a_weight: Amount, b: Int, b_weight: Amount) -> Int {
 }
 
 // The radius is in micrometers. Large drops sag, so it grows a little faster than a sphere's.
-pub fn Drop.radius(self) -> F64 { 105.0 * F64(@amount).pow(0.42) }
+pub fn Drop.radius(self) -> F64 { 125.0 * F64(@amount).pow(0.42) }
 
 pub fn Drop.touches(self, other: Drop) -> Bool {
   (@spot.point() - other.spot.point()).length() < @radius() + other.radius()

@@ -34,6 +34,6 @@ test "a rolling drop carries off a larger one that's at rest" {
 }
 
 test "drops touch when their edges overlap" {
-  expect bead(1).touches(bead(1, along: 4209))
-  expect not bead(1).touches(bead(1, along: 4211))
+  expect bead(1).touches(bead(1, along: 4249))
+  expect not bead(1).touches(bead(1, along: 4251))
 }

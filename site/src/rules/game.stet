@@ -2,7 +2,7 @@
 import random
 import ./beetle { Beetle, Input, intercepted }
 import ./drop { Drop }
-import ./morning { Morning }
+import ./morning { Morning, ticks_per_second }
 import ./ridge { Crest, Ridge }
 import ./shell { Shell }
 import ./spot { Spot, bumps }
@@ -45,6 +45,12 @@ pub fn Game.is_quenched(self) -> Bool { @shell.drunk >= @morning.thirst }
 pub fn Game.is_at_burrow(self) -> Bool { @beetle.x >= @ridge.length() }
 
 pub fn Game.ticks_left(self) -> Int { @morning.ticks() - @tick }
+
+pub fn Game.seconds_left(self) -> Int { @ticks_left().ceil_div(ticks_per_second) }
+
+pub fn Game.centimeters_left(self) -> Int {
+  ((@ridge.length() - @beetle.x) / 100.0).ceil().to_int_clamped()
+}
 
 // This goes from 0 at the start to 1 as the sun clears the dune.
 pub fn Game.dawn(self) -> F64 { F64(@tick) / F64(@morning.ticks()) }
@@ -102,7 +108,8 @@ fn Game.catch_fog(edit self) {
   if @mist < mist_per_unit { return }
   @mist -= mist_per_unit
   if @rng.chance(0.85) {
-    @shell.collect(bumps[@rng.below(bumps.size)], :bump)
+    // The lesser of two draws favors the rear, which stands highest in the fog.
+    @shell.collect(bumps[min(@rng.below(bumps.size), @rng.below(bumps.size))], :bump)
   } else {
     @shell.collect(Spot { across: @rng.between(-900, 900), along: @rng.between(500, 7000) }, :wax)
   }

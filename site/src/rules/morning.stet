@@ -51,6 +51,13 @@ pub fn Morning.stars(self, drunk: Int) -> Int {
   [@thirst, @plenty, @feast].count(goal => drunk >= goal)
 }
 
+// What the next star takes, or the last if they've all been won.
+pub fn Morning.goal_after(self, drunk: Int) -> Int {
+  [@thirst, @plenty].first_where(goal => drunk < goal) else @feast
+}
+
 claim every morning: Morning { 0 < morning.thirst < morning.plenty < morning.feast }
 
+expect [399, 400, 799, 800, 1099, 1100].map(n => Morning.first_fog.stars(n)) == [0, 1, 1, 2, 2, 3]
+expect [399, 400, 800, 2000].map(n => Morning.first_fog.goal_after(n)) == [400, 800, 1100, 1100]
 expect Morning.first_fog.next() == :sea_wind and Morning.gale.next() is none

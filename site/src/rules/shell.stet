@@ -111,7 +111,7 @@ pub fn Shell.shake(edit self, side: Side) {
   claim identical(self, Shell { ..old self, drops: @drops })
 
   for edit drop in @drops {
-    jolt = 45 + 7 * min(drop.amount, 12)
+    jolt = 65 + 7 * min(drop.amount, 12)
     drop.skid = if side == :left { -jolt } else { jolt }
   }
 }

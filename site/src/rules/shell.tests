@@ -18,9 +18,9 @@ test "units that land together make one drop" {
 test "a unit that lands between two drops joins all three" {
   var shell = Shell()
   pour(edit shell, 4, along: 3000)
-  pour(edit shell, 4, along: 3400)
+  pour(edit shell, 4, along: 3500)
   expect amounts(shell) == [4, 4]
-  pour(edit shell, 1, along: 3200)
+  pour(edit shell, 1, along: 3250)
   expect amounts(shell) == [9]
 }
 

@@ -26,14 +26,14 @@ pub fn half_width(along: Int) -> F64 {
   6200.0 * (share * (1.0 - share)).sqrt() * (1.0 - 0.62 * share.powi(4))
 }
 
-// The bumps where fog gathers, in staggered rows.
+// The bumps where fog gathers, in staggered and uneven rows.
 pub const bumps: List<Spot> = lay_out_bumps()
 
 fn lay_out_bumps() -> List<Spot> {
   var spots = List<Spot>()
   for row, count in [3, 4, 5, 6, 5, 6, 5, 4] {
-    along = 800 + 820 * row
     for column in 0..count {
+      along = 700 + 820 * row + spots.size * 137 % 300
       offset = 470.0 * F64(2 * column + 1 - count)
       spots.push(Spot { across: (offset / half_width(along) * F64(rim)).to_int_clamped(), along })
     }

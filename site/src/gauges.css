@@ -1,0 +1,45 @@
+.gauges {
+  display: grid;
+  flex: 1;
+  grid-template-columns: 1.25fr 1fr 1fr;
+  gap: min(1.8em, 3vw);
+  padding: 0.7em 1.1em 0.9em;
+  border-radius: 0.9rem;
+  background: var(--glass);
+}
+
+#water { --fill: var(--water) }
+#burrow { --fill: #e7a98a }
+#sunrise { --fill: var(--sun) }
+
+.gauge { display: flex; flex-wrap: wrap; align-items: center; justify-content: space-between; gap: 0.2em }
+.gauge strong { font-size: 1.15em; font-variant-numeric: tabular-nums; white-space: nowrap }
+.name { display: flex; align-items: center; gap: 0.4em; height: 1.5em; color: var(--fill) }
+
+.track { width: 100%; overflow: hidden; border-radius: 1rem; background: var(--track) }
+.track div { height: 0.4rem; background: var(--fill) }
+#water .track div { transition: width 0.25s }
+
+.stars { display: inline-flex; gap: 0.1em; color: rgb(255 255 255 / 0.4) }
+.stars span { display: flex }
+.stars :global(svg) { width: 1em; height: 1em }
+.won :global(svg) { color: var(--sun); fill: currentColor }
+
+.advice {
+  justify-self: center;
+  align-self: start;
+  margin: 0;
+  padding: 0.45em 1.1em;
+  border-radius: 1.3em;
+  background: var(--glass);
+  font-size: 1.15em;
+  text-align: center;
+  text-wrap: balance;
+}
+
+.advice.urgent { background: var(--sun); color: var(--night); font-weight: 600 }
+
+@media (max-width: 700px) {
+  .name { width: 100% }
+  .advice { font-size: 1em }
+}

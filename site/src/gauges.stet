@@ -1,0 +1,51 @@
+// What the player has to keep an eye on: the water, the way home, the sun and the advice.
+import icons { Icon }
+import ./play
+import ./rules/advice { advise }
+
+pub view Gauges() {
+  live drunk = play.game.shell.drunk
+  live goal = play.game.morning.goal_after(@drunk)
+  live stars = play.game.morning.stars(@drunk)
+
+  <div class="gauges">
+    <Gauge id="water" reading="{@drunk} / {@goal}" share={F64(@drunk) / F64(@goal)}>
+      <Icon name={icons.droplet}/>
+      if @stars == 0 { "Water" } else { <Stars count={@stars}/> }
+    </Gauge>
+    <Gauge
+      id="burrow"
+      reading="{play.game.centimeters_left()} cm"
+      share={play.game.beetle.x / play.game.ridge.length()}
+    >
+      <Icon name={icons.house}/>
+      "Burrow"
+    </Gauge>
+    <Gauge id="sunrise" reading="{play.game.seconds_left()} s" share={play.game.dawn()}>
+      <Icon name={icons.sunrise}/>
+      "Sunrise"
+    </Gauge>
+  </div>
+}
+
+view Gauge(reading: Str, share: F64, children: view(), ...div) {
+  <div class="gauge" ...>
+    <span class="name">children()</span>
+    <strong>{reading}</strong>
+    <div class="track"><div style.width="{(100.0 * min(share, 1.0)).round_to(1)}%"></div></div>
+  </div>
+}
+
+pub view Stars(count: Int) {
+  <span class="stars" role="img" aria-label="{count} of 3 stars">
+    for star in 0..3 {
+      <span class.won={star < count}><Icon name={icons.star}/></span>
+    }
+  </span>
+}
+
+pub view AdviceLine() {
+  live advice = advise(play.game)
+
+  <p class="advice" class.urgent={@advice.is_urgent} role="status">{@advice.text}</p>
+}

@@ -1,0 +1,39 @@
+import test_tabs { BrowserTab, css, wait }
+import ./helpers { figures, hold, open_game, readings, stand_on_first_crest }
+
+with test_tabs
+
+fn filled(tab: BrowserTab, gauge: Str) -> F64 {
+  tab.bounding_box(css("#{gauge} .track div")).width
+    / tab.bounding_box(css("#{gauge} .track")).width
+}
+
+test "the gauges follow the water, the walk and the clock" {
+  tab = open_game()
+  expect readings(tab) == ["0 / 400", "23 cm", "60 s"]
+  stand_on_first_crest(tab, 9750ms)
+  drunk = figures(tab)[2]
+  expect drunk > 0 and readings(tab) == ["{drunk} / 400", "20 cm", "48 s"]
+  expect filled(tab, "sunrise").is_near(12.0 / 60.0, 0.01)
+
+  // The beetle walked 3.8 cm, and a gust threw it back by half of one.
+  expect filled(tab, "burrow").is_near(3.3 / 22.8, 0.01)
+}
+
+test "the advice leads a new player to a drink, and through the first gust" {
+  tab = open_game()
+  expect tab.has_text(css(".advice"), "Walk right")
+  hold(tab, "right", 2250ms)
+  expect tab.has_text(css(".advice"), "Raise your rear")
+  hold(tab, "up", 1s)
+  expect tab.has_text(css(".advice"), "Hold it there")
+  wait(4500ms)
+  expect tab.has_text(css(".advice.urgent"), "Gust!")
+  hold(tab, "down", 3s)
+  expect tab.has_text(css(".advice"), "Raise your rear")
+  expect figures(tab)[2] > 0 and figures(tab)[3] == 0
+  wait(3s)
+  expect tab.has_text(css(".advice.urgent"), "The crust is giving way")
+  wait(2s)
+  expect tab.has_text(css(".advice.urgent"), "A stumble!")
+}

@@ -1,0 +1,43 @@
+// Steps that the page tests share.
+import test_tabs { BrowserTab, css, open_tab, wait }
+
+// At four frames a second, a whole morning is quick to play.
+pub fn open_page() -> BrowserTab {
+  tab = open_tab("/")
+  tab.set_frame_rate(4)
+  tab
+}
+
+pub fn open_game() -> BrowserTab {
+  tab = open_page()
+  tab.click("Start")
+  tab
+}
+
+pub fn hold(tab: BrowserTab, key: Str, time: Duration) {
+  tab.key_down(key)
+  wait(time)
+  tab.key_up(key)
+}
+
+pub fn stand_on_first_crest(tab: BrowserTab, time: Duration) {
+  hold(tab, "right", 2250ms)
+  hold(tab, "up", time)
+}
+
+pub fn run_home(tab: BrowserTab) {
+  hold(tab, "down", 500ms)
+  hold(tab, "right", 15s)
+}
+
+pub fn has_tilt(tab: BrowserTab, degrees: Int) -> Bool {
+  tab.name_of(css("#scene")) == "A beetle on a dune, with its rear raised {degrees}°"
+}
+
+// The water, the way to the burrow and the time to sunrise.
+pub fn readings(tab: BrowserTab) -> List<Text> { tab.texts(css(".gauge strong")) }
+
+// The units caught, and those on the shell, drunk, spilled and evaporated.
+pub fn figures(tab: BrowserTab) -> List<Int> {
+  tab.texts(css("aside dd")).map(text => text.to_int() else panic("{text} isn't a number"))
+}

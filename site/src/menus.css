@@ -1,0 +1,52 @@
+.title {
+  position: absolute;
+  inset: 0;
+  display: grid;
+  align-content: space-between;
+  padding: 5vh 0.8rem 2.5vh;
+  overflow: auto;
+  background: linear-gradient(var(--glass), transparent 40% 66%, var(--glass));
+  text-align: center;
+}
+
+header, footer { display: grid; justify-items: center; gap: 0.8em }
+p { margin: 0; text-wrap: balance }
+
+h1 { margin: 0; font-size: clamp(1.8rem, min(5vw, 9vh), 5rem); font-weight: 400; line-height: 1.05 }
+header p { max-width: 40em; font-size: 1.15em }
+
+.mornings { display: grid; grid-template-columns: repeat(5, minmax(0, 8.5em)); gap: 0.4em }
+
+.mornings button {
+  display: grid;
+  justify-items: center;
+  gap: 0.3em;
+  height: auto;
+  padding: 0.6em 0;
+  border: 1px solid var(--track);
+  background: var(--glass);
+  color: inherit;
+  font-size: inherit;
+}
+
+.mornings [aria-pressed="true"] { border-color: var(--water); box-shadow: 0 0 0 1px var(--water) }
+
+.start { height: 2.8rem; padding: 0 3.2rem; border-radius: 2rem; font-size: 1.1rem; font-weight: 600 }
+
+.keys { color: var(--faint) }
+.keys kbd { border-color: var(--track); background: var(--track); color: white }
+.keys kbd:nth-child(odd) { margin: 0 0.2em 0 1.2em }
+.keys kbd:first-child { margin-left: 0 }
+
+.sheet { display: grid; gap: 1rem; text-align: center }
+.sheet h2 { margin: 0; font: 2rem var(--font-heading) }
+.sheet p { color: var(--faint) }
+.award { font-size: 2.4rem; line-height: 0 }
+.choices { display: flex; flex-wrap: wrap; gap: 0.5rem; margin-top: 0.5rem }
+.choices button { flex: auto }
+.choices button:not(.primary) { background: var(--track) }
+.choices button:hover, .mornings button:hover { filter: brightness(1.2) }
+
+@media (pointer: coarse), (max-height: 520px) {
+  .keys { display: none }
+}

@@ -1,0 +1,94 @@
+// The title screen, and the dialogs for a pause and for the end of a morning.
+import widgets/dialog
+import ./gauges { Stars }
+import ./play
+import ./rules/game { Game }
+import ./rules/morning { Morning }
+import ./shell_panel { Account }
+
+live morning = play.game.morning
+
+pub view Title() {
+  <div class="title">
+    <header>
+      <h1>"Headstand in the Fog"</h1>
+      <p>
+        "It hardly ever rains in the Namib, so this beetle drinks the fog. Raise its rear until the "
+        "beads roll to its mouth, duck the gusts, and get home before the sun clears the dune."
+      </p>
+    </header>
+    <footer>
+      <div class="mornings" role="group" aria-label="Mornings">
+        for choice in Morning.all {
+          <button aria-pressed={choice == @morning} on.click={play.show_title(choice)}>
+            {choice.title}
+          </button>
+        }
+      </div>
+      <p class="forecast">
+        "{@morning.forecast()} Drink {@morning.thirst} units and be home in {@morning.seconds} seconds."
+      </p>
+      <button class="primary start" autofocus on.click={play.start(@morning)}>"Start"</button>
+      <p class="keys">
+        <kbd>"←"</kbd><kbd>"→"</kbd>" walk"<kbd>"↑"</kbd><kbd>"↓"</kbd>" tilt"<kbd>"P"</kbd>" pause"
+      </p>
+    </footer>
+  </div>
+}
+
+pub view Paused() {
+  <dialog.Dialog
+    aria-label="Paused"
+    on.close={play.resume()}
+    on.keydown={if event.key.lower_ascii() == "p" and not event.repeat { play.resume() }}
+  >
+    <div class="sheet">
+      <h2>"Paused"</h2>
+      <p>"The sun will wait."</p>
+      <div class="choices">
+        <button class="primary" autofocus on.click={play.resume()}>"Resume"</button>
+        <button on.click={play.start(@morning)}>"Start over"</button>
+        <button on.click={play.show_title(@morning)}>"All mornings"</button>
+      </div>
+    </div>
+  </dialog.Dialog>
+}
+
+pub view Ending() {
+  live is_home = play.game.outcome() == :home
+  live next = if @is_home { @morning.next() } else { none }
+
+  <dialog.AlertDialog aria-label="The morning is over" on.close={play.show_title(@morning)}>
+    <div class="sheet">
+      if @is_home {
+        <div class="award"><Stars count={@morning.stars(play.game.shell.drunk)}/></div>
+      }
+      <h2>
+        if @is_home { "Home before the sun" } else { "Caught by the sun" }
+      </h2>
+      <p>{verdict(play.game)}</p>
+      <Account shell={play.game.shell}/>
+      <div class="choices">
+        if @next is some(next) {
+          <button class="primary" on.click={play.start(next)}>"Next: {next.title}"</button>
+        }
+        <button class.primary={@next is none} on.click={play.start(@morning)}>"Try again"</button>
+        <button on.click={play.show_title(@morning)}>"All mornings"</button>
+      </div>
+    </div>
+  </dialog.AlertDialog>
+}
+
+fn verdict(game: Game) -> Text {
+  shortfall = game.morning.goal_after(game.shell.drunk) - game.shell.drunk
+  more = shortfall.with_noun("more unit", "more units")
+  if not game.is_quenched() { return "The beetle needed {more} to last the day." }
+  if game.outcome() != :home {
+    return "The beetle drank enough, but was still {game.centimeters_left()} cm from its burrow."
+  }
+
+  spare = game.seconds_left().with_noun("second", "seconds")
+  stumbles = game.stumbles.with_noun("stumble", "stumbles")
+  outlook = if shortfall > 0 { "The next star takes {more}." } else { "What a feast!" }
+  "You had {spare} to spare, after {stumbles}. {outlook}"
+}

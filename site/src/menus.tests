@@ -1,0 +1,93 @@
+import test_tabs { css, wait }
+import ./helpers {
+  figures, has_tilt, hold, open_game, open_page, readings, run_home, stand_on_first_crest,
+}
+
+with test_tabs
+
+test "the title says what the chosen morning asks, and Start begins it afresh" {
+  tab = open_page()
+  expect tab.is_focused("Start")
+  tab.click("Thin crust")
+  expect tab.has_text(css(".forecast"), "Drink 550 units and be home in 70 seconds.")
+  wait(4s)
+  expect figures(tab)[0] > 0
+  tab.click("Start")
+  expect readings(tab) == ["0 / 550", "46 cm", "70 s"] and figures(tab)[0] == 0
+}
+
+test "a pause stops the clock, and the same key resumes" {
+  key = each("p", "escape")
+  tab = open_game()
+  wait(2s)
+  tab.press(key)
+  wait(5s)
+  expect tab.is_visible("The sun will wait.") and readings(tab)[2] == "58 s"
+  tab.press(key)
+  wait(1s)
+  expect not tab.is_visible("The sun will wait.") and readings(tab)[2] == "57 s"
+}
+
+test "leaving the tab pauses the game, and a key that was held doesn't stick" {
+  tab = open_game()
+  tab.key_down("up")
+  wait(250ms)
+  tab.hide()
+  wait(2m)
+  tab.show()
+  tab.click("Resume")
+  wait(1s)
+  expect has_tilt(tab, 15) and readings(tab)[2] == "59 s"
+}
+
+test "starting over resets the morning, and the keys still work" {
+  tab = open_game()
+  stand_on_first_crest(tab, 5s)
+  tab.click("Pause")
+  tab.click("Start over")
+  expect readings(tab) == ["0 / 400", "23 cm", "60 s"]
+  hold(tab, "up", 250ms)
+  expect has_tilt(tab, 15)
+}
+
+test "drinking enough and getting home wins a star, and leads to the next morning" {
+  set_time_limit(120s)
+  tab = open_game()
+  stand_on_first_crest(tab, 24s)
+  expect tab.name_of(css("#water .stars")) == "1 of 3 stars"
+  expect readings(tab)[0] == "{figures(tab)[2]} / 800"
+  run_home(tab)
+  expect tab.is_visible("Home before the sun")
+    and tab.name_of(css("dialog .stars")) == "1 of 3 stars"
+  expect tab.texts(css("dialog p")) == [
+    "You had 22 seconds to spare, after 2 stumbles. The next star takes {800 - figures(tab)[2]} more units.",
+  ]
+  expect tab.texts(css("dialog dd")) == tab.texts(css("aside dd"))
+  tab.click("Next: Sea wind")
+  expect readings(tab) == ["0 / 500", "31 cm", "70 s"]
+}
+
+test "a thirsty beetle is kept out of the burrow until the sun catches it" {
+  set_time_limit(120s)
+  tab = open_game()
+  hold(tab, "right", 59s)
+  expect tab.has_text(css(".advice"), "too thirsty to go in")
+    and readings(tab)[1..] == ["0 cm", "1 s"]
+  wait(3s)
+  expect tab.is_visible("Caught by the sun")
+  expect tab.is_visible("The beetle needed {400 - figures(tab)[2]} more units to last the day.")
+  expect tab.texts(css("dialog button")) == ["Try again", "All mornings"]
+  tab.press("escape")
+  expect tab.is_visible("Headstand in the Fog")
+}
+
+test "a beetle that stays out too long loses, however much it drank" {
+  set_time_limit(120s)
+  tab = open_game()
+  stand_on_first_crest(tab, 45s)
+  expect tab.has_text(css(".advice"), "run for the burrow")
+  wait(15s)
+  expect tab.is_visible("The beetle drank enough, but was still 21 cm from its burrow.")
+  tab.click("Try again")
+  expect readings(tab) == ["0 / 400", "23 cm", "60 s"]
+}
