@@ -31,7 +31,7 @@ fn press_key(event: KeyEvent) {
 fn paint_scene(canvas: HTMLCanvasElement) {
   pen = canvas.get_context("2d") else return
   loop {
-    scene.draw(pen, play.game)
+    scene.draw(pen, play.game, play.effects, play.ticks_since_end)
     _ = await Window.next_frame()
   }
 }

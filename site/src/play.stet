@@ -1,5 +1,6 @@
 // The game that's on the screen, and the loop that runs it.
 import ./controls
+import ./draw/effects { Effects }
 import ./rules/advice { follow_advice }
 import ./rules/game { Game }
 import ./rules/morning { Morning, ticks_per_second }
@@ -9,11 +10,16 @@ const tick_ms = 1000.0 / F64(ticks_per_second)
 // After a longer gap between frames the game slows down, so that it doesn't leap ahead unseen.
 const longest_frame_ms = 250.0
 
-// Behind the title, a beetle plays the chosen morning by itself.
-pub type Phase = title | playing | paused | ended
+const closing_ticks = 90
+
+// Behind the title, a beetle plays the chosen morning by itself. When a morning is over, its
+// closing scene plays out before the result is shown.
+pub type Phase = title | playing | paused | closing | ended
 
 pub var phase = Phase.title
 pub var game = Game(:first_fog)
+pub var effects = Effects()
+pub var ticks_since_end = 0
 
 pub fn show_title(morning: Morning) { begin(morning, :title) }
 
@@ -21,6 +27,8 @@ pub fn start(morning: Morning) { begin(morning, :playing) }
 
 fn begin(morning: Morning, first_phase: Phase) {
   @game = Game(morning)
+  @effects = Effects()
+  @ticks_since_end = 0
   enter(first_phase)
 }
 
@@ -46,7 +54,7 @@ task pause_when_away {
 }
 
 task keep_time {
-  run while @phase != :paused
+  run while @phase is :title | :playing | :closing
   restart on @phase
 
   var last_frame = await Window.next_frame(), owed_ms = 0.0
@@ -64,15 +72,14 @@ task keep_time {
 }
 
 fn tick() {
-  match @phase {
-    :title => {
-      _ = @game.advance(follow_advice(@game))
-      if @game.outcome() is not none { show_title(@game.morning) }
-    }
-    :playing => {
-      _ = @game.advance(controls.input)
-      if @game.outcome() is not none { enter(:ended) }
-    }
-    :paused | :ended => return
-  }
+  events = @game.advance(if @phase == :title { follow_advice(@game) } else { controls.input })
+  @effects.advance(@game, events)
+  if @game.outcome() is not none { wind_down() }
+}
+
+fn wind_down() {
+  if @phase == :playing { enter(:closing) }
+  @ticks_since_end += 1
+  if @ticks_since_end < closing_ticks { return }
+  if @phase == :title { show_title(@game.morning) } else { enter(:ended) }
 }

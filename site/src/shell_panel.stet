@@ -8,7 +8,7 @@ import ./rules/shell { Shell }
 fn paint(canvas: HTMLCanvasElement) {
   pen = canvas.get_context("2d") else return
   loop {
-    close_up.draw(pen, play.game)
+    close_up.draw(pen, play.game, play.effects)
     _ = await Window.next_frame()
   }
 }

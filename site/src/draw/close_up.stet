@@ -6,6 +6,7 @@ import ../rules/spot { Spot, bumps, half_width }
 import ../rules/vector { Vector }
 import ./bead
 import ./color { Color, Tint }
+import ./effects { Effects }
 import ./pen {
   Pen, fill_circle, fit_to_screen, glow, scatter, set_fade, set_stroke, stroke_line, trace_line,
   trace_oval,
@@ -19,18 +20,25 @@ const sheen = Color(0x8f9bd0)
 const frame = Vector(7700.0, 12_000.0)
 const frame_center = Vector(0.0, 5200.0)
 
-pub fn draw(pen: Pen, game: Game) {
+pub fn draw(pen: Pen, game: Game, effects: Effects) {
   screen = fit_to_screen(pen)
   draw_backdrop(pen, screen, game)
 
   scale = min(screen.x / frame.x, screen.y / frame.y)
   pen.transform(scale, 0, 0, scale, screen.x / 2.0, screen.y / 2.0)
+  if not Window.matches_media("(prefers-reduced-motion: reduce)") { pen.rotate(sway(game)) }
   pen.translate(-frame_center.x, -frame_center.y)
   for side in [-1.0, 1.0] { draw_limbs(pen, game, side) }
   draw_head(pen)
   draw_back(pen)
   for drop in game.shell.drops { bead.draw_trail(pen, drop) }
   for drop in game.shell.drops { bead.draw(pen, drop, drop.spot.point()) }
+  effects.draw_on_shell(pen)
+}
+
+fn sway(game: Game) -> F64 {
+  (F64(game.tick) * 0.55).sin()
+    * (0.025 * game.beetle.unsteadiness() + 0.1 * game.beetle.dizziness().powi(2))
 }
 
 // The fog streams past out of focus, and there's more of it the thicker it is.

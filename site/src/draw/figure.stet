@@ -1,6 +1,7 @@
 // The beetle, seen from the side. Its body is drawn around its neck, facing right.
 import browser
 import math { pi }
+import ../rules/beetle { Beetle }
 import ../rules/curves { ramp }
 import ../rules/drop { Drop }
 import ../rules/game { Game }
@@ -26,8 +27,7 @@ fn Leg.far_twin(self) -> Leg { Leg { ..self, foot: @foot + 12.0, phase: @phase +
 
 data Pose { neck: Vector, angle: F64 }
 
-fn pose(game: Game) -> Pose {
-  beetle = game.beetle
+fn pose(game: Game, beetle: Beetle) -> Pose {
   tremble = (F64(game.tick) * 0.7).sin() * (6.0 * beetle.unsteadiness() + 9.0 * beetle.dizziness())
   ground_angle = game.ridge.downhill(beetle.x).to_radians()
   neck = Vector(42.0 - 0.3 * F64(beetle.tilt), -42.0 + 18.0 * (pi * beetle.dizziness()).sin())
@@ -37,32 +37,32 @@ fn pose(game: Game) -> Pose {
   }
 }
 
-pub fn draw(pen: Pen, game: Game) {
-  body = pose(game)
-  for leg in legs { draw_leg(pen, game, body, leg.far_twin(), "#2c2740") }
-  for leg in legs { draw_leg(pen, game, body, leg, "#14121f") }
+pub fn draw(pen: Pen, game: Game, beetle: Beetle) {
+  body = pose(game, beetle)
+  for leg in legs { draw_leg(pen, game, beetle, body, leg.far_twin(), "#2c2740") }
+  for leg in legs { draw_leg(pen, game, beetle, body, leg, "#14121f") }
 
   pen.save()
   pen.translate(body.neck.x, body.neck.y)
   pen.rotate(body.angle)
-  draw_feelers(pen, game)
+  draw_feelers(pen, game, beetle)
   draw_body(pen, sheen.at(game.dawn()))
   for drop in game.shell.drops { draw_bead(pen, drop) }
   pen.restore()
 }
 
 // A foot stays planted for half of each stride, and swings forward in the other half.
-fn place_foot(game: Game, leg: Leg) -> Vector {
-  strides = game.beetle.x / stride + leg.phase
+fn place_foot(game: Game, beetle: Beetle, leg: Leg) -> Vector {
+  strides = beetle.x / stride + leg.phase
   swing = ramp(strides.floor_mod(1.0), 0.5, 1.0)
   x = (strides.floor() + swing - leg.phase + 0.25) * stride + leg.foot
-  lift = 11.0 * (pi * swing).sin() * min(game.beetle.pace.abs(), 1.0)
+  lift = 11.0 * (pi * swing).sin() * min(beetle.pace.abs(), 1.0)
   surface(game.ridge, x) - Vector(0.0, lift)
 }
 
-fn draw_leg(pen: Pen, game: Game, body: Pose, leg: Leg, color: Str) {
+fn draw_leg(pen: Pen, game: Game, beetle: Beetle, body: Pose, leg: Leg, color: Str) {
   hip = body.neck + leg.hip.rotated(body.angle)
-  foot = place_foot(game, leg)
+  foot = place_foot(game, beetle, leg)
   ankle = foot + Vector(8.0 * leg.bend, -4.0)
   span = ankle - hip
   knee_angle = min(span.length() / (2.0 * leg.bone), 0.98).acos()
@@ -75,11 +75,11 @@ fn draw_leg(pen: Pen, game: Game, body: Pose, leg: Leg, color: Str) {
   stroke_line(pen, [knee, ankle, foot])
 }
 
-fn draw_feelers(pen: Pen, game: Game) {
+fn draw_feelers(pen: Pen, game: Game, beetle: Beetle) {
   set_stroke(pen, "#14121f", 1.8)
   for side in [0.0, 0.45] {
     sway = 0.12 * (F64(game.tick) * 0.08 + 5.0 * side).sin()
-    angle = sway - side - F64(game.beetle.tilt).to_radians() - F64(game.wind()) / 160.0
+    angle = sway - side - F64(beetle.tilt).to_radians() - F64(game.wind()) / 160.0
     curve = List.filled_by(7, i => Vector(7.0 * F64(i), F64(i) * (0.6 * F64(i) - 5.0)))
     stroke_line(pen, curve.map(point => Vector(35.0, -2.0) + point.rotated(angle)))
   }

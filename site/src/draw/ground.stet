@@ -1,5 +1,6 @@
 // The ridge, with its crusts and the burrow.
 import browser
+import math { pi }
 import ../rules/curves { mix, ramp }
 import ../rules/game { Game }
 import ../rules/ridge { Crest, Ridge, crust_reach }
@@ -11,6 +12,7 @@ import ./pen { Pen, fill_oval, fill_polygon, glow, scatter, set_fade, set_stroke
 pub const crust_color = Tint(0xc9a08e, 0xe9b78f, 0xffdca4)
 const sand = Tint(0x9a5f56, 0xc9744c, 0xf29a4a)
 const deep_sand = Tint(0x35223a, 0x532c38, 0x8a3f2c)
+const door_radii = Vector(66.0, 91.0)
 
 pub fn surface(ridge: Ridge, x: F64) -> Vector { Vector(x, -ridge.height(x)) }
 
@@ -79,6 +81,17 @@ fn draw_crack(pen: Pen, start: Vector, span: Vector, salt: Int) {
   }))
 }
 
+fn doorway(ridge: Ridge) -> Vector { Vector(ridge.length() + 130.0, 4.0) }
+
+// Hides whatever is drawn past the far edge of the doorway.
+pub fn clip_to_doorway(pen: Pen, ridge: Ridge) {
+  door = doorway(ridge)
+  pen.begin_path()
+  pen.ellipse(door.x, door.y, door_radii.x, door_radii.y, 0, -pi / 2.0, pi / 2.0)
+  pen.rect(door.x - 400.0, -300, 400, 400)
+  pen.clip()
+}
+
 // The doorway lights up once the beetle has drunk enough to go in.
 fn draw_burrow(pen: Pen, game: Game) {
   x = game.ridge.length()
@@ -91,10 +104,10 @@ fn draw_burrow(pen: Pen, game: Game) {
   set_stroke(pen, crust_color.at(game.dawn()).css(0.6), 2.0)
   pen.stroke()
 
-  door = Vector(x + 125.0, 4.0)
+  door = doorway(game.ridge)
   pen.fill_style = deep_sand.at(game.dawn()).css()
-  fill_oval(pen, door, 76.0, 100.0)
+  fill_oval(pen, door - Vector(6.0, 0.0), 76.0, 100.0)
   pen.fill_style = "#160e1c"
-  fill_oval(pen, door + Vector(6.0, 0.0), 66.0, 91.0)
+  fill_oval(pen, door, door_radii.x, door_radii.y)
   if game.is_quenched() { glow(pen, door, Vector(90.0, 110.0), Color(0x8fe3ff), 0.7) }
 }

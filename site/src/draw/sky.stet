@@ -13,8 +13,11 @@ const lit_sand = Tint(0x584470, 0xa85f62, 0xe58a4a)
 const shaded_sand = Tint(0x2c2850, 0x5e3c5e, 0x9a4c40)
 const sun_radius = 40.0
 
+// The sun rises behind this dune, which is too far away to move as the beetle walks.
+fn great_peak(camera: Camera) -> Vector { camera.point(0.68, 0.37) }
+
 pub fn draw(pen: Pen, camera: Camera, dawn: F64) {
-  peak = camera.point(0.68, 0.37)
+  peak = great_peak(camera)
   set_fade(pen, camera.top, zenith.at(dawn).css(), peak.y + 110.0, horizon.at(dawn).css())
   pen.fill_rect(camera.left, camera.top, camera.width, camera.height)
   draw_stars(pen, camera, dawn)
@@ -22,6 +25,11 @@ pub fn draw(pen: Pen, camera: Camera, dawn: F64) {
   draw_dune(pen, peak, 760.0, dawn, 0.42)
   draw_dune_row(pen, camera, dawn, distance: 0.9, height: -0.72 * peak.y)
   draw_dune_row(pen, camera, dawn, distance: 0.72, height: -0.46 * peak.y)
+}
+
+pub fn draw_glare(pen: Pen, camera: Camera, strength: F64) {
+  sun = great_peak(camera) - Vector(0.0, sun_radius)
+  glow(pen, sun, Vector(1300.0, 1300.0), Color(0xfff3cf), 0.85 * strength)
 }
 
 fn draw_stars(pen: Pen, camera: Camera, dawn: F64) {
