@@ -30,6 +30,7 @@ These are proved, of the code in site/src/rules:
 - A steeper stance meets more of the same fog or wind. That this becomes more water and more wobble is only tested.
 - No wind topples a beetle that's tilted by 15° or less.
 - A morning is won exactly when the beetle has drunk enough and is at its burrow before sunrise. It's lost at sunrise, and the game doesn't change once it's over.
+- Adding a game to the records never lowers one, and only a win sets one. Keeping them in the browser is only tested.
 
 These are only tested:
 

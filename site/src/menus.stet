@@ -9,6 +9,8 @@ import ./shell_panel { Account }
 live morning = play.game.morning
 
 pub view Title() {
+  live best = play.records.best(@morning)
+
   <div class="title">
     <header>
       <h1>"Headstand in the Fog"</h1>
@@ -22,11 +24,13 @@ pub view Title() {
         for choice in Morning.all {
           <button aria-pressed={choice == @morning} on.click={play.show_title(choice)}>
             {choice.title}
+            <Stars count={play.records.stars(choice)}/>
           </button>
         }
       </div>
       <p class="forecast">
         "{@morning.forecast()} Drink {@morning.thirst} units and be home in {@morning.seconds} seconds."
+        if @best > 0 { " Your best is {@best}." }
       </p>
       <button class="primary start" autofocus on.click={play.start(@morning)}>"Start"</button>
       <p class="keys">

@@ -8,7 +8,7 @@ with test_tabs
 test "the title says what the chosen morning asks, and Start begins it afresh" {
   tab = open_page()
   expect tab.is_focused("Start")
-  tab.click("Thin crust")
+  tab.click(css("button", text: "Thin crust"))
   expect tab.has_text(css(".forecast"), "Drink 550 units and be home in 70 seconds.")
   wait(4s)
   expect figures(tab)[0] > 0
@@ -90,4 +90,27 @@ test "a beetle that stays out too long loses, however much it drank" {
   expect tab.is_visible("The beetle drank enough, but was still 21 cm from its burrow.")
   tab.click("Try again")
   expect readings(tab) == ["0 / 400", "23 cm", "60 s"]
+}
+
+test "a win is remembered after a reload, beside the other mornings' records" {
+  set_time_limit(120s)
+  tab = open_game()
+  tab.store(:local, "records", `{"drunk": {"wisps": 560}}`)
+  stand_on_first_crest(tab, 24s)
+  run_home(tab)
+  drunk = figures(tab)[2]
+  tab.reload()
+  expect tab.has_text(css(".forecast"), "Your best is {drunk}.")
+  expect tab.name_of(css("[aria-pressed=true] .stars")) == "1 of 3 stars"
+  tab.click(css("button", text: "Wisps"))
+  expect tab.name_of(css("[aria-pressed=true] .stars")) == "2 of 3 stars"
+}
+
+test "the beetle behind the title starts again by itself, and earns no stars" {
+  set_time_limit(120s)
+  tab = open_page()
+  wait(55s)
+  expect figures(tab)[2] > 400
+  wait(5s)
+  expect figures(tab)[2] == 0 and tab.name_of(css("[aria-pressed=true] .stars")) == "0 of 3 stars"
 }

@@ -1,9 +1,11 @@
 // The game that's on the screen, and the loop that runs it.
+import storage
 import ./controls
 import ./draw/effects { Effects }
 import ./rules/advice { follow_advice }
 import ./rules/game { Game }
 import ./rules/morning { Morning, ticks_per_second }
+import ./rules/records { Records }
 
 const tick_ms = 1000.0 / F64(ticks_per_second)
 
@@ -20,6 +22,9 @@ pub var phase = Phase.title
 pub var game = Game(:first_fog)
 pub var effects = Effects()
 pub var ticks_since_end = 0
+
+live saved = storage.slot("records", Records {})
+pub live records = @saved.value
 
 pub fn show_title(morning: Morning) { begin(morning, :title) }
 
@@ -78,7 +83,12 @@ fn tick() {
 }
 
 fn wind_down() {
-  if @phase == :playing { enter(:closing) }
+  if @phase == :playing {
+    finished = copy @game
+    @saved.change(it => it.add(finished))
+    enter(:closing)
+  }
+
   @ticks_since_end += 1
   if @ticks_since_end < closing_ticks { return }
   if @phase == :title { show_title(@game.morning) } else { enter(:ended) }

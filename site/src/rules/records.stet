@@ -1,0 +1,26 @@
+// The most that the beetle has brought home on each morning.
+import json { Json }
+import ./game { Game }
+import ./morning { Morning }
+
+// The keys are the mornings' names.
+pub data Records { drunk: Map<Text, Int> = Map() }
+pub Records is Json
+
+pub fn Records.best(self, morning: Morning) -> Int { @drunk.get(morning.name) else 0 }
+
+pub fn Records.stars(self, morning: Morning) -> Int { morning.stars(@best(morning)) }
+
+pub fn Records.add(edit self, game: Game) {
+  // A record is never lowered, and a morning that wasn't won sets none.
+  claim every morning: Morning { @best(morning) >= (old self).best(morning) }
+  claim if game.outcome() == :home {
+    @best(game.morning) == max(old @best(game.morning), game.shell.drunk)
+  } else {
+    identical(self, old self)
+  }
+
+  if game.outcome() == :home and game.shell.drunk > @best(game.morning) {
+    @drunk[game.morning.name] = game.shell.drunk
+  }
+}
