@@ -15,6 +15,7 @@ It's written in Stet, whose pages are experimental. It has only been tried in Ch
 | Walk | ← and →, or A and D |
 | Raise or lower the rear | ↑ and ↓, or W and S |
 | Pause | P or Escape. Leaving the window pauses too. |
+| Turn the sound off or on | M |
 
 The pads on the screen work with fingers or a mouse. Crests get the most fog and wind, and their crusts crack under you. Gusts show as blown sand, and an arc over the beetle fills as it wobbles. Facing downhill steepens the shell, so smaller beads roll. A morning has the same weather every time.
 
@@ -38,7 +39,7 @@ These are only tested:
 - That nothing is spilled without a stumble.
 - The ridge, the crusts, the weather and the walking.
 - That following the advice wins every morning, that three stars can be won on each, and that hiding by the burrow loses.
-- The controls, the menus, and the figures that the page shows. The tests also read some pixels of the beetle, the beads, the fog, a crust and the sun. The rest of the drawing was checked by eye.
+- The controls, the menus, and the figures that the page shows. The tests also read some pixels of the beetle, the beads, the fog, a crust and the sun. The rest of the drawing was checked by eye. The sounds run in the tests, but nobody has listened to them.
 
 ## The code
 

@@ -8,12 +8,14 @@ import ./gauges { AdviceLine, Gauges }
 import ./menus
 import ./play
 import ./shell_panel { ShellPanel }
+import ./sound
 
-type Command = pause
+type Command = pause | mute
 
 const commands = [
   shortcuts.Command { id: Command.pause, label: "Pause", keys: "p" },
   shortcuts.Command { id: Command.pause, label: "Pause", keys: "escape" },
+  shortcuts.Command { id: Command.mute, label: "Sound", keys: "m" },
 ]
 
 var listener = shortcuts.Listener()
@@ -25,6 +27,7 @@ fn press_key(event: KeyEvent) {
   command = @listener.press(event, commands) else return
   match command {
     :pause => play.pause()
+    :mute => sound.toggle()
   }
 }
 
@@ -59,6 +62,16 @@ view Overlay() {
   <div class="overlay">
     <header>
       <Gauges/>
+      <button
+        class="icon"
+        aria-label="Sound"
+        aria-pressed={sound.is_on}
+        data-tip="Sound"
+        data-tip-keys="M"
+        on.click={sound.toggle()}
+      >
+        <Icon name={if sound.is_on { icons.volume_2 } else { icons.volume_x }}/>
+      </button>
       <button
         class="icon"
         aria-label="Pause"

@@ -3,9 +3,10 @@ import storage
 import ./controls
 import ./draw/effects { Effects }
 import ./rules/advice { follow_advice }
-import ./rules/game { Game }
+import ./rules/game { Event, Game, Outcome }
 import ./rules/morning { Morning, ticks_per_second }
 import ./rules/records { Records }
+import ./sound
 
 const tick_ms = 1000.0 / F64(ticks_per_second)
 
@@ -28,7 +29,10 @@ pub live records = @saved.value
 
 pub fn show_title(morning: Morning) { begin(morning, :title) }
 
-pub fn start(morning: Morning) { begin(morning, :playing) }
+pub fn start(morning: Morning) {
+  sound.wake()
+  begin(morning, :playing)
+}
 
 fn begin(morning: Morning, first_phase: Phase) {
   @game = Game(morning)
@@ -45,9 +49,10 @@ pub fn resume() {
   if @phase == :paused { enter(:playing) }
 }
 
-// A key that's let go in a dialog or in another window may never be reported.
 fn enter(next: Phase) {
+  // A key that's let go in a dialog or in another window may never be reported.
   controls.release_all()
+  sound.blow(0.0)
   @phase = next
 }
 
@@ -79,13 +84,24 @@ task keep_time {
 fn tick() {
   events = @game.advance(if @phase == :title { follow_advice(@game) } else { controls.input })
   @effects.advance(@game, events)
-  if @game.outcome() is not none { wind_down() }
+  if @phase == :playing { make_sounds(events) }
+  if @game.outcome() is some(outcome) { wind_down(outcome) }
 }
 
-fn wind_down() {
+fn make_sounds(events: [Event]) {
+  for event in events { sound.announce(event) }
+
+  // A gust is heard half a second before it's felt. Ten updates a second are smooth enough.
+  if @game.tick % 6 == 0 {
+    sound.blow(F64(@game.wind_ahead(ticks_per_second / 2)) / 100.0)
+  }
+}
+
+fn wind_down(outcome: Outcome) {
   if @phase == :playing {
     finished = copy @game
     @saved.change(it => it.add(finished))
+    sound.play_ending(outcome)
     enter(:closing)
   }
 
