@@ -38,7 +38,7 @@ These are only tested:
 - Which drops touch, that those always merge, and that a rolling drop reaches the mouth.
 - That nothing is spilled without a stumble.
 - The ridge, the crusts, the weather and the walking.
-- That following the advice wins every morning, that three stars can be won on each, and that hiding by the burrow loses.
+- That following the advice wins every morning, that three stars can be won on each, that staying on one crest earns one star at most, and that hiding by the burrow loses.
 - The controls, the menus, and the figures that the page shows. The tests also read some pixels of the beetle, the beads, the fog, a crust and the sun. The rest of the drawing was checked by eye. The sounds run in the tests, but nobody has listened to them.
 
 ## The code

@@ -47,6 +47,10 @@ header p { max-width: 40em; font-size: 1.15em }
 .choices button:not(.primary) { background: var(--track) }
 .choices button:hover, .mornings button:hover { filter: brightness(1.2) }
 
-@media (pointer: coarse), (max-height: 520px) {
+@media (pointer: coarse), (max-width: 700px), (max-height: 520px) {
+  .title { padding-block: 3vh 1.5vh }
+  header, footer { gap: 0.5em }
+  .mornings button { padding: 0.4em 0; font-size: 0.92em }
+  .start { height: 2.5rem }
   .keys { display: none }
 }

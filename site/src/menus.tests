@@ -9,11 +9,11 @@ test "the title says what the chosen morning asks, and Start begins it afresh" {
   tab = open_page()
   expect tab.is_focused("Start")
   tab.click(css("button", text: "Thin crust"))
-  expect tab.has_text(css(".forecast"), "Drink 550 units and be home in 70 seconds.")
+  expect tab.has_text(css(".forecast"), "Drink 450 units and be home in 70 seconds.")
   wait(4s)
   expect figures(tab)[0] > 0
   tab.click("Start")
-  expect readings(tab) == ["0 / 550", "46 cm", "70 s"] and figures(tab)[0] == 0
+  expect readings(tab) == ["0 / 450", "46 cm", "70 s"] and figures(tab)[0] == 0
 }
 
 test "a pause stops the clock, and the same key resumes" {
@@ -53,14 +53,14 @@ test "starting over resets the morning, and the keys still work" {
 test "drinking enough and getting home wins a star, and leads to the next morning" {
   set_time_limit(120s)
   tab = open_game()
-  stand_on_first_crest(tab, 24s)
+  stand_on_first_crest(tab, 44s)
   expect tab.name_of(css("#water .stars")) == "1 of 3 stars"
-  expect readings(tab)[0] == "{figures(tab)[2]} / 800"
+  expect readings(tab)[0] == "{figures(tab)[2]} / 850"
   run_home(tab)
   expect tab.is_visible("Home before the sun")
     and tab.name_of(css("dialog .stars")) == "1 of 3 stars"
   expect tab.texts(css("dialog p")) == [
-    "You had 22 seconds to spare, after 2 stumbles. The next star takes {800 - figures(tab)[2]} more units.",
+    "You had 2 seconds to spare, after 2 stumbles. The next star takes {850 - figures(tab)[2]} more units.",
   ]
   expect tab.texts(css("dialog dd")) == tab.texts(css("aside dd"))
   tab.click("Next: Sea wind")
@@ -96,7 +96,7 @@ test "a win is remembered after a reload, beside the other mornings' records" {
   set_time_limit(120s)
   tab = open_game()
   tab.store(:local, "records", `{"drunk": {"wisps": 560}}`)
-  stand_on_first_crest(tab, 24s)
+  stand_on_first_crest(tab, 44s)
   run_home(tab)
   drunk = figures(tab)[2]
   tab.reload()

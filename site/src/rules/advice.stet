@@ -13,10 +13,10 @@ pub table Advice | text: Str                                        | is_urgent:
   get_up         | "A stumble! The beads are shaken off course."    | true
   run_home       | "The sun is close. Get low and run for the burrow!" | true
   hurry          | "The sun is close, and you’re still thirsty. Drink as you go!" | true
-  thirsty        | "You’re too thirsty to go in. Drink more first!" | true
+  thirsty        | "You’re too thirsty to go in. Go back up and drink!" | true
   duck           | "Gust! Keep your rear low until it passes."      | true
   move_on        | "The crust is giving way. Move on!"              | true
-  climb          | "Walk right to the next crest, where the fog is thickest." | false
+  climb          | "Walk right to the top of a crest, where the fog is thickest." | false
   rise           | "Raise your rear into the fog."                  | false
   hold           | "Hold it there. Heavy beads roll to your mouth." | false
   linger         | "That’s enough to live on. Head home, or stay for more stars." | false

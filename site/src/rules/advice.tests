@@ -32,13 +32,20 @@ fn timid(game: Game) -> Input {
   if game.is_at_burrow() { Input { lift: :raise } } else { Input { walk: :forward } }
 }
 
+// This player holds a headstand in one place, until it's time to leave.
+fn camper(game: Game, place: F64) -> Input {
+  is_walking = game.beetle.x < place or advise(game) == :run_home
+  if is_walking { Input { walk: :forward, lift: :lower } } else { Input { lift: :raise } }
+}
+
 test "the advice gets a slow player home without a stumble" (morning: Morning) {
   game = play_out(morning, 25, follow_advice)
   expect game.outcome() == :home and game.stumbles == 0
 }
 
 test "three stars can be won" (morning: Morning) {
-  games = [play_out(morning, 1, follow_advice), play_out(morning, 1, expert)]
+  games =
+    [1, 10].map(ticks => play_out(morning, ticks, follow_advice)) + [play_out(morning, 1, expert)]
   expect games.any(game => game.outcome() == :home and morning.stars(game.shell.drunk) == 3)
 }
 
@@ -46,6 +53,14 @@ test "recklessness spills water, and drinks less than care does" (morning: Morni
   shell = play_out(morning, 10, reckless).shell
   expect shell.spilled > shell.caught / 6
   expect shell.drunk < play_out(morning, 10, follow_advice).shell.drunk
+}
+
+test "staying on one crest, or just past its crust, never earns a second star" (morning: Morning) {
+  for crest in morning.ridge().crests {
+    for place in [crest.center, crest.center + 130.0] {
+      expect play_out(morning, 10, game => camper(game, place)).shell.drunk < morning.plenty
+    }
+  }
 }
 
 test "a sheltered hollow never gives enough to drink" (morning: Morning) {

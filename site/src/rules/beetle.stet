@@ -10,7 +10,7 @@ const headstand_pace = 0.8
 pub const footing = 2600
 const wobble_limit = 55_000
 const recovery = 700
-const daze_ticks = 50
+const daze_ticks = 90
 
 pub const max_tilt = 60
 

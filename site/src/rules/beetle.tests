@@ -42,6 +42,6 @@ test "a wobble dies away in a lull" {
 test "a fall flattens the beetle and throws it back, whatever the player does" {
   var beetle = Beetle { x: 500.0, tilt: 60 }
   beetle.fall()
-  play(edit beetle, Input { walk: :forward, lift: :raise }, 50)
+  play(edit beetle, Input { walk: :forward, lift: :raise }, 90)
   expect beetle.tilt == 0 and beetle.x < 450.0 and not beetle.is_dazed()
 }

@@ -65,8 +65,8 @@ pub fn Game.outcome(self) -> Outcome? {
   if @is_quenched() and @is_at_burrow() { :home } else { none }
 }
 
-// The fog and the wind where the beetle stands.
-pub fn Game.fog(self) -> Percent { @felt(@weather.fog(@beetle.x)) }
+// Shelter takes away more of the fog than of the wind, so that no safe spot is also a rich one.
+pub fn Game.fog(self) -> Percent { @felt(@weather.fog(@beetle.x) * @ridge.exposure(@beetle.x)) }
 
 pub fn Game.wind(self) -> Percent { @felt(@weather.wind(@beetle.x)) }
 

@@ -6,11 +6,11 @@ pub const ticks_per_second = 60
 
 // The beetle has to drink its `thirst`. `plenty` and `feast` earn the second and third stars.
 pub table Morning | title: Str   | seconds: Int | thirst: Int | plenty: Int | feast: Int {
-  first_fog       | "First fog"  | 60           | 400         | 800         | 1100
-  sea_wind        | "Sea wind"   | 70           | 500         | 800         | 1050
-  thin_crust      | "Thin crust" | 70           | 550         | 700         | 820
+  first_fog       | "First fog"  | 60           | 400         | 850         | 1100
+  sea_wind        | "Sea wind"   | 70           | 500         | 700         | 900
+  thin_crust      | "Thin crust" | 70           | 450         | 600         | 680
   wisps           | "Wisps"      | 80           | 400         | 550         | 700
-  gale            | "Gale"       | 80           | 450         | 550         | 650
+  gale            | "Gale"       | 80           | 350         | 430         | 500
 }
 
 pub table Morning.forecast(self) -> Str {
@@ -22,7 +22,7 @@ pub table Morning.forecast(self) -> Str {
 }
 
 table Morning.climate(self) -> Climate {
-  :first_fog  => Climate { haze: 0.5, bank_gap: 1300.0, breeze: 0.16, gust_gap: 4600.0, gust_strength: 0.62 }
+  :first_fog  => Climate { haze: 0.5, bank_gap: 1300.0, breeze: 0.16, gust_gap: 4000.0, gust_strength: 0.62 }
   :sea_wind   => Climate { haze: 0.35, bank_gap: 1400.0, breeze: 0.26, gust_gap: 2300.0, gust_strength: 0.7 }
   :thin_crust => Climate { haze: 0.35, bank_gap: 1400.0, breeze: 0.22, gust_gap: 3400.0, gust_strength: 0.65 }
   :wisps      => Climate { haze: 0.06, bank_gap: 2100.0, breeze: 0.2, gust_gap: 3400.0, gust_strength: 0.65 }
@@ -30,11 +30,11 @@ table Morning.climate(self) -> Climate {
 }
 
 pub table Morning.ridge(self) -> Ridge {
-  :first_fog  => Ridge([80.0, 100.0, 90.0], 14 * ticks_per_second)
-  :sea_wind   => Ridge([70.0, 105.0, 80.0, 100.0], 11 * ticks_per_second)
-  :thin_crust => Ridge([90.0, 70.0, 105.0, 85.0, 100.0, 95.0], 5 * ticks_per_second)
-  :wisps      => Ridge([95.0, 60.0, 105.0, 70.0, 100.0], 14 * ticks_per_second)
-  :gale       => Ridge([65.0, 100.0, 75.0, 110.0, 85.0, 110.0], 8 * ticks_per_second)
+  :first_fog  => Ridge([95.0, 105.0, 100.0], 14 * ticks_per_second)
+  :sea_wind   => Ridge([90.0, 105.0, 85.0, 100.0], 11 * ticks_per_second)
+  :thin_crust => Ridge([95.0, 85.0, 105.0, 90.0, 100.0, 95.0], 5 * ticks_per_second)
+  :wisps      => Ridge([95.0, 80.0, 105.0, 85.0, 100.0], 14 * ticks_per_second)
+  :gale       => Ridge([85.0, 100.0, 90.0, 105.0, 90.0, 100.0], 8 * ticks_per_second)
 }
 
 // The sun clears the dune after this many ticks.
@@ -58,6 +58,6 @@ pub fn Morning.goal_after(self, drunk: Int) -> Int {
 
 claim every morning: Morning { 0 < morning.thirst < morning.plenty < morning.feast }
 
-expect [399, 400, 799, 800, 1099, 1100].map(n => Morning.first_fog.stars(n)) == [0, 1, 1, 2, 2, 3]
-expect [399, 400, 800, 2000].map(n => Morning.first_fog.goal_after(n)) == [400, 800, 1100, 1100]
+expect [399, 400, 849, 850, 1099, 1100].map(n => Morning.first_fog.stars(n)) == [0, 1, 1, 2, 2, 3]
+expect [399, 400, 850, 2000].map(n => Morning.first_fog.goal_after(n)) == [400, 850, 1100, 1100]
 expect Morning.first_fog.next() == :sea_wind and Morning.gale.next() is none

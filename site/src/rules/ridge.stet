@@ -5,8 +5,10 @@ import ./curves { hump, mix, ramp }
 const crest_spacing = 760.0
 pub const crust_reach = 120.0
 const crust_thickness = 24.0
-const crater_depth = 36.0
 const collapse_ticks = 14
+
+// A crest loses this share of its height when its crust breaks.
+const slump = 0.5
 
 // The beetle's feet reach this far to each side of it.
 const stance = 45.0
@@ -32,8 +34,7 @@ fn Crest.collapse(self) -> F64 { F64(@falling) / F64(collapse_ticks) }
 fn Crest.bears(self, x: F64) -> Bool { not @is_broken() and (x - @center).abs() < crust_reach }
 
 fn Crest.sand_height(self, x: F64) -> F64 {
-  crater = crater_depth * @collapse() * hump(x, @center, 190.0)
-  @height * hump(x, @center, crest_spacing / 2.0) - crater
+  @height * (1.0 - slump * @collapse()) * hump(x, @center, crest_spacing / 2.0)
 }
 
 fn Crest.crust_height(self, x: F64) -> F64 {
@@ -67,7 +68,7 @@ pub fn Ridge.downhill(self, x: F64) -> F64 {
   (@height(x - stance) - @height(x + stance)).atan2(2.0 * stance).to_degrees()
 }
 
-// The share of the fog and the wind that reaches this place. Hollows are sheltered from both.
+// How open this place is to the weather, from 0.3 in a hollow to 1 on a high crest.
 pub fn Ridge.exposure(self, x: F64) -> F64 { mix(0.3, 1.0, min(@height(x) / 125.0, 1.0)) }
 
 // The crest whose unbroken crust is at this place.

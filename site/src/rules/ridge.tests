@@ -24,12 +24,12 @@ test "the far side of a crest tips the beetle toward its head" {
   expect two_crests().downhill(560.0) > 15.0 and two_crests().downhill(200.0) < -15.0
 }
 
-test "a crust breaks once, and leaves a crater in that crest alone" {
+test "a crust breaks once, and that crest alone slumps" {
   var ridge = two_crests()
   expect count_breaks(edit ridge, 380.0, 99) == 0
   expect count_breaks(edit ridge, 380.0, 1) == 1
   expect count_breaks(edit ridge, 380.0, 500) == 0
-  expect ridge.height(380.0) == 65.0 and ridge.height(1140.0) == 84.0
+  expect ridge.height(380.0) == 50.5 and ridge.height(1140.0) == 84.0
 }
 
 test "a crust neither wears nor mends while the beetle is off it" {
