@@ -66,3 +66,45 @@ test "staying on one crest, or just past its crust, never earns a second star" (
 test "a sheltered hollow never gives enough to drink" (morning: Morning) {
   expect play_out(morning, 10, timid).outcome() == :sunstruck
 }
+
+const walk_flat = Input { walk: :forward, lift: :lower }
+
+fn play_while(edit game: Game, input: Input, goes_on: fn(Game) -> Bool) {
+  while game.outcome() is none and goes_on(game) { _ = game.advance(input) }
+}
+
+fn drink_while(edit game: Game, goes_on: fn(Game) -> Bool) {
+  while game.outcome() is none and goes_on(game) {
+    _ = game.advance(Input { lift: lift_for_wind(game) })
+  }
+}
+
+// Walks flat to the burrow, and returns the stars that the water would earn there.
+fn stars_at_home(edit game: Game) -> Int {
+  play_while(edit game, walk_flat, now => not now.is_at_burrow())
+  game.morning.stars(game.shell.drunk)
+}
+
+test "standing just past one crust earns one star at most" {
+  (morning, walking_ticks, seconds_left) = each(
+    (Morning.gale, 996, 12),
+    (Morning.sea_wind, 456, 12),
+    (Morning.thin_crust, 726, 16),
+    (Morning.first_fog, 456, 8),
+  )
+  var game = Game(morning)
+  play_while(edit game, walk_flat, now => now.tick < walking_ticks)
+  drink_while(edit game, now => now.seconds_left() > seconds_left)
+  expect stars_at_home(edit game) <= 1
+}
+
+test "drinking on a top and then just past its crust earns one star at most" (morning: Morning) {
+  for i, crest in morning.ridge().crests {
+    var game = Game(morning)
+    play_while(edit game, walk_flat, now => now.beetle.x < crest.center)
+    drink_while(edit game, now => now.ridge.crests[i].ticks_left() > 75)
+    play_while(edit game, walk_flat, now => now.beetle.x < crest.center + 120.0)
+    drink_while(edit game, now => not is_time_to_leave(now))
+    expect stars_at_home(edit game) <= 1
+  }
+}
