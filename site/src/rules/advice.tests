@@ -1,3 +1,4 @@
+import random
 import ./morning { Morning }
 
 // Plays to the end, and looks at the game only once in so many ticks.
@@ -106,5 +107,66 @@ test "drinking on a top and then just past its crust earns one star at most" (mo
     play_while(edit game, walk_flat, now => now.beetle.x < crest.center + 120.0)
     drink_while(edit game, now => not is_time_to_leave(now))
     expect stars_at_home(edit game) <= 1
+  }
+}
+
+// For so many ticks the beetle makes for a place, which is measured from the hollow before its
+// crest. It lets its wobble build up to this percentage before it ducks.
+data Shuffle { place: Int, ticks: Int, daring: Int }
+
+// Walks flat to a crest, repeats the shuffles on it until it has to leave, and walks flat home.
+fn stars_for_staying(morning: Morning, crest: Int, shuffles: [Shuffle]) -> Int {
+  hollow = 760.0 * F64(crest)
+  var game = Game(morning), turn = 0
+  play_while(edit game, walk_flat, now => now.beetle.x < hollow + F64(shuffles[0].place))
+  while can_stay(game) {
+    shuffle = shuffles[turn % shuffles.size]
+    place = hollow + F64(shuffle.place)
+    for _ in 0..shuffle.ticks {
+      if can_stay(game) { _ = game.advance(shuffle_to(game, place, shuffle.daring)) }
+    }
+
+    turn += 1
+  }
+
+  stars_at_home(edit game)
+}
+
+fn can_stay(game: Game) -> Bool {
+  ticks_to_home = (game.ridge.length() - game.beetle.x) / flat_pace
+  game.outcome() is none and F64(game.ticks_left()) > ticks_to_home + 30.0
+}
+
+fn shuffle_to(game: Game, place: F64, daring: Int) -> Input {
+  gap = place - game.beetle.x
+  is_daring = 100.0 * game.beetle.unsteadiness() < F64(daring)
+  Input {
+    walk: if gap > 10.0 { :forward } else if gap < -10.0 { :back } else { :stay },
+    lift: if is_daring { :raise } else { lift_for_wind(game) },
+  }
+}
+
+test "standing anywhere on any crest earns one star at most" (morning: Morning) {
+  set_time_limit(120s)
+  for crest in 0..morning.ridge().crests.size {
+    for place in 30..760 by 60 {
+      for daring in [0, 50] {
+        expect stars_for_staying(morning, crest, [Shuffle { place, ticks: 60, daring }]) <= 1
+      }
+    }
+  }
+}
+
+test "shuffling about on any crest earns one star at most" (morning: Morning, seed: Int) {
+  set_time_limit(120s)
+  var rng = random.new(seed)
+  shuffles = List.filled_by(3, _ => Shuffle {
+    place: rng.between(10, 750),
+    ticks: rng.between(30, 2400),
+    daring: rng.below(90),
+  })
+
+  for crest in 0..morning.ridge().crests.size {
+    expect stars_for_staying(morning, crest, shuffles) <= 1
   }
 }
