@@ -19,6 +19,8 @@ It's written in Stet, whose pages are experimental. It has only been tried in Ch
 
 The pads on the screen work with fingers or a mouse. Crests get the most fog and wind, and their crusts crack under you. Gusts show as blown sand, and an arc over the beetle fills as it wobbles. Facing downhill steepens the shell, so smaller beads roll. A morning has the same weather every time.
 
+Each crest, from the hollow before it to the hollow after it, has only so much water to give: 700 units on First fog, 550 on Sea wind, 450 on Thin crust, 400 on Wisps and 250 on Gale. Every unit caught there counts, even if it's spilled later. The fog clears over the crest as its last 40 units go, and doesn't come back that morning.
+
 ## The rules
 
 These are proved, of the code in site/src/rules:
@@ -31,6 +33,7 @@ These are proved, of the code in site/src/rules:
 - A steeper stance meets more of the same fog or wind. That this becomes more water and more wobble is only tested.
 - No wind topples a beetle that's tilted by 15° or less.
 - A morning is won exactly when the beetle has drunk enough and is at its burrow before sunrise. It's lost at sunrise, and the game doesn't change once it's over.
+- A beetle that catches fewer than 150 units on all the crests but one earns one star at most, however it plays. That a unit is counted against the crest underfoot, and that walking flat over the whole ridge catches fewer than 150, are only tested.
 - Adding a game to the records never lowers one, and only a win sets one. Keeping them in the browser is only tested.
 
 These are only tested:
@@ -38,7 +41,7 @@ These are only tested:
 - Which drops touch, that those always merge, and that a rolling drop reaches the mouth.
 - That nothing is spilled without a stumble.
 - The ridge, the crusts, the weather and the walking.
-- That following the advice wins every morning, that three stars can be won on each, that staying on one crest earns one star at most, and that hiding by the burrow loses.
+- That following the advice wins every morning, that three stars can be won on each, and that hiding by the burrow loses.
 - The controls, the menus, and the figures that the page shows. The tests also read some pixels of the beetle, the beads, the fog, a crust and the sun. The rest of the drawing was checked by eye. The sounds run in the tests, but nobody has listened to them.
 
 ## The code

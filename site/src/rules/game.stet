@@ -30,6 +30,18 @@ pub type Game {
   dryness: Int = 0,
   rng: random.Rng,
 }
+  // Every unit that's caught comes from a crest, and none gives more than the morning allows.
+  claim @shell.caught == @ridge.crests.sum(crest => crest.given)
+  claim every crest in @ridge.crests { crest.water == @morning.crest_water() }
+
+// Walking flat over the whole ridge catches less than this, even in the thickest fog.
+const passing_units = 150
+
+pub proof fn one_crest_earns_one_star(game: Game) {
+  claim every crest in game.ridge.crests {
+    if game.shell.caught - crest.given < passing_units { game.morning.stars(game.shell.drunk) <= 1 }
+  }
+}
 
 pub fn Game.new(morning: Morning) -> Game {
   Game {
@@ -65,8 +77,11 @@ pub fn Game.outcome(self) -> Outcome? {
   if @is_quenched() and @is_at_burrow() { :home } else { none }
 }
 
+// The fog over this place, from 0 to 1, before any shelter.
+pub fn Game.fog_over(self, x: F64) -> F64 { @weather.fog(x) * @ridge.dampness(x) }
+
 // Shelter takes away more of the fog than of the wind, so that no safe spot is also a rich one.
-pub fn Game.fog(self) -> Percent { @felt(@weather.fog(@beetle.x) * @ridge.exposure(@beetle.x)) }
+pub fn Game.fog(self) -> Percent { @felt(@fog_over(@beetle.x) * @ridge.exposure(@beetle.x)) }
 
 pub fn Game.wind(self) -> Percent { @felt(@weather.wind(@beetle.x)) }
 
@@ -107,6 +122,7 @@ fn Game.catch_fog(edit self) {
   @mist += intercepted(@beetle.tilt, @fog())
   if @mist < mist_per_unit { return }
   @mist -= mist_per_unit
+  if not @ridge.give_water(@beetle.x) { return }
   if @rng.chance(0.85) {
     // The lesser of two draws favors the rear, which stands highest in the fog.
     @shell.collect(bumps[min(@rng.below(bumps.size), @rng.below(bumps.size))], :bump)

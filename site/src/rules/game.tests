@@ -76,3 +76,16 @@ test "however it's played, nothing is spilled without a stumble" (
   for input in moves { _ = play(edit game, input, 1.0) }
   expect game.stumbles > 0 or game.shell.spilled == 0
 }
+
+test "a flat walk over the whole ridge catches little, even in the thickest fog" (
+  morning: Morning,
+) {
+  ridge = morning.ridge()
+  var beetle = Beetle(), mist = 0
+  while beetle.x < ridge.length() {
+    beetle.advance(walk, ridge.length())
+    mist += intercepted(beetle.tilt, to_percent(ridge.exposure(beetle.x).powi(2)))
+  }
+
+  expect mist.ceil_div(mist_per_unit) < passing_units
+}

@@ -29,12 +29,21 @@ table Morning.climate(self) -> Climate {
   :gale       => Climate { haze: 0.3, bank_gap: 1400.0, breeze: 0.44, gust_gap: 2000.0, gust_strength: 0.7 }
 }
 
+// The most that can be caught on any one crest.
+pub table Morning.crest_water(self) -> Int {
+  :first_fog  => 700
+  :sea_wind   => 550
+  :thin_crust => 450
+  :wisps      => 400
+  :gale       => 250
+}
+
 pub table Morning.ridge(self) -> Ridge {
-  :first_fog  => Ridge([95.0, 105.0, 100.0], 14 * ticks_per_second)
-  :sea_wind   => Ridge([90.0, 105.0, 85.0, 100.0], 11 * ticks_per_second)
-  :thin_crust => Ridge([95.0, 85.0, 105.0, 90.0, 100.0, 95.0], 5 * ticks_per_second)
-  :wisps      => Ridge([95.0, 80.0, 105.0, 85.0, 100.0], 14 * ticks_per_second)
-  :gale       => Ridge([85.0, 100.0, 90.0, 105.0, 90.0, 100.0], 8 * ticks_per_second)
+  :first_fog  => Ridge([95.0, 105.0, 100.0], 14 * ticks_per_second, @crest_water())
+  :sea_wind   => Ridge([90.0, 105.0, 85.0, 100.0], 11 * ticks_per_second, @crest_water())
+  :thin_crust => Ridge([95.0, 85.0, 105.0, 90.0, 100.0, 95.0], 5 * ticks_per_second, @crest_water())
+  :wisps      => Ridge([95.0, 80.0, 105.0, 85.0, 100.0], 14 * ticks_per_second, @crest_water())
+  :gale       => Ridge([85.0, 100.0, 90.0, 105.0, 90.0, 100.0], 8 * ticks_per_second, @crest_water())
 }
 
 // The sun clears the dune after this many ticks.

@@ -1,5 +1,6 @@
-// The ridge is a row of crests, each capped by a crust that crumbles under the beetle. Lengths are
-// in tenths of a millimeter, and the beetle is about 150 long.
+// The ridge is a row of crests. Each is capped by a crust that crumbles under the beetle, and has
+// only so much water to give. Lengths are in tenths of a millimeter, and the beetle is about 150
+// long.
 import ./curves { hump, mix, ramp }
 
 const crest_spacing = 760.0
@@ -13,6 +14,12 @@ const slump = 0.5
 // The beetle's feet reach this far to each side of it.
 const stance = 45.0
 
+// The fog over a crest clears as these last units of its water are caught.
+const dregs = 40
+
+// That clearing fades out this far beyond the crest's hollows.
+const clearing_margin = 120.0
+
 pub type Crest {
   pub readonly center: F64,
   height: F64,
@@ -20,7 +27,13 @@ pub type Crest {
   strength: Int,
   wear: Int = 0,
   falling: Int = 0,
+  // These count the units that can be caught here in a morning, and those that have been.
+  pub readonly water: Int,
+  pub readonly given: Int = 0,
 }
+  claim 0 <= @given <= @water
+
+pub fn Crest.water_left(self) -> Int { @water - @given }
 
 pub fn Crest.is_broken(self) -> Bool { @wear >= @strength }
 
@@ -33,6 +46,15 @@ fn Crest.collapse(self) -> F64 { F64(@falling) / F64(collapse_ticks) }
 
 fn Crest.bears(self, x: F64) -> Bool { not @is_broken() and (x - @center).abs() < crust_reach }
 
+// A crest runs from the hollow before it to the hollow after it.
+fn Crest.spans(self, x: F64) -> Bool { (x - @center).abs() <= crest_spacing / 2.0 }
+
+fn Crest.clearing(self, x: F64) -> F64 {
+  edge = crest_spacing / 2.0
+  ramp(F64(@water_left()), F64(dregs), 0.0)
+    * ramp((x - @center).abs(), edge + clearing_margin, edge)
+}
+
 fn Crest.sand_height(self, x: F64) -> F64 {
   @height * (1.0 - slump * @collapse()) * hump(x, @center, crest_spacing / 2.0)
 }
@@ -43,12 +65,13 @@ fn Crest.crust_height(self, x: F64) -> F64 {
 
 pub type Ridge { pub readonly crests: List<Crest> }
 
-pub fn Ridge.new(heights: [F64], crust_ticks: Int) -> Ridge {
-  require crust_ticks > 0
+pub fn Ridge.new(heights: [F64], crust_ticks: Int, water: Int) -> Ridge {
+  require crust_ticks > 0 and water > 0
 
   var crests = List<Crest>()
   for i, height in heights {
-    crests.push(Crest { center: crest_spacing * (F64(i) + 0.5), height, strength: crust_ticks })
+    center = crest_spacing * (F64(i) + 0.5)
+    crests.push(Crest { center, height, strength: crust_ticks, water })
   }
 
   Ridge { crests }
@@ -70,6 +93,19 @@ pub fn Ridge.downhill(self, x: F64) -> F64 {
 
 // How open this place is to the weather, from 0.3 in a hollow to 1 on a high crest.
 pub fn Ridge.exposure(self, x: F64) -> F64 { mix(0.3, 1.0, min(@height(x) / 125.0, 1.0)) }
+
+// The share of the fog that still settles at this place, which is 0 all over a crest that has
+// given all its water.
+pub fn Ridge.dampness(self, x: F64) -> F64 {
+  max(1.0 - @crests.sum(crest => crest.clearing(x)), 0.0)
+}
+
+// Takes a unit from the crest at this place, and returns false if it has none left.
+pub fn Ridge.give_water(edit self, x: F64) -> Bool {
+  index = @crests.find_where(crest => crest.spans(x) and crest.water_left() > 0) else return false
+  @crests[index].given += 1
+  true
+}
 
 // The crest whose unbroken crust is at this place.
 pub fn Ridge.crust_at(self, x: F64) -> Crest? { @crests.first_where(crest => crest.bears(x)) }
