@@ -19,7 +19,7 @@ It's written in Stet, whose pages are experimental. It has only been tried in Ch
 
 The pads on the screen work with fingers or a mouse. Crests get the most fog and wind, and their crusts crack under you. Gusts show as blown sand, and an arc over the beetle fills as it wobbles. Facing downhill steepens the shell, so smaller beads roll. A morning has the same weather every time.
 
-Each crest, from the hollow before it to the hollow after it, has only so much water to give: 700 units on First fog, 550 on Sea wind, 450 on Thin crust, 400 on Wisps and 250 on Gale. Every unit caught there counts, even if it's spilled later. The fog clears over the crest as its last 40 units go, and doesn't come back that morning.
+Each crest, from the hollow before it to the hollow after it, has only so much water to give: 700 units on First fog, 550 on Sea wind, 450 on Thin crust, 400 on Wisps and 250 on Gale. Every unit caught there counts, even if it's spilled later. The crest's sand pales from the top down as it dries. The fog over it clears as the last 40 units go, and doesn't come back that morning.
 
 ## The rules
 
@@ -42,7 +42,7 @@ These are only tested:
 - That nothing is spilled without a stumble.
 - The ridge, the crusts, the weather and the walking.
 - That following the advice wins every morning, that three stars can be won on each, and that hiding by the burrow loses.
-- The controls, the menus, and the figures that the page shows. The tests also read some pixels of the beetle, the beads, the fog, a crust and the sun. The rest of the drawing was checked by eye. The sounds run in the tests, but nobody has listened to them.
+- The controls, the menus, and the figures that the page shows. The tests also read some pixels of the beetle, the beads, the fog, a crust, a dry crest and the sun. The rest of the drawing was checked by eye. The sounds run in the tests, but nobody has listened to them.
 
 ## The code
 

@@ -54,3 +54,29 @@ test "a crust that has crumbled leaves open air" {
   air = pixel(tab, 456.0, 525.0)
   expect crust.r > crust.b + 30 and air.r < air.b + 30
 }
+
+test "a crest that's drunk dry turns pale and loses its fog, and the next one doesn't" {
+  set_time_limit(120s)
+  tab = open_game()
+  crouched = crest_colors(tab, "down")
+  tab.click("Pause")
+  tab.click("Start over")
+  drained = crest_colors(tab, "up")
+  expect drained.sand.b > crouched.sand.b + 80 and drained.next_sand == crouched.next_sand
+  expect drained.air.b < crouched.air.b - 15 and drained.next_air == crouched.next_air
+}
+
+data CrestColors { sand: TestColor, air: TestColor, next_sand: TestColor, next_air: TestColor }
+
+// Stands past the first crust with this key held, until a late bank of fog is passing.
+fn crest_colors(tab: BrowserTab, key: Str) -> CrestColors {
+  hold(tab, "right", 3s)
+  hold(tab, key, 750ms)
+  wait(50s)
+  CrestColors {
+    sand: pixel(tab, 100.0, 640.0),
+    air: pixel(tab, 60.0, 420.0),
+    next_sand: pixel(tab, 860.0, 640.0),
+    next_air: pixel(tab, 860.0, 420.0),
+  }
+}

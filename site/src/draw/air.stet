@@ -31,7 +31,7 @@ fn draw_wisps(pen: Pen, camera: Camera, game: Game, spacing: F64, opacity: F64) 
     swell = 12.0 * (F64(game.tick) * 0.012 + F64(i)).sin()
     center = Vector(x, swell - 95.0 - 170.0 * (F64(i) * 0.618).floor_mod(1.0))
     radii = Vector(170.0 + 100.0 * scatter(i, 2), 50.0 + 45.0 * scatter(i, 3))
-    glow(pen, center, radii, fog_color.at(game.dawn()), opacity * game.weather.fog(x).pow(1.5))
+    glow(pen, center, radii, fog_color.at(game.dawn()), opacity * game.fog_over(x).pow(1.5))
   }
 }
 
@@ -47,7 +47,7 @@ fn draw_dust(pen: Pen, camera: Camera, game: Game) {
 
 fn draw_motes(pen: Pen, camera: Camera, game: Game) {
   for (i, x) in camera.repeats(7.0, shift: -1.6 * fog_speed * F64(game.tick)) {
-    opacity = ramp(game.weather.fog(x) - scatter(i, 4), 0.0, 0.25)
+    opacity = ramp(game.fog_over(x) - scatter(i, 4), 0.0, 0.25)
     y = 7.0 * (x / 70.0 + F64(i)).sin() - 70.0 - 270.0 * scatter(i, 5)
     pen.fill_style = Color(0xffffff).css(0.6 * opacity)
     fill_circle(pen, Vector(x, y), 0.7 + 1.2 * scatter(i, 6))

@@ -1,9 +1,9 @@
 // The ridge, with its crusts and the burrow.
 import browser
 import math { pi }
-import ../rules/curves { mix, ramp }
+import ../rules/curves { hump, mix, ramp }
 import ../rules/game { Game }
-import ../rules/ridge { Crest, Ridge, crust_reach }
+import ../rules/ridge { Crest, Ridge, crest_spacing, crust_reach }
 import ../rules/vector { Vector }
 import ./camera { Camera }
 import ./color { Color, Tint }
@@ -11,6 +11,7 @@ import ./pen { Pen, fill_oval, fill_polygon, glow, scatter, set_fade, set_stroke
 
 pub const crust_color = Tint(0xc9a08e, 0xe9b78f, 0xffdca4)
 const sand = Tint(0x9a5f56, 0xc9744c, 0xf29a4a)
+const dry_sand = Tint(0xd8cbc8, 0xf0dfc8, 0xfff3d6)
 const deep_sand = Tint(0x35223a, 0x532c38, 0x8a3f2c)
 const door_radii = Vector(66.0, 91.0)
 
@@ -22,6 +23,10 @@ pub fn draw(pen: Pen, camera: Camera, game: Game) {
   draw_burrow(pen, game)
   set_fade(pen, -120.0, sand.at(dawn).css(), camera.bottom(), deep_sand.at(dawn).css())
   fill_polygon(pen, skyline + [camera.point(1.1, 1.0), camera.point(-0.1, 1.0)])
+  for crest in game.ridge.crests {
+    if crest.given > 0 { draw_dry_sand(pen, game, crest) }
+  }
+
   set_stroke(pen, crust_color.at(dawn).css(0.6), 2.0)
   stroke_line(pen, skyline)
   draw_ripples(pen, camera, game)
@@ -29,6 +34,19 @@ pub fn draw(pen: Pen, camera: Camera, game: Game) {
   for crest in game.ridge.crests {
     if not crest.is_broken() { draw_crust(pen, game, crest) }
   }
+}
+
+// A crest pales from the top down, which shows how much of its water has gone.
+fn draw_dry_sand(pen: Pen, game: Game, crest: Crest) {
+  xs = List.filled_by(39, i => crest.center + crest_spacing * F64(i - 19) / 38.0)
+  top = xs.map(x => Vector(x, -game.ridge.sand_height(x)))
+  underside = top.map(point => {
+    bed = 70.0 * hump(point.x, crest.center, crest_spacing / 2.0).sqrt()
+    Vector(point.x, mix(point.y, bed, crest.dryness()))
+  })
+
+  pen.fill_style = dry_sand.at(game.dawn()).css(0.2 + 0.6 * crest.dryness())
+  fill_polygon(pen, top + underside.reversed())
 }
 
 fn draw_ripples(pen: Pen, camera: Camera, game: Game) {

@@ -3,7 +3,7 @@
 // long.
 import ./curves { hump, mix, ramp }
 
-const crest_spacing = 760.0
+pub const crest_spacing = 760.0
 pub const crust_reach = 120.0
 const crust_thickness = 24.0
 const collapse_ticks = 14
@@ -34,6 +34,9 @@ pub type Crest {
   claim 0 <= @given <= @water
 
 pub fn Crest.water_left(self) -> Int { @water - @given }
+
+// This goes from 0 for a crest with all its water to 1 for one with none.
+pub fn Crest.dryness(self) -> F64 { F64(@given) / F64(@water) }
 
 pub fn Crest.is_broken(self) -> Bool { @wear >= @strength }
 
