@@ -170,3 +170,32 @@ test "shuffling about on any crest earns one star at most" (morning: Morning, se
     expect stars_for_staying(morning, crest, shuffles) <= 1
   }
 }
+
+// Follows the advice to the end of a game that has been begun.
+fn finish(edit game: Game, every_ticks: Int) {
+  while game.outcome() is none {
+    input = follow_advice(game)
+    for _ in 0..every_ticks { _ = game.advance(input) }
+  }
+}
+
+fn says_left(game: Game) -> Bool {
+  advise(game).text.contains("Walk left") and follow_advice(game).walk == :back
+}
+
+test "a step back from the burrow on First fog doesn't change the advice, and following it wins" {
+  var game = Game(:first_fog)
+  play_while(edit game, walk_flat, now => now.tick < 900)
+  play_while(edit game, Input { walk: :back }, now => now.tick < 915)
+  expect says_left(game)
+  finish(edit game, each(1, 10, 25))
+  expect game.outcome() == :home
+}
+
+test "following the advice from the burrow wins Sea wind with 51 seconds left" {
+  var game = Game(:sea_wind)
+  play_while(edit game, walk_flat, now => now.tick < 1140)
+  expect game.is_at_burrow() and game.seconds_left() == 51
+  finish(edit game, each(1, 10, 25))
+  expect game.outcome() == :home
+}
