@@ -1,4 +1,5 @@
 import random
+import ./beetle { Walk }
 import ./morning { Morning }
 
 // Plays to the end, and looks at the game only once in so many ticks.
@@ -198,4 +199,88 @@ test "following the advice from the burrow wins Sea wind with 51 seconds left" {
   expect game.is_at_burrow() and game.seconds_left() == 51
   finish(edit game, each(1, 10, 25))
   expect game.outcome() == :home
+}
+
+// The ticks between one look at the advice and the next.
+type Reaction = Int where 1 <= it <= 25
+
+test "hurrying to the burrow and then following the advice wins the first two mornings" (
+  ticks_at_door: u8,
+  every_ticks: Reaction,
+) {
+  for morning in [Morning.first_fog, :sea_wind] {
+    var game = Game(morning)
+    play_while(edit game, walk_flat, now => not now.is_at_burrow())
+    for _ in 0..Int(ticks_at_door) { _ = game.advance(walk_flat) }
+    finish(edit game, every_ticks)
+    expect game.outcome() == :home
+  }
+}
+
+// Drifts toward the burrow with no thought for the advice, and leaves the crests in any state.
+fn wander(morning: Morning, seed: Int) -> Game {
+  var game = Game(morning), rng = random.new(seed)
+  last_tick = rng.below(morning.ticks())
+  while game.tick < last_tick and game.outcome() is none {
+    input = Input {
+      walk: [Walk.forward, :forward, :forward, :forward, :stay, :back][rng.below(6)],
+      lift: [Lift.lower, :lower, :raise][rng.below(3)],
+    }
+
+    until = min(game.tick + rng.below(400), last_tick)
+    play_while(edit game, input, now => now.tick < until)
+  }
+
+  game
+}
+
+// Whether the beetle is thirsty and down past the last crest, with a good one behind it. The time
+// allows 8 seconds to drink and to spare, and 2 for a stumble on each crust in between.
+fn ought_to_go_back(game: Game) -> Bool {
+  (x, home) = (game.beetle.x, game.ridge.length())
+  not game.is_quenched() and x > home - 150.0 and game.ridge.crests.any(crest => {
+    seconds = 8 + 2 * game.ridge.crests.count(other => other.center > crest.center)
+    walk = (x - crest.center) + (home - crest.center)
+    crest.ticks_left() > 200
+      and crest.water_left() > 100
+      and F64(game.ticks_left() - 60 * seconds) > walk / flat_pace
+  })
+}
+
+// Whether the beetle is on a top, or on the high ground just past its crust.
+fn is_up(game: Game) -> Bool {
+  game.ridge.crests.any(crest => -120.0 < game.beetle.x - crest.center <= 220.0)
+}
+
+test "a thirsty beetle past the last crest is told to walk left until it's up on one" (seed: Int) {
+  set_time_limit(120s)
+  for morning in Morning.all {
+    var game = wander(morning, seed)
+    play_while(edit game, walk_flat, now => now.beetle.x < now.ridge.length() - 100.0)
+    if not ought_to_go_back(game) { continue }
+    while says_left(game) or advise(game) is :get_up | :duck {
+      _ = game.advance(follow_advice(game))
+      expect game.outcome() is none
+    }
+
+    expect is_up(game) and advise(game) is :rise | :hold | :linger
+  }
+}
+
+test "once it's been sent left and right, a beetle drinks before it's sent left again" (
+  seed: Int,
+  every_ticks: Reaction,
+) {
+  set_time_limit(120s)
+  for morning in Morning.all {
+    var game = wander(morning, seed), walks = List<Walk>()
+    while game.outcome() is none {
+      input = follow_advice(game)
+      if input.walk != :stay and walks.last() != input.walk { walks.push(input.walk) }
+      expect walks.count(walk => walk == :back) <= 1
+      for _ in 0..every_ticks {
+        if game.advance(input).any(event => event is :drank(_)) { walks.clear() }
+      }
+    }
+  }
 }
