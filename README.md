@@ -21,6 +21,8 @@ The pads on the screen work with fingers or a mouse. Crests get the most fog and
 
 Each crest, from the hollow before it to the hollow after it, has only so much water to give: 700 units on First fog, 550 on Sea wind, 450 on Thin crust, 400 on Wisps and 250 on Gale. Every unit caught there counts, even if it's spilled later. The crest's sand pales from the top down as it dries. The fog over it clears as the last 40 units go, and doesn't come back that morning.
 
+The advice leads to the next whole crust on the right. If there's none, it settles for the sand just past a worn crust, or for a broken crest. It passes over a crest that's nearly dry. A thirsty beetle that's beyond all of those is told to walk left until it's up on the nearest, if there's time to drink for 3 seconds and still be home with 4 to spare. It's led onto the top if that crust has 7 seconds left, and otherwise to the sand just past it, and a thirsty beetle is led away from a broken crest if there's time to go back to a whole one. The run for home is called nearly 2 seconds earlier for each worn crust on the way.
+
 ## The rules
 
 These are proved, of the code in site/src/rules:
@@ -42,6 +44,9 @@ These are only tested:
 - That nothing is spilled without a stumble.
 - The ridge, the crusts, the weather and the walking.
 - That following the advice wins every morning, that three stars can be won on each, and that hiding by the burrow loses.
+- That a player who hurries to the burrow and then follows the advice wins First fog and Sea wind, looking at it as seldom as every 0.4 seconds. On the other mornings that loses.
+- That a beetle that's sent left is kept to it until it's up on a crest, and that once it's been sent right again, it drinks before it's next sent left. The advice doesn't foresee fog, so a visit can pass without a drink.
+- That a saved best keeps its stars.
 - The controls, the menus, and the figures that the page shows. The tests also read some pixels of the beetle, the beads, the fog, a crust, a dry crest and the sun. The rest of the drawing was checked by eye. The sounds run in the tests, but nobody has listened to them.
 
 ## The code

@@ -37,3 +37,22 @@ test "the advice leads a new player to a drink, and through the first gust" {
   wait(2s)
   expect tab.has_text(css(".advice.urgent"), "A stumble!")
 }
+
+test "the advice leads a thirsty beetle from the burrow back up to a crest" {
+  set_time_limit(120s)
+  tab = open_game()
+  hold(tab, "right", 15s)
+  expect tab.texts(css(".advice.urgent"))
+    == ["You’re too thirsty to go in. Walk left, back up to a crest!"]
+  for _ in 0..7 {
+    hold(tab, "left", 250ms)
+    expect tab.texts(css(".advice"))
+      == ["Walk left, back up to a crest, where the fog is thickest."]
+  }
+
+  // It reaches the top just ahead of a gust.
+  hold(tab, "left", 250ms)
+  expect tab.has_text(css(".advice"), "Gust!")
+  wait(3s)
+  expect tab.has_text(css(".advice"), "Raise your rear")
+}

@@ -64,7 +64,7 @@ test "drinking enough and getting home wins a star, and leads to the next mornin
   ]
   expect tab.texts(css("dialog dd")) == tab.texts(css("aside dd"))
   tab.click("Next: Sea wind")
-  expect readings(tab) == ["0 / 500", "31 cm", "70 s"]
+  expect readings(tab) == ["0 / 300", "31 cm", "70 s"]
 }
 
 test "a thirsty beetle is kept out of the burrow until the sun catches it" {
@@ -103,6 +103,7 @@ test "a win is remembered after a reload, beside the other mornings' records" {
   expect tab.has_text(css(".forecast"), "Your best is {drunk}.")
   expect tab.name_of(css("[aria-pressed=true] .stars")) == "1 of 3 stars"
   tab.click(css("button", text: "Wisps"))
+  expect tab.has_text(css(".forecast"), "Your best is 560.")
   expect tab.name_of(css("[aria-pressed=true] .stars")) == "2 of 3 stars"
 }
 

@@ -1,5 +1,5 @@
 import random
-import ./beetle { Walk }
+import ./beetle { Walk, flat_pace }
 import ./morning { Morning }
 
 // Plays to the end, and looks at the game only once in so many ticks.
@@ -283,4 +283,55 @@ test "once it's been sent left and right, a beetle drinks before it's sent left 
       }
     }
   }
+}
+
+test "a beetle that's sent back isn't led onto a crust too thin to drink on" {
+  var game = Game(each(Morning.thin_crust, Morning.gale))
+  play_while(edit game, walk_flat, now => not now.is_at_burrow())
+  while game.shell.drunk == 0 {
+    expect follow_advice(game).walk != :forward and game.outcome() is none
+    _ = game.advance(follow_advice(game))
+  }
+}
+
+test "a thirsty beetle is led over a broken crest to a whole one" {
+  var game = Game(:first_fog)
+  play_while(edit game, walk_flat, now => now.beetle.x < 1900.0)
+  play_while(edit game, Input {}, now => now.stumbles == 0)
+  play_while(edit game, walk_flat, now => now.beetle.is_dazed())
+  play_while(edit game, Input { walk: :back }, now => says_left(now))
+  expect game.ridge.crust_at(game.beetle.x)?.center == 1140.0
+}
+
+test "a thirsty beetle isn't led on over a worn crust when there's a whole one behind" {
+  var game = Game(:first_fog)
+  play_while(edit game, walk_flat, now => now.beetle.x < 1800.0)
+  play_while(edit game, Input {}, now => now.ridge.crests[2].ticks_left() > 60)
+  play_while(edit game, Input { walk: :back }, now => now.beetle.x > 1700.0)
+  play_while(edit game, Input { walk: :back }, now => says_left(now))
+  expect game.ridge.crust_at(game.beetle.x)?.center == 1140.0
+}
+
+test "a beetle is only sent back while there's time to drink and come home" {
+  // It's 1.9 seconds each way, with 3 to drink and 4 to spare.
+  var game = Game(:first_fog)
+  play_while(edit game, walk_flat, now => now.seconds_left() > 11)
+  expect says_left(game)
+  play_while(edit game, walk_flat, now => now.seconds_left() > 10)
+  expect advise(game) == :shut_out
+}
+
+test "the run for home is called in time to stumble on every worn crust" {
+  var game = Game(:thin_crust)
+  for crest in 0..3 {
+    play_while(edit game, walk_flat, now => now.ridge.crust_at(now.beetle.x) is none)
+    play_while(edit game, Input {}, now => now.ridge.crests[crest].ticks_left() > 220)
+    play_while(edit game, walk_flat, now => now.ridge.crust_at(now.beetle.x) is not none)
+  }
+
+  play_while(edit game, Input { walk: :back }, now => now.beetle.x > 0.0)
+  expect not is_time_to_leave(game)
+  play_while(edit game, Input {}, now => not is_time_to_leave(now))
+  play_while(edit game, walk_flat, now => not now.is_at_burrow())
+  expect game.stumbles == 3 and game.outcome() is none
 }

@@ -7,7 +7,7 @@ pub const ticks_per_second = 60
 // The beetle has to drink its `thirst`. `plenty` and `feast` earn the second and third stars.
 pub table Morning | title: Str   | seconds: Int | thirst: Int | plenty: Int | feast: Int {
   first_fog       | "First fog"  | 60           | 400         | 850         | 1100
-  sea_wind        | "Sea wind"   | 70           | 500         | 700         | 900
+  sea_wind        | "Sea wind"   | 70           | 300         | 700         | 900
   thin_crust      | "Thin crust" | 70           | 450         | 600         | 680
   wisps           | "Wisps"      | 80           | 400         | 550         | 700
   gale            | "Gale"       | 80           | 350         | 430         | 500
@@ -70,3 +70,16 @@ claim every morning: Morning { 0 < morning.thirst < morning.plenty < morning.fea
 expect [399, 400, 849, 850, 1099, 1100].map(n => Morning.first_fog.stars(n)) == [0, 1, 1, 2, 2, 3]
 expect [399, 400, 850, 2000].map(n => Morning.first_fog.goal_after(n)) == [400, 850, 1100, 1100]
 expect Morning.first_fog.next() == :sea_wind and Morning.gale.next() is none
+
+test "a best that was saved under the first goals keeps its stars" {
+  first_goals = [
+    [400, 850, 1100],
+    [500, 700, 900],
+    [450, 600, 680],
+    [400, 550, 700],
+    [350, 430, 500],
+  ]
+  for i, goals in first_goals {
+    for below, goal in goals { expect Morning.all[i].stars(goal) > below }
+  }
+}

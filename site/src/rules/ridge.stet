@@ -15,7 +15,7 @@ const slump = 0.5
 const stance = 45.0
 
 // The fog over a crest clears as these last units of its water are caught.
-const dregs = 40
+pub const dregs = 40
 
 // That clearing fades out this far beyond the crest's hollows.
 const clearing_margin = 120.0
@@ -47,10 +47,10 @@ pub fn Crest.damage(self) -> F64 { F64(@wear) / F64(@strength) }
 
 fn Crest.collapse(self) -> F64 { F64(@falling) / F64(collapse_ticks) }
 
-fn Crest.bears(self, x: F64) -> Bool { not @is_broken() and (x - @center).abs() < crust_reach }
+pub fn Crest.bears(self, x: F64) -> Bool { not @is_broken() and (x - @center).abs() < crust_reach }
 
 // A crest runs from the hollow before it to the hollow after it.
-fn Crest.spans(self, x: F64) -> Bool { (x - @center).abs() <= crest_spacing / 2.0 }
+pub fn Crest.spans(self, x: F64) -> Bool { (x - @center).abs() <= crest_spacing / 2.0 }
 
 fn Crest.clearing(self, x: F64) -> F64 {
   edge = crest_spacing / 2.0
