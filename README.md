@@ -19,9 +19,9 @@ It's written in Stet, whose pages are experimental. It has only been tried in Ch
 
 The pads on the screen work with fingers or a mouse. Crests get the most fog and wind, and their crusts crack under you. Gusts show as blown sand, and an arc over the beetle fills as it wobbles. Facing downhill steepens the shell, so smaller beads roll. A morning has the same weather every time.
 
-Each crest, from the hollow before it to the hollow after it, has only so much water to give: 700 units on First fog, 550 on Sea wind, 450 on Thin crust, 400 on Wisps and 250 on Gale. Every unit caught there counts, even if it's spilled later. The crest's sand pales from the top down as it dries. The fog over it clears as the last 40 units go, and doesn't come back that morning.
+Each crest, from the hollow before it to the hollow after it, has only so much water to give: 700 units on First fog, 550 on Sea wind, 500 on Thin crust, 400 on Wisps and 250 on Gale. Every unit caught there counts, even if it's spilled later. The crest's sand pales from the top down as it dries. The fog over it clears as the last 40 units go, and doesn't come back that morning.
 
-The advice leads to the next whole crust on the right. If there's none, it settles for the sand just past a worn crust, or for a broken crest. It passes over a crest that's nearly dry. A thirsty beetle that's beyond all of those is told to walk left until it's up on the nearest, if there's time to drink for 3 seconds and still be home with 4 to spare. It's led onto the top if that crust has 7 seconds left, and otherwise to the sand just past it, and a thirsty beetle is led away from a broken crest if there's time to go back to a whole one. The run for home is called nearly 2 seconds earlier for each worn crust on the way.
+The advice leads to the next whole crust on the right. If there's none, it settles for the sand just past a worn crust, or for a broken crest. It says to leave a crest once fewer than 20 units are left there, and sends nobody to one with fewer than 80. A thirsty beetle that's beyond all of those is told to walk left until it's up on the nearest, if there's time to drink for 3 seconds and still be home with 4 to spare. It's led onto the top if that crust has 7 seconds left, and otherwise to the sand just past it, and a thirsty beetle is led away from a broken crest if there's time to go back to a whole one. The run for home is called nearly 2 seconds earlier for each worn crust on the way.
 
 ## The rules
 
@@ -35,7 +35,7 @@ These are proved, of the code in site/src/rules:
 - A steeper stance meets more of the same fog or wind. That this becomes more water and more wobble is only tested.
 - No wind topples a beetle that's tilted by 15° or less.
 - A morning is won exactly when the beetle has drunk enough and is at its burrow before sunrise. It's lost at sunrise, and the game doesn't change once it's over.
-- A beetle that catches fewer than 150 units on all the crests but one earns one star at most, however it plays. That a unit is counted against the crest underfoot, and that walking flat over the whole ridge catches fewer than 150, are only tested.
+- However it plays on one crest, a beetle earns one star at most if it catches fewer than 100 units on all the others together. That a unit is counted against the crest underfoot, and that walking flat over the whole ridge catches fewer than 100, are only tested.
 - Adding a game to the records never lowers one, and only a win sets one. Keeping them in the browser is only tested.
 
 These are only tested:

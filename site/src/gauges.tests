@@ -56,3 +56,10 @@ test "the advice leads a thirsty beetle from the burrow back up to a crest" {
   wait(3s)
   expect tab.has_text(css(".advice"), "Raise your rear")
 }
+
+test "the advice says to leave a crest that has run dry" {
+  set_time_limit(120s)
+  tab = open_game()
+  stand_on_first_crest(tab, 40s)
+  expect tab.texts(css(".advice.urgent")) == ["This crest has run dry. Walk right!"]
+}

@@ -1,7 +1,7 @@
 // What the page tells the player to do next, and a beetle that does just as it's told.
 import ./beetle { Input, Lift, footing, intercepted, max_tilt }
 import ./game { Game }
-import ./route { is_giving_way, is_time_to_leave, way_to_drink }
+import ./route { is_giving_way, is_on_dry_crest, is_time_to_leave, way_to_drink }
 
 // A gust is called this long before it's dangerous, which leaves time to read and to duck.
 const warning_ticks = 50
@@ -14,6 +14,8 @@ pub table Advice | text: Str                                        | is_urgent:
   shut_out       | "You’re too thirsty to go in. Drink what you can here!" | true
   duck           | "Gust! Keep your rear low until it passes."      | true
   move_on        | "The crust is giving way. Move on!"              | true
+  dry_go_on      | "This crest has run dry. Walk right!"            | true
+  dry_go_back    | "This crest has run dry. Walk left, back to a damp one!" | true
   climb          | "Walk right to the top of a crest, where the fog is thickest." | false
   go_back        | "Walk left, back up to a crest, where the fog is thickest." | false
   rise           | "Raise your rear into the fog."                  | false
@@ -32,13 +34,15 @@ pub fn advise(game: Game) -> Advice {
     return if way == :back { :thirsty } else { :shut_out }
   }
 
-  // On the way back there's no time to wait out a gust that can't hurt.
   if way == :back {
-    return if is_gust_near(game) and not is_low(game) { :duck } else { :go_back }
+    // There's no time to wait out a gust that can't hurt.
+    if is_gust_near(game) and not is_low(game) { return :duck }
+    return if is_on_dry_crest(game) { :dry_go_back } else { :go_back }
   }
 
   if game.ridge.crust_at(game.beetle.x) is some(crest) and is_giving_way(crest) { return :move_on }
   if is_gust_near(game) { return :duck }
+  if is_on_dry_crest(game) { return :dry_go_on }
   if way == :forward { return :climb }
   if game.is_quenched() { return :linger }
   if game.beetle.tilt < 35 { :rise } else { :hold }
@@ -55,8 +59,8 @@ fn is_low(game: Game) -> Bool { intercepted(game.beetle.tilt, 100) <= footing }
 // This plays the game behind the title screen.
 pub fn follow_advice(game: Game) -> Input {
   match advise(game) {
-    :run_home | :hurry | :move_on | :climb => Input { walk: :forward, lift: :lower }
-    :thirsty | :go_back => Input { walk: :back, lift: :lower }
+    :run_home | :hurry | :move_on | :dry_go_on | :climb => Input { walk: :forward, lift: :lower }
+    :thirsty | :dry_go_back | :go_back => Input { walk: :back, lift: :lower }
     :get_up | :duck => Input { lift: :lower }
     :shut_out | :rise | :hold | :linger => Input { lift: lift_for_wind(game) }
   }

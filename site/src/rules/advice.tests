@@ -312,6 +312,26 @@ test "a thirsty beetle isn't led on over a worn crust when there's a whole one b
   expect game.ridge.crust_at(game.beetle.x)?.center == 1140.0
 }
 
+test "a beetle that has drunk a crest dry is sent on, or back if it's the last" {
+  (crest, advice) = each((3, Advice.dry_go_on), (5, Advice.dry_go_back))
+  var game = Game(:gale)
+  play_while(edit game, walk_flat, now => now.beetle.x < now.ridge.crests[crest].center + 120.0)
+  drink_while(edit game, now => advise(now) != advice)
+  expect advise(game) == advice and 10 < game.ridge.crests[crest].water_left() < 20
+}
+
+test "the advice never keeps a beetle drinking on a crest that has run dry" (seed: Int) {
+  set_time_limit(120s)
+  for morning in Morning.all {
+    var game = wander(morning, seed)
+    drink_while(edit game, now => now.ridge.dampness(now.beetle.x) > 0.4)
+    while game.outcome() is none {
+      if advise(game) is :rise | :hold | :linger { expect game.ridge.dampness(game.beetle.x) > 0.4 }
+      _ = game.advance(follow_advice(game))
+    }
+  }
+}
+
 test "a beetle is only sent back while there's time to drink and come home" {
   // It's 1.9 seconds each way, with 3 to drink and 4 to spare.
   var game = Game(:first_fog)

@@ -35,7 +35,7 @@ pub type Game {
   claim every crest in @ridge.crests { crest.water == @morning.crest_water() }
 
 // Walking flat over the whole ridge catches less than this, even in the thickest fog.
-const passing_units = 150
+const passing_units = 100
 
 pub proof fn one_crest_earns_one_star(game: Game) {
   claim every crest in game.ridge.crests {

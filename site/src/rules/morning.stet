@@ -33,7 +33,7 @@ table Morning.climate(self) -> Climate {
 pub table Morning.crest_water(self) -> Int {
   :first_fog  => 700
   :sea_wind   => 550
-  :thin_crust => 450
+  :thin_crust => 500
   :wisps      => 400
   :gale       => 250
 }

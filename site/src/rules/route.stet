@@ -38,6 +38,10 @@ pub fn is_giving_way(crest: Crest) -> Bool {
   not crest.is_broken() and crest.ticks_left() < crust_to_stay
 }
 
+pub fn is_on_dry_crest(game: Game) -> Bool {
+  game.ridge.crests.any(crest => crest.spans(game.beetle.x) and crest.water_left() < water_to_stay)
+}
+
 pub fn is_time_to_leave(game: Game) -> Bool {
   not game.is_at_burrow() and ticks_to_linger(game, game.beetle.x) < 0.0
 }
