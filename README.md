@@ -21,7 +21,13 @@ The pads on the screen work with fingers or a mouse. Crests get the most fog and
 
 Each crest, from the hollow before it to the hollow after it, has only so much water to give: 700 units on First fog, 550 on Sea wind, 500 on Thin crust, 400 on Wisps and 250 on Gale. Every unit caught there counts, even if it's spilled later. The crest's sand pales from the top down as it dries. The fog over it clears as the last 40 units go, and doesn't come back that morning.
 
-The advice leads to the next whole crust on the right. If there's none, it settles for the sand just past a worn crust, or for a broken crest. It says to leave a crest once fewer than 20 units are left there, and sends nobody to one with fewer than 80. A thirsty beetle that's beyond all of those is told to walk left until it's up on the nearest, if there's time to drink for 3 seconds and still be home with 4 to spare. It's led onto the top if that crust has 7 seconds left, and otherwise to the sand just past it, and a thirsty beetle is led away from a broken crest if there's time to go back to a whole one. The run for home is called nearly 2 seconds earlier for each worn crust on the way.
+The advice picks where to stand:
+
+- It leads to the next whole crust on the right. If there's none, it settles for the sand just past a worn crust, or for a broken crest.
+- It says to leave a crest that has fewer than 20 units left, and sends nobody to one with fewer than 80.
+- A thirsty beetle that has passed all such places is told to walk left until it's up on the nearest, if there's time to drink for 3 seconds and be home with 4 to spare. It's led onto the top if the crust has 7 seconds left, and otherwise to the sand just past it. It's led away from a broken crest if there's time to go back to a whole one.
+- It doesn't foresee fog, so a visit can pass without a drink. Going back from the burrow is enough to save the first two mornings, but not the last three.
+- The run for home is called nearly 2 seconds earlier for each worn crust on the way.
 
 ## The rules
 
@@ -43,9 +49,9 @@ These are only tested:
 - Which drops touch, that those always merge, and that a rolling drop reaches the mouth.
 - That nothing is spilled without a stumble.
 - The ridge, the crusts, the weather and the walking.
-- That following the advice wins every morning, that three stars can be won on each, and that hiding by the burrow loses.
-- That a player who hurries to the burrow and then follows the advice wins First fog and Sea wind, looking at it as seldom as every 0.4 seconds. On the other mornings that loses.
-- That a beetle that's sent left is kept to it until it's up on a crest, and that once it's been sent right again, it drinks before it's next sent left. The advice doesn't foresee fog, so a visit can pass without a drink.
+- That following the advice wins every morning, that three stars can be won on each, that scripted players who stand or shuffle on one crest earn one star at most, and that hiding by the burrow loses.
+- That a player who hurries to the burrow and then follows the advice wins First fog and Sea wind, looking at it as seldom as every 0.4 seconds.
+- That a beetle that's sent left is kept to it until it's up on a crest, and that once it's been sent right again, it drinks before it's next sent left. That it's never told to go on drinking on a dry crest.
 - That a saved best keeps its stars.
 - The controls, the menus, and the figures that the page shows. The tests also read some pixels of the beetle, the beads, the fog, a crust, a dry crest and the sun. The rest of the drawing was checked by eye. The sounds run in the tests, but nobody has listened to them.
 

@@ -5,12 +5,15 @@ import ./morning { Morning }
 // Plays to the end, and looks at the game only once in so many ticks.
 fn play_out(morning: Morning, every_ticks: Int, player: fn(Game) -> Input) -> Game {
   var game = Game(morning)
+  finish(edit game, every_ticks, player)
+  game
+}
+
+fn finish(edit game: Game, every_ticks: Int, player: fn(Game) -> Input) {
   while game.outcome() is none {
     input = player(game)
     for _ in 0..every_ticks { _ = game.advance(input) }
   }
-
-  game
 }
 
 // An expert rides out each gust as steeply as it can, and drinks on the way between crests.
@@ -172,14 +175,6 @@ test "shuffling about on any crest earns one star at most" (morning: Morning, se
   }
 }
 
-// Follows the advice to the end of a game that has been begun.
-fn finish(edit game: Game, every_ticks: Int) {
-  while game.outcome() is none {
-    input = follow_advice(game)
-    for _ in 0..every_ticks { _ = game.advance(input) }
-  }
-}
-
 fn says_left(game: Game) -> Bool {
   advise(game).text.contains("Walk left") and follow_advice(game).walk == :back
 }
@@ -189,7 +184,7 @@ test "a step back from the burrow on First fog doesn't change the advice, and fo
   play_while(edit game, walk_flat, now => now.tick < 900)
   play_while(edit game, Input { walk: :back }, now => now.tick < 915)
   expect says_left(game)
-  finish(edit game, each(1, 10, 25))
+  finish(edit game, each(1, 10, 25), follow_advice)
   expect game.outcome() == :home
 }
 
@@ -197,7 +192,7 @@ test "following the advice from the burrow wins Sea wind with 51 seconds left" {
   var game = Game(:sea_wind)
   play_while(edit game, walk_flat, now => now.tick < 1140)
   expect game.is_at_burrow() and game.seconds_left() == 51
-  finish(edit game, each(1, 10, 25))
+  finish(edit game, each(1, 10, 25), follow_advice)
   expect game.outcome() == :home
 }
 
@@ -212,7 +207,7 @@ test "hurrying to the burrow and then following the advice wins the first two mo
     var game = Game(morning)
     play_while(edit game, walk_flat, now => not now.is_at_burrow())
     for _ in 0..Int(ticks_at_door) { _ = game.advance(walk_flat) }
-    finish(edit game, every_ticks)
+    finish(edit game, every_ticks, follow_advice)
     expect game.outcome() == :home
   }
 }
