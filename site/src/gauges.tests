@@ -61,5 +61,5 @@ test "the advice says to leave a crest that has run dry" {
   set_time_limit(120s)
   tab = open_game()
   stand_on_first_crest(tab, 40s)
-  expect tab.texts(css(".advice.urgent")) == ["This crest has run dry. Walk right!"]
+  expect tab.texts(css(".advice.urgent")) == ["This crest has run dry. Get low and walk right!"]
 }

@@ -1,29 +1,46 @@
-// What the page tells the player to do next, and a beetle that does just as it's told.
+// What the page tells the player to do next, and a beetle that plays by it.
 import ./beetle { Input, Lift, footing, intercepted, max_tilt }
 import ./game { Game }
 import ./route { is_giving_way, is_on_dry_crest, is_time_to_leave, way_to_drink }
+import ./weather { Percent }
 
 // A gust is called this long before it's dangerous, which leaves time to read and to duck.
 const warning_ticks = 50
 
-pub table Advice | text: Str                                        | is_urgent: Bool {
-  get_up         | "A stumble! The beads are shaken off course."    | true
+// A stance is good enough to hold if it's within this many degrees of the steepest steady one.
+const leeway = 5
+
+pub table Advice | text: Str                                         | is_urgent: Bool {
+  get_up         | "A stumble! The beads are shaken off course."     | true
   run_home       | "The sun is close. Get low and run for the burrow!" | true
   hurry          | "The sun is close, and you’re still thirsty. Drink as you go!" | true
   thirsty        | "You’re too thirsty to go in. Walk left, back up to a crest!" | true
   shut_out       | "You’re too thirsty to go in. Drink what you can here!" | true
-  duck           | "Gust! Keep your rear low until it passes."      | true
-  move_on        | "The crust is giving way. Move on!"              | true
-  dry_go_on      | "This crest has run dry. Walk right!"            | true
-  dry_go_back    | "This crest has run dry. Walk left, back to a damp one!" | true
+  duck           | "Gust! Keep your rear low until it passes."       | true
+  move_on        | "The crust is giving way. Get low and walk right!" | true
+  dry_go_on      | "This crest has run dry. Get low and walk right!" | true
+  dry_go_back    | "This crest has run dry. Get low and walk left, back to a damp one!" | true
   climb          | "Walk right to the top of a crest, where the fog is thickest." | false
   go_back        | "Walk left, back up to a crest, where the fog is thickest." | false
-  rise           | "Raise your rear into the fog."                  | false
-  hold           | "Hold it there. Heavy beads roll to your mouth." | false
+  rise           | "Raise your rear into the fog."                   | false
+  ease           | "Too steep for this wind. Lower your rear a little." | true
+  hold           | "Hold it there. Heavy beads roll to your mouth."  | false
   linger         | "That’s enough to live on. Head home, or stay for more stars." | false
 }
 
 pub fn advise(game: Game) -> Advice {
+  // A beetle isn't told to stop raising its rear while it could safely go over 5° steeper.
+  claim if result == :hold and game.beetle.tilt <= 54 {
+    intercepted(game.beetle.tilt + 6, game.wind()) > footing
+  }
+
+  // Nor is it told to stay as it is, or to go higher, while it wobbles or its crest has run dry.
+  claim if result is :rise | :hold | :linger {
+    intercepted(game.beetle.tilt, game.wind()) <= footing and every crest in game.ridge.crests {
+      if crest.spans(game.beetle.x) { crest.water - crest.given >= 20 }
+    }
+  }
+
   if game.beetle.is_dazed() { return :get_up }
   if is_time_to_leave(game) {
     return if game.is_quenched() { :run_home } else { :hurry }
@@ -44,8 +61,14 @@ pub fn advise(game: Game) -> Advice {
   if is_gust_near(game) { return :duck }
   if is_on_dry_crest(game) { return :dry_go_on }
   if way == :forward { return :climb }
+  steepest = steepest_steady(game.wind())
+  if game.beetle.tilt > steepest { return :ease }
   if game.is_quenched() { return :linger }
-  if game.beetle.tilt < 35 { :rise } else { :hold }
+  if game.beetle.tilt < steepest - leeway { :rise } else { :hold }
+}
+
+fn steepest_steady(wind: Percent) -> Int {
+  if wind == 0 { max_tilt } else { min(footing / wind - 10, max_tilt) }
 }
 
 // Whether the wind is about to be well beyond what a full headstand can take.
@@ -62,7 +85,7 @@ pub fn follow_advice(game: Game) -> Input {
     :run_home | :hurry | :move_on | :dry_go_on | :climb => Input { walk: :forward, lift: :lower }
     :thirsty | :dry_go_back | :go_back => Input { walk: :back, lift: :lower }
     :get_up | :duck => Input { lift: :lower }
-    :shut_out | :rise | :hold | :linger => Input { lift: lift_for_wind(game) }
+    :shut_out | :rise | :ease | :hold | :linger => Input { lift: lift_for_wind(game) }
   }
 }
 

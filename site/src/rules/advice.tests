@@ -16,6 +16,19 @@ fn finish(edit game: Game, every_ticks: Int, player: fn(Game) -> Input) {
   }
 }
 
+// This player sees nothing but the advice's words, and presses only the keys that they ask for.
+fn reader(game: Game) -> Input {
+  words = advise(game).text.lower_ascii()
+  var input = Input {}
+  if says(words, ["walk right", "run for the burrow", "as you go"]) { input.walk = :forward }
+  if says(words, ["walk left"]) { input.walk = :back }
+  if says(words, ["raise your rear", "drink what you can"]) { input.lift = :raise }
+  if says(words, ["get low", "rear low", "lower your rear"]) { input.lift = :lower }
+  input
+}
+
+fn says(words: Str, phrases: [Str]) -> Bool { phrases.any(phrase => words.contains(phrase)) }
+
 // An expert rides out each gust as steeply as it can, and drinks on the way between crests.
 fn expert(game: Game) -> Input {
   match advise(game) {
@@ -46,6 +59,22 @@ fn camper(game: Game, place: F64) -> Input {
 test "the advice gets a slow player home without a stumble" (morning: Morning) {
   game = play_out(morning, 25, follow_advice)
   expect game.outcome() == :home and game.stumbles == 0
+}
+
+test "doing only what the advice's words say wins every morning without a stumble" {
+  set_time_limit(120s)
+  game = play_out(Morning.all[each(0..Morning.all.size)], each(1..=25), reader)
+  expect game.outcome() == :home and game.stumbles == 0
+}
+
+test "a stance is too low, good to hold or too steep, according to the wind" {
+  // The beetle reaches the second top in a lull. The wind is 44%, which it can take up to 49°.
+  (tilt, advice) = each((43, Advice.rise), (44, Advice.hold), (49, Advice.hold), (50, Advice.ease))
+  var game = Game(:gale)
+  play_while(edit game, Input {}, now => now.tick < 75)
+  play_while(edit game, walk_flat, now => now.beetle.x < 1130.0)
+  play_while(edit game, Input { lift: :raise }, now => now.beetle.tilt < tilt)
+  expect game.wind() == 44 and advise(game) == advice
 }
 
 test "three stars can be won" (morning: Morning) {
@@ -176,7 +205,7 @@ test "shuffling about on any crest earns one star at most" (morning: Morning, se
 }
 
 fn says_left(game: Game) -> Bool {
-  advise(game).text.contains("Walk left") and follow_advice(game).walk == :back
+  reader(game).walk == :back and follow_advice(game).walk == :back
 }
 
 test "a step back from the burrow on First fog doesn't change the advice, and following it wins" {
@@ -207,8 +236,10 @@ test "hurrying to the burrow and then following the advice wins the first two mo
     var game = Game(morning)
     play_while(edit game, walk_flat, now => not now.is_at_burrow())
     for _ in 0..Int(ticks_at_door) { _ = game.advance(walk_flat) }
+    var read_game = copy game
     finish(edit game, every_ticks, follow_advice)
-    expect game.outcome() == :home
+    finish(edit read_game, every_ticks, reader)
+    expect game.outcome() == :home and read_game.outcome() == :home
   }
 }
 
@@ -321,7 +352,10 @@ test "the advice never keeps a beetle drinking on a crest that has run dry" (see
     var game = wander(morning, seed)
     drink_while(edit game, now => now.ridge.dampness(now.beetle.x) > 0.4)
     while game.outcome() is none {
-      if advise(game) is :rise | :hold | :linger { expect game.ridge.dampness(game.beetle.x) > 0.4 }
+      if advise(game) is :rise | :ease | :hold | :linger {
+        expect game.ridge.dampness(game.beetle.x) > 0.4
+      }
+
       _ = game.advance(follow_advice(game))
     }
   }
