@@ -36,11 +36,19 @@ pub fn smallest_to_roll(surface: Surface, slope: Int) -> Int? {
   if slope <= 0 { none } else { surface.grip / slope + 1 }
 }
 
+// How far the drop rolls toward the mouth in its next tick.
+pub spec fn Drop.next_roll(self, slope: Int) -> Int {
+  if @amount * slope <= @surface.grip { return 0 }
+  min(min(@speed + acceleration, 30 + 2 * slope), top_speed)
+}
+
 // Moves the drop by one tick.
 pub fn Drop.advance(edit self, slope: Int) {
   claim @is_rolling() == (@amount * slope > @surface.grip)
   claim if @is_rolling() { @spot.along > old @spot.along } else { @spot.along == old @spot.along }
+  claim @spot.along == old @spot.along + (old self).next_roll(slope)
   claim @spot.across == old @spot.across + old @skid
+  claim if old @skid == 0 { @skid == 0 }
   claim @amount == old @amount and @surface == old @surface
 
   @speed = if @overcomes_grip(slope) { min(@speed + acceleration, speed_limit(slope)) } else { 0 }
@@ -56,6 +64,10 @@ pub fn merge(a: Drop, b: Drop) -> Drop {
   claim result.amount == a.amount + b.amount
   claim result.is_rolling() == (a.is_rolling() or b.is_rolling())
 
+  // A merge makes up no grip, no motion and no shortcut to the mouth.
+  claim moves_like(result, a) or moves_like(result, b)
+  claim min(a.spot.along, b.spot.along) <= result.spot.along <= max(a.spot.along, b.spot.along)
+
   leader = if (a.speed, a.amount) >= (b.speed, b.amount) { a } else { b }
   spot = Spot {
     across: weighted_mean(a.spot.across, a.amount, b.spot.across, b.amount),
@@ -63,6 +75,10 @@ pub fn merge(a: Drop, b: Drop) -> Drop {
   }
 
   Drop { ..leader, amount: a.amount + b.amount, spot }
+}
+
+spec fn moves_like(drop: Drop, part: Drop) -> Bool {
+  drop.surface == part.surface and drop.speed == part.speed and drop.skid == part.skid
 }
 
 fn weighted_mean(a: Int, a_weight: Amount, b: Int, b_weight: Amount) -> Int {

@@ -1,6 +1,6 @@
 // All the water on the beetle's back, and the account of where the rest has gone.
 import ./drop { Drop, Surface, merge }
-import ./spot { Spot }
+import ./spot { Spot, mouth, rim }
 
 pub type Side = left | right
 
@@ -17,8 +17,28 @@ pub type Shell {
   claim @caught == total(@drops) + @drunk + @spilled + @evaporated
   claim @drunk >= 0 and @spilled >= 0 and @evaporated >= 0
   claim every drop in @drops { is_sound(drop, @slope) }
+  // Water is drunk or spilled only as the drops move, and `advance` says which.
+  claim every method except [advance] { @drunk == old @drunk and @spilled == old @spilled }
+  // Only a new bead adds to the drops that have either grip.
+  claim every method except [collect] {
+    count_on(@drops, :wax) <= count_on(old @drops, :wax)
+      and count_on(@drops, :bump) <= count_on(old @drops, :bump)
+  }
 
 spec fn total(drops: [Drop]) -> Int { drops.sum(drop => Int(drop.amount)) }
+
+spec fn count_on(drops: [Drop], surface: Surface) -> Int {
+  drops.count(drop => drop.surface == surface)
+}
+
+// The units that this drop loses over the rim in its next tick, and that it brings to the mouth.
+spec fn spill(drop: Drop) -> Int {
+  if -rim <= drop.spot.across + drop.skid <= rim { 0 } else { drop.amount }
+}
+
+spec fn sip(drop: Drop, slope: Int) -> Int {
+  if drop.spot.along + drop.next_roll(slope) >= mouth { drop.amount - spill(drop) } else { 0 }
+}
 
 // A drop stays within the rim, and rolls only while its size and the slope overcome its grip.
 spec fn is_sound(drop: Drop, slope: Int) -> Bool {
@@ -47,10 +67,14 @@ fn place(edit drops: List<Drop>, take drop: Drop, slope: Int) {
   proved require is_sound(drop, slope) and every other in drops { is_sound(other, slope) }
   claim every other in drops { is_sound(other, slope) }
   claim total(drops) == total(old drops) + old drop.amount
+  claim count_on(drops, :wax) <= count_on(old drops + [old drop], :wax)
+  claim count_on(drops, :bump) <= count_on(old drops + [old drop], :bump)
 
   loop {
     invariant total(drops) + drop.amount == total(old drops) + old drop.amount
     invariant is_sound(drop, slope) and every other in drops { is_sound(other, slope) }
+    invariant count_on(drops + [drop], :wax) <= count_on(old drops + [old drop], :wax)
+    invariant count_on(drops + [drop], :bump) <= count_on(old drops + [old drop], :bump)
 
     index = drops.find_where(other => other.touches(drop)) else break
     drop = merge(drops.swap_remove(index), drop)
@@ -65,6 +89,10 @@ pub fn Shell.advance(edit self, slope: Int) -> List<Drop> {
   claim @drunk >= old @drunk
   claim @spilled == old @spilled + total(result)
 
+  // What's drunk is just what reaches the mouth, and what's spilled is just what crosses the rim.
+  claim @drunk == old @drunk + (old @drops).sum(drop => sip(drop, slope))
+  claim @spilled == old @spilled + (old @drops).sum(drop => spill(drop))
+
   // A player loses nothing over the rim unless a drop was shaken.
   claim if every drop in old @drops { drop.skid == 0 } { result.is_empty() }
 
@@ -74,7 +102,10 @@ pub fn Shell.advance(edit self, slope: Int) -> List<Drop> {
     invariant total(@drops[..at]) == total(drops) + total(moved) + total(fallen) + sipped
     invariant every drop in drops { is_sound(drop, slope) }
     invariant every drop in moved { is_sound(drop, slope) }
-    invariant sipped >= 0
+    invariant sipped >= 0 and sipped == @drops[..at].sum(drop => sip(drop, slope))
+    invariant total(fallen) == @drops[..at].sum(drop => spill(drop))
+    invariant count_on(drops, :wax) + count_on(moved, :wax) <= count_on(@drops[..at], :wax)
+    invariant count_on(drops, :bump) + count_on(moved, :bump) <= count_on(@drops[..at], :bump)
     invariant if every drop in @drops { drop.skid == 0 } { fallen.is_empty() }
 
     var drop = before
@@ -90,9 +121,11 @@ pub fn Shell.advance(edit self, slope: Int) -> List<Drop> {
     }
   }
 
-  spec still = total(drops)
+  spec still = drops
   for at, drop in moved {
-    invariant total(drops) == still + total(moved[..at])
+    invariant total(drops) == total(still) + total(moved[..at])
+    invariant count_on(drops, :wax) <= count_on(still, :wax) + count_on(moved[..at], :wax)
+    invariant count_on(drops, :bump) <= count_on(still, :bump) + count_on(moved[..at], :bump)
     invariant every other in drops { is_sound(other, slope) }
 
     place(edit drops, drop, slope)
@@ -109,6 +142,10 @@ pub fn Shell.advance(edit self, slope: Int) -> List<Drop> {
 pub fn Shell.shake(edit self, side: Side) {
   claim every drop in @drops { drop.skid != 0 }
   claim identical(self, Shell { ..old self, drops: @drops })
+
+  // Each drop keeps its grip, and all else but its slide.
+  claim @drops.size == old @drops.size
+  claim every i, drop in @drops { drop == Drop { ..old @drops[i], skid: drop.skid } }
 
   for edit drop in @drops {
     jolt = 65 + 7 * min(drop.amount, 12)

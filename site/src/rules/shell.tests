@@ -55,7 +55,11 @@ test "a drop dries a unit at a time, until it's gone" {
   expect shell.drops.is_empty() and shell.evaporated == 2
 }
 
-type Step = pour(units: u8, across: i8, along: u8) | tilt(slope: i8, ticks: u8) | shake(Side)
+type Step =
+  | pour(units: u8, across: i8, along: u8)
+  | tilt(slope: i8, ticks: u8)
+  | shake(Side)
+  | dry(u8)
 
 test "drops that touch never stay apart" (steps: List<Step>) {
   var shell = Shell()
@@ -64,6 +68,9 @@ test "drops that touch never stay apart" (steps: List<Step>) {
       :pour(units, across, along) => pour(edit shell, units % 20, 7 * Int(across), 35 * Int(along))
       :tilt(slope, ticks) => hold_slope(edit shell, slope, ticks % 40)
       :shake(side) => shell.shake(side)
+      :dry(index) => if not shell.drops.is_empty() {
+        shell.evaporate(Int(index) % shell.drops.size)
+      }
     }
 
     for i, drop in shell.drops {
