@@ -45,7 +45,7 @@ pub type Beetle {
   pub readonly tilt: Tilt = 0,
   wobble: Int where 0 <= it < wobble_limit = 0,
   // The ticks that are left until it's back on its feet after a stumble.
-  daze: Int where 0 <= it <= daze_ticks = 0,
+  pub readonly daze: Int where 0 <= it <= daze_ticks = 0,
 }
 
 pub fn Beetle.new() -> Beetle { Beetle {} }
@@ -79,6 +79,9 @@ pub fn Beetle.withstand(edit self, wind: Percent) -> Bool {
   claim if old @tilt <= 15 { result }
   claim identical(self, Beetle { ..old self, wobble: @wobble })
 
+  // A beetle on its feet falls just when the wind takes its wobble to the limit.
+  claim result == (@daze > 0 or old @wobble + intercepted(@tilt, wind) - footing < wobble_limit)
+
   excess = intercepted(@tilt, wind) - footing
   wobble = if excess > 0 and not @is_dazed() { @wobble + excess } else { @wobble - recovery }
   if wobble >= wobble_limit { return false }
@@ -87,6 +90,8 @@ pub fn Beetle.withstand(edit self, wind: Percent) -> Bool {
 }
 
 pub fn Beetle.fall(edit self) {
+  claim @daze == daze_ticks
+
   @daze = daze_ticks
   @wobble = 0
   @pace = -6.0

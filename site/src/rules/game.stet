@@ -3,8 +3,8 @@ import random
 import ./beetle { Beetle, Input, intercepted }
 import ./drop { Drop }
 import ./morning { Morning, ticks_per_second }
-import ./ridge { Crest, Ridge }
-import ./shell { Shell }
+import ./ridge { Crest, Ridge, has_same_crusts }
+import ./shell { Shell, are_on_course }
 import ./spot { Spot, bumps }
 import ./weather { Percent, Weather, to_percent }
 
@@ -33,6 +33,8 @@ pub type Game {
   // Every unit that's caught comes from a crest, and none gives more than the morning allows.
   claim @shell.caught == @ridge.crests.sum(crest => crest.given)
   claim every crest in @ridge.crests { crest.water == @morning.crest_water() }
+  // Nothing is spilled without a stumble.
+  claim @stumbles > 0 or (@stumbles == 0 and @shell.spilled == 0 and are_on_course(@shell.drops))
 
 // Walking flat over the whole ridge catches less than this, even in the thickest fog.
 const passing_units = 100
@@ -101,9 +103,20 @@ pub fn Game.advance(edit self, input: Input) -> List<Event> {
   // Nothing takes back what has been drunk.
   claim @shell.drunk >= old @shell.drunk
 
-  // Every stumble shakes every bead.
-  claim if @stumbles > old @stumbles {
-    every drop in @shell.drops { drop.skid != 0 }
+  // Every fall shakes every bead, and is counted and announced. Nothing else is.
+  claim if old @outcome() is none and has_fallen(old @beetle, @beetle) {
+    @stumbles == old @stumbles + 1
+      and result.has(:stumbled)
+      and every drop in @shell.drops { drop.skid != 0 }
+  } else {
+    @stumbles == old @stumbles and not result.has(:stumbled)
+  }
+
+  // A crust that breaks always fells the beetle, and nothing else fells one that's crouching.
+  claim if not has_same_crusts(old @ridge, @ridge) {
+    has_fallen(old @beetle, @beetle)
+  } else if @beetle.tilt <= 15 {
+    @stumbles == old @stumbles
   }
 
   var events = List<Event>()
@@ -117,6 +130,9 @@ pub fn Game.advance(edit self, input: Input) -> List<Event> {
   @keep_footing(edit events)
   events
 }
+
+// A daze wears off by one each tick, unless the beetle is knocked down in that tick.
+spec fn has_fallen(before: Beetle, after: Beetle) -> Bool { after.daze > max(before.daze - 1, 0) }
 
 fn Game.catch_fog(edit self) {
   @mist += intercepted(@beetle.tilt, @fog())

@@ -115,6 +115,8 @@ pub fn Ridge.crust_at(self, x: F64) -> Crest? { @crests.first_where(crest => cre
 
 // Bears the beetle for a tick, and returns the crest whose crust has just given way, if any.
 pub fn Ridge.tread(edit self, x: F64) -> Crest? {
+  claim (result is none) == has_same_crusts(old self, self)
+
   var broken: Crest? = none
   for edit crest in @crests {
     if crest.is_broken() { crest.falling = min(crest.falling + 1, collapse_ticks) }
@@ -124,4 +126,10 @@ pub fn Ridge.tread(edit self, x: F64) -> Crest? {
   }
 
   broken
+}
+
+// Whether the same crusts are broken on both ridges.
+pub spec fn has_same_crusts(a: Ridge, b: Ridge) -> Bool {
+  a.crests.size == b.crests.size
+    and every i, crest in a.crests { crest.is_broken() == b.crests[i].is_broken() }
 }

@@ -19,6 +19,10 @@ pub type Shell {
   claim every drop in @drops { is_sound(drop, @slope) }
   // Water is drunk or spilled only as the drops move, and `advance` says which.
   claim every method except [advance] { @drunk == old @drunk and @spilled == old @spilled }
+  // Only a shake sets a drop sliding sideways.
+  claim every method except [shake] {
+    if are_on_course(old @drops) { are_on_course(@drops) }
+  }
   // Only a new bead adds to the drops that have either grip.
   claim every method except [collect] {
     count_on(@drops, :wax) <= count_on(old @drops, :wax)
@@ -26,6 +30,10 @@ pub type Shell {
   }
 
 spec fn total(drops: [Drop]) -> Int { drops.sum(drop => Int(drop.amount)) }
+
+pub spec fn are_on_course(drops: [Drop]) -> Bool {
+  every drop in drops { drop.skid == 0 }
+}
 
 spec fn count_on(drops: [Drop], surface: Surface) -> Int {
   drops.count(drop => drop.surface == surface)
@@ -69,12 +77,16 @@ fn place(edit drops: List<Drop>, take drop: Drop, slope: Int) {
   claim total(drops) == total(old drops) + old drop.amount
   claim count_on(drops, :wax) <= count_on(old drops + [old drop], :wax)
   claim count_on(drops, :bump) <= count_on(old drops + [old drop], :bump)
+  claim if are_on_course(old drops) and old drop.skid == 0 { are_on_course(drops) }
 
   loop {
     invariant total(drops) + drop.amount == total(old drops) + old drop.amount
     invariant is_sound(drop, slope) and every other in drops { is_sound(other, slope) }
     invariant count_on(drops + [drop], :wax) <= count_on(old drops + [old drop], :wax)
     invariant count_on(drops + [drop], :bump) <= count_on(old drops + [old drop], :bump)
+    invariant if are_on_course(old drops) and old drop.skid == 0 {
+      are_on_course(drops) and drop.skid == 0
+    }
 
     index = drops.find_where(other => other.touches(drop)) else break
     drop = merge(drops.swap_remove(index), drop)
@@ -94,7 +106,7 @@ pub fn Shell.advance(edit self, slope: Int) -> List<Drop> {
   claim @spilled == old @spilled + (old @drops).sum(drop => spill(drop))
 
   // A player loses nothing over the rim unless a drop was shaken.
-  claim if every drop in old @drops { drop.skid == 0 } { result.is_empty() }
+  claim if are_on_course(old @drops) { result.is_empty() }
 
   // Drops that stay still can't meet each other, so only those that move are placed again.
   var drops = List<Drop>(), moved = List<Drop>(), fallen = List<Drop>(), sipped = 0
@@ -106,7 +118,9 @@ pub fn Shell.advance(edit self, slope: Int) -> List<Drop> {
     invariant total(fallen) == @drops[..at].sum(drop => spill(drop))
     invariant count_on(drops, :wax) + count_on(moved, :wax) <= count_on(@drops[..at], :wax)
     invariant count_on(drops, :bump) + count_on(moved, :bump) <= count_on(@drops[..at], :bump)
-    invariant if every drop in @drops { drop.skid == 0 } { fallen.is_empty() }
+    invariant if are_on_course(@drops) {
+      fallen.is_empty() and are_on_course(drops) and are_on_course(moved)
+    }
 
     var drop = before
     drop.advance(slope)
@@ -127,6 +141,7 @@ pub fn Shell.advance(edit self, slope: Int) -> List<Drop> {
     invariant count_on(drops, :wax) <= count_on(still, :wax) + count_on(moved[..at], :wax)
     invariant count_on(drops, :bump) <= count_on(still, :bump) + count_on(moved[..at], :bump)
     invariant every other in drops { is_sound(other, slope) }
+    invariant if are_on_course(@drops) { are_on_course(drops) }
 
     place(edit drops, drop, slope)
   }
