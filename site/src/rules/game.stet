@@ -3,7 +3,7 @@ import random
 import ./beetle { Beetle, Input, intercepted }
 import ./drop { Drop }
 import ./morning { Morning, ticks_per_second }
-import ./ridge { Crest, Ridge, has_same_crusts }
+import ./ridge { Crest, Ridge, gave_only_at, has_same_crusts }
 import ./shell { Shell, are_on_course }
 import ./spot { Spot, bumps }
 import ./weather { Percent, Weather, to_percent }
@@ -102,6 +102,9 @@ pub fn Game.advance(edit self, input: Input) -> List<Event> {
 
   // Nothing takes back what has been drunk.
   claim @shell.drunk >= old @shell.drunk
+
+  // A unit is counted against the crest underfoot. At the very bottom of a hollow, either will do.
+  claim gave_only_at(@beetle.x, old @ridge, @ridge)
 
   // Every fall shakes every bead, and is counted and announced. Nothing else is.
   claim if old @outcome() is none and has_fallen(old @beetle, @beetle) {

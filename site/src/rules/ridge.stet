@@ -67,6 +67,8 @@ fn Crest.crust_height(self, x: F64) -> F64 {
 }
 
 pub type Ridge { pub readonly crests: List<Crest> }
+  // Each crest begins where the one before it ends.
+  claim every i, crest in @crests { crest.center == crest_spacing * (F64(i) + 0.5) }
 
 pub fn Ridge.new(heights: [F64], crust_ticks: Int, water: Int) -> Ridge {
   require crust_ticks > 0 and water > 0
@@ -105,9 +107,19 @@ pub fn Ridge.dampness(self, x: F64) -> F64 {
 
 // Takes a unit from the crest at this place, and returns false if it has none left.
 pub fn Ridge.give_water(edit self, x: F64) -> Bool {
+  claim result == any crest in old @crests { crest.spans(x) and crest.given < crest.water }
+  claim gave_only_at(x, old self, self)
+
   index = @crests.find_where(crest => crest.spans(x) and crest.water_left() > 0) else return false
   @crests[index].given += 1
   true
+}
+
+// Whether every crest has given just what it had before, unless this place is between its hollows.
+pub spec fn gave_only_at(x: F64, before: Ridge, after: Ridge) -> Bool {
+  before.crests.size == after.crests.size and every i, crest in before.crests {
+    (x - crest.center).abs() <= 380.0 or after.crests[i].given == crest.given
+  }
 }
 
 // The crest whose unbroken crust is at this place.
