@@ -3,10 +3,14 @@ import random
 import ./beetle { Beetle, Input, intercepted }
 import ./drop { Drop }
 import ./morning { Morning, ticks_per_second }
-import ./ridge { Crest, Ridge, gave_only_at, has_same_crusts }
+import ./ridge {
+  Band, Crest, Ridge, band_is_sheltered, dampness_is_a_share, gave_only_at, has_same_crusts,
+}
 import ./shell { Shell, are_on_course }
 import ./spot { Spot, bumps }
 import ./weather { Percent, Weather, to_percent }
+
+part one_crest
 
 // It takes this much intercepted fog to make a unit of water, and this much dryness to lose one.
 const mist_per_unit = 8000

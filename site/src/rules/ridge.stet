@@ -3,6 +3,8 @@
 // long.
 import ./curves { hump, mix, ramp }
 
+part shelter
+
 pub const crest_spacing = 760.0
 pub const crust_reach = 120.0
 const crust_thickness = 24.0
@@ -20,13 +22,16 @@ pub const dregs = 40
 // That clearing fades out this far beyond the crest's hollows.
 const clearing_margin = 120.0
 
+// The proof that a flat walk catches little relies on this limit.
+pub type Height = F64 where 0.0 <= it <= 105.0
+
 pub type Crest {
   pub readonly center: F64,
-  height: F64,
+  height: Height,
   // These count the ticks that the crust can bear, that it has borne, and since it broke.
   strength: Int,
   wear: Int = 0,
-  falling: Int = 0,
+  falling: Int where 0 <= it <= collapse_ticks = 0,
   // These count the units that can be caught here in a morning, and those that have been.
   pub readonly water: Int,
   pub readonly given: Int = 0,
@@ -70,7 +75,7 @@ pub type Ridge { pub readonly crests: List<Crest> }
   // Each crest begins where the one before it ends.
   claim every i, crest in @crests { crest.center == crest_spacing * (F64(i) + 0.5) }
 
-pub fn Ridge.new(heights: [F64], crust_ticks: Int, water: Int) -> Ridge {
+pub fn Ridge.new(heights: [Height], crust_ticks: Int, water: Int) -> Ridge {
   require crust_ticks > 0 and water > 0
 
   var crests = List<Crest>()
