@@ -32,6 +32,8 @@ pub table Lift | degrees: Int {
 
 pub data Input { walk: Walk = :stay, lift: Lift = :hold }
 
+pub const flat_walk = Input { walk: :forward, lift: :lower }
+
 // How much of the passing fog or wind meets a beetle at this tilt.
 pub fn intercepted(tilt: Tilt, air: Percent) -> Int { air * (tilt + 10) }
 
@@ -47,6 +49,8 @@ pub type Beetle {
   // The ticks that are left until it's back on its feet after a stumble.
   pub readonly daze: Int where 0 <= it <= daze_ticks = 0,
 }
+  // This is `flat_pace`, with room for rounding.
+  claim -6.0 <= @pace <= 2.801
 
 pub fn Beetle.new() -> Beetle { Beetle {} }
 
@@ -58,8 +62,16 @@ pub fn Beetle.dizziness(self) -> F64 { F64(@daze) / F64(daze_ticks) }
 
 pub fn Beetle.is_dazed(self) -> Bool { @daze > 0 }
 
+// Whether it's flat, on its feet and not going backward.
+pub fn Beetle.is_striding(self) -> Bool { @tilt == 0 and @daze == 0 and @pace >= 0.0 }
+
 // Follows the player for a tick, on a ridge of this length.
 pub fn Beetle.advance(edit self, input: Input, ridge_length: F64) {
+  claim if 0.0 <= old @x <= ridge_length <= 5000.0 { 0.0 <= @x <= ridge_length }
+  claim if 0.0 <= old @x <= ridge_length <= 5000.0 and old @is_striding() and input == flat_walk {
+    is_stride(old self, self, ridge_length)
+  }
+
   if @is_dazed() {
     @daze -= 1
     @tilt = max(@tilt - 5, 0)
@@ -71,6 +83,12 @@ pub fn Beetle.advance(edit self, input: Input, ridge_length: F64) {
   }
 
   @x = (@x + @pace).clamp(0.0, ridge_length)
+}
+
+// A flat walk takes a while to gather speed, but `x + 3 * pace` grows evenly from its first tick.
+pub spec fn is_stride(before: Beetle, after: Beetle, ridge_length: F64) -> Bool {
+  gain = (after.x + 3.0 * after.pace) - (before.x + 3.0 * before.pace)
+  after.is_striding() and (after.x >= ridge_length or 2.799 <= gain <= 2.801)
 }
 
 // Stands in the wind for a tick, and returns false if that's too much.

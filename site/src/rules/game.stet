@@ -1,10 +1,11 @@
 // One morning on the ridge, a tick at a time. The same inputs always give the same game.
 import random
-import ./beetle { Beetle, Input, intercepted }
+import ./beetle { Beetle, Input, flat_walk, intercepted, is_stride }
 import ./drop { Drop }
 import ./morning { Morning, ticks_per_second }
 import ./ridge {
-  Band, Crest, Ridge, band_is_sheltered, dampness_is_a_share, gave_only_at, has_same_crusts,
+  Band, Crest, Ridge, band_is_sheltered, crest_spacing, dampness_is_a_share, gave_only_at,
+  has_same_crusts,
 }
 import ./shell { Shell, are_on_course }
 import ./spot { Spot, bumps }
@@ -37,17 +38,11 @@ pub type Game {
   // Every unit that's caught comes from a crest, and none gives more than the morning allows.
   claim @shell.caught == @ridge.crests.sum(crest => crest.given)
   claim every crest in @ridge.crests { crest.water == @morning.crest_water() }
+  // The beetle stays on the ridge, and the fog never owes it a whole unit.
+  claim @ridge.crests.size <= 6 and 0.0 <= @beetle.x <= @ridge.length() <= 5000.0
+  claim 0 <= @mist < mist_per_unit
   // Nothing is spilled without a stumble.
   claim @stumbles > 0 or (@stumbles == 0 and @shell.spilled == 0 and are_on_course(@shell.drops))
-
-// Walking flat over the whole ridge catches less than this, even in the thickest fog.
-const passing_units = 100
-
-pub proof fn one_crest_earns_one_star(game: Game) {
-  claim every crest in game.ridge.crests {
-    if game.shell.caught - crest.given < passing_units { game.morning.stars(game.shell.drunk) <= 1 }
-  }
-}
 
 pub fn Game.new(morning: Morning) -> Game {
   Game {
@@ -109,6 +104,13 @@ pub fn Game.advance(edit self, input: Input) -> List<Event> {
 
   // A unit is counted against the crest underfoot. At the very bottom of a hollow, either will do.
   claim gave_only_at(@beetle.x, old @ridge, @ridge)
+  claim @shell.caught <= old @shell.caught + 1
+
+  // The proof about one crest goes by how much a tick can catch, and how far it takes a flat walk.
+  claim if old @outcome() is none and old @beetle.is_striding() and input == flat_walk {
+    @gathered() <= old @gathered() + 10 * (old @ridge).fog_limit(@beetle.x)
+      and (@beetle.is_dazed() or is_stride(old @beetle, @beetle, @ridge.length()))
+  }
 
   // Every fall shakes every bead, and is counted and announced. Nothing else is.
   claim if old @outcome() is none and has_fallen(old @beetle, @beetle) {
@@ -141,7 +143,15 @@ pub fn Game.advance(edit self, input: Input) -> List<Event> {
 // A daze wears off by one each tick, unless the beetle is knocked down in that tick.
 spec fn has_fallen(before: Beetle, after: Beetle) -> Bool { after.daze > max(before.daze - 1, 0) }
 
+// All the fog that the beetle has intercepted and kept, whether or not it's water yet.
+spec fn Game.gathered(self) -> Int { mist_per_unit * @shell.caught + @mist }
+
 fn Game.catch_fog(edit self) {
+  claim if @beetle.tilt == 0 {
+    @gathered() <= old @gathered() + 10 * old @ridge.fog_limit(@beetle.x)
+  }
+
+  proof fog_is_limited(self)
   @mist += intercepted(@beetle.tilt, @fog())
   if @mist < mist_per_unit { return }
   @mist -= mist_per_unit

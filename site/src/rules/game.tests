@@ -89,3 +89,19 @@ test "a flat walk over the whole ridge catches little, even in the thickest fog"
 
   expect mist.ceil_div(mist_per_unit) < passing_units
 }
+
+// Walks over a crust, drinks just past it, and then walks on flat.
+fn plan_to_drink(seconds: Int) -> List<Input> {
+  List.filled(185, walk) + List.filled(60 * seconds, headstand) + List.filled(600, run_home)
+}
+
+test "the play that's proved to earn one star at most does drink, and does reach the burrow" {
+  for morning in Morning.all {
+    for crest in 0..morning.ridge().crests.size {
+      game = play_one_crest(morning, crest, plan_to_drink(30)) else panic("there's no such crest")
+      expect game.is_at_burrow() and game.ridge.crests[crest].given > 100
+    }
+  }
+
+  expect play_one_crest(:first_fog, 1, plan_to_drink(40))?.outcome() == :home
+}

@@ -123,7 +123,8 @@ pub fn Ridge.give_water(edit self, x: F64) -> Bool {
 // Whether every crest has given just what it had before, unless this place is between its hollows.
 pub spec fn gave_only_at(x: F64, before: Ridge, after: Ridge) -> Bool {
   before.crests.size == after.crests.size and every i, crest in before.crests {
-    (x - crest.center).abs() <= 380.0 or after.crests[i].given == crest.given
+    given = after.crests[i].given
+    if (x - crest.center).abs() <= 380.0 { given >= crest.given } else { given == crest.given }
   }
 }
 

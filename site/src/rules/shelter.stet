@@ -14,6 +14,14 @@ pub spec fn Ridge.is_in(self, x: F64, band: Band) -> Bool {
   every crest in @crests { (x - crest.center).abs() >= F64(band.distance) }
 }
 
+// The thickest fog that a beetle could feel at this place.
+pub spec fn Ridge.fog_limit(self, x: F64) -> Int {
+  if @is_in(x, :hollow) { return Band.hollow.fog }
+  if @is_in(x, :foot) { return Band.foot.fog }
+  if @is_in(x, :flank) { return Band.flank.fog }
+  if @is_in(x, :shoulder) { Band.shoulder.fog } else { 100 }
+}
+
 pub proof fn band_is_sheltered(ridge: Ridge, x: F64, band: Band) {
   require ridge.crests.size <= 6, 0.0 <= x <= 5000.0, ridge.is_in(x, band)
   claim 0.0 <= ridge.exposure(x) <= band.exposure
