@@ -23,11 +23,11 @@ main {
   overflow: hidden;
 }
 
-.stage { grid-area: stage; position: relative }
+.stage { grid-area: stage; position: relative; container-type: inline-size }
 
 canvas { position: absolute; inset: 0; width: 100%; height: 100% }
 
-.overlay { position: absolute; inset: min(1rem, 2vmin); display: grid; grid-template-rows: auto 1fr auto; gap: 0.8em }
+.overlay { position: absolute; inset: min(1rem, 2vmin); display: grid; grid-template: auto 1fr auto / minmax(0, 1fr); gap: 0.8em }
 .overlay > header { display: flex; align-items: center; gap: 0.5rem }
 .overlay .icon { border: 0; border-radius: 50%; background: var(--glass); color: inherit }
 

@@ -7,6 +7,8 @@ button {
   align-content: center;
   gap: 0.25rem;
   width: 6.4em;
+  min-width: 0;
+  flex-shrink: 1;
   height: 5em;
   padding: 0;
   border: 1px solid var(--track);

@@ -43,3 +43,8 @@
   .name { width: 100% }
   .advice { font-size: 1em }
 }
+
+@container (max-width: 400px) {
+  .gauges { gap: 0.5em; padding-inline: 0.6em }
+  .name > :global(svg) { display: none }
+}

@@ -54,3 +54,8 @@ header p { max-width: 40em; font-size: 1.15em }
   .start { height: 2.5rem }
   .keys { display: none }
 }
+
+@media (max-height: 400px) {
+  .sheet { gap: 0.4rem }
+  .sheet h2, .award { font-size: 1.5rem }
+}

@@ -1,0 +1,105 @@
+import test_tabs { BoundingBox, BrowserTab, css, open_blank_tab, wait }
+import ./helpers { readings }
+import ./rules/advice { follow_advice }
+import ./rules/beetle { Input }
+import ./rules/game { Game }
+
+with test_tabs
+
+fn open_phone(width: Int, height: Int) -> BrowserTab {
+  tab = open_blank_tab()
+  tab.add_touch_screen()
+  tab.resize(width, height)
+  tab.visit("/")
+  tab.set_frame_rate(4)
+  tab
+}
+
+// Plays the advice's next move in the rules' own game, and holds its pads for as many frames.
+fn make_move(tab: BrowserTab, edit game: Game) {
+  input = follow_advice(game)
+  var frames = 0
+  while game.outcome() is none and follow_advice(game) == input {
+    for _ in 0..15 { _ = game.advance(input) }
+    frames += 1
+  }
+
+  var pads = List<Text>()
+  if input.walk != :stay {
+    pads.push(if input.walk == :back { "Walk back" } else { "Walk on" })
+  }
+
+  if input.lift != :hold {
+    pads.push(if input.lift == :lower { "Lower rear" } else { "Raise rear" })
+  }
+
+  for i, pad in pads { tab.finger_down(pad, 20.0, 20.0, finger: i + 1) }
+  wait(250ms * frames)
+  for i in 0..pads.size { tab.finger_up(finger: i + 1) }
+}
+
+fn is_inside(box: BoundingBox, frame: BoundingBox) -> Bool {
+  box.x >= frame.x - 0.5
+    and box.y >= frame.y - 0.5
+    and box.x + box.width <= frame.x + frame.width + 0.5
+    and box.y + box.height <= frame.y + frame.height + 0.5
+}
+
+// The page hides whatever overflows it, so each part has to be measured.
+fn expect_to_fit(tab: BrowserTab, parts: Str, frame: Str) {
+  for (width, height) in [(320, 568), (568, 320), (360, 640), (800, 360), (390, 800)] {
+    tab.resize(width, height)
+    screen = BoundingBox { x: 0.0, y: 0.0, width: F64(width), height: F64(height) }
+    around = tab.bounding_box(css(frame))
+    expect is_inside(around, screen) and not tab.overflows_horizontally(css("html, {parts}"))
+    boxes = tab.bounding_boxes(css(parts))
+    for i, box in boxes {
+      expect is_inside(box, around)
+      expect not boxes[..i].any(other => other.overlaps(box))
+    }
+  }
+}
+
+fn expect_game_to_fit(tab: BrowserTab) {
+  expect_to_fit(tab, ".gauge, .advice, .overlay button", ".stage")
+  expect_to_fit(tab, ".lens, .slope, aside dl div", "aside")
+}
+
+test "the title fits a phone either way up, whichever morning is chosen" {
+  tab = open_phone(390, 800)
+  tab.store(:local, "records", `{"drunk": {"first_fog": 1200, "gale": 510}}`)
+  for morning in ["First fog", "Sea wind", "Thin crust", "Wisps", "Gale"] {
+    tab.tap(css("button", text: morning))
+    expect_to_fit(tab, ".title h1, .title p, .title button", ".stage")
+  }
+}
+
+test "the pads are large enough for a thumb on the smallest phone" {
+  tab = open_phone(320, 568)
+  tab.tap("Start")
+  pads = tab.bounding_boxes(css(".pads button"))
+  expect pads.size == 4 and pads.all(pad => pad.width >= 44.0 and pad.height >= 44.0)
+}
+
+test "a morning can be won by touch alone, and each screen fits a phone either way up" {
+  set_time_limit(240s)
+  tab = open_phone(390, 800)
+  tab.tap("Start")
+  expect_game_to_fit(tab)
+  tab.tap("Pause")
+  expect_to_fit(tab, "dialog h2, dialog button", "dialog")
+  tab.tap("Start over")
+
+  // The gauges are at their widest once the water has four digits.
+  var game = Game(:first_fog)
+  while game.outcome() is none and game.shell.drunk < 1000 { make_move(tab, edit game) }
+
+  expect game.shell.drunk >= 1000 and readings(tab)[0] == "{game.shell.drunk} / 1100"
+  expect_game_to_fit(tab)
+  while game.outcome() is none { make_move(tab, edit game) }
+  wait(2s)
+  expect tab.is_visible("Home before the sun")
+  expect_to_fit(tab, ".award, dialog h2, dialog p, dialog dl div, dialog button", "dialog")
+  tab.tap("Next: Sea wind")
+  expect readings(tab) == ["0 / 300", "31 cm", "70 s"] and tab.count(css(".held")) == 0
+}
