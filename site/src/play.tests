@@ -1,0 +1,114 @@
+import random
+import test_tabs { BrowserTab, css, wait }
+import ./helpers { figures, has_tilt, hold, open_game, readings }
+import ./rules/beetle { Input }
+
+with test_tabs
+
+test "after random steps the account adds up, and a morning can still be played" {
+  set_time_limit(240s)
+  (width, height) = each((1280, 800), (360, 640))
+  simulate(only: [], () => {
+    tab = open_game()
+    tab.resize(width, height)
+    for _ in 0..4 {
+      tab.run_random_steps(8)
+      shown = figures(tab)
+      expect shown[0] == shown[1..].sum()
+    }
+
+    tab.reload()
+    tab.click("Start")
+    hold(tab, "up", 500ms)
+    expect has_tilt(tab, 30)
+  })
+}
+
+// What the page should be doing, kept without any of its state or its controls.
+data Model { game: Game = Game(:first_fog), keys: List<Text> = [], is_paused: Bool = false }
+
+fn Model.holds(self, arrow: Str, letter: Str) -> Bool { @keys.has(arrow) or @keys.has(letter) }
+
+fn Model.input(self) -> Input {
+  var input = Input {}
+  if @holds("left", "a") != @holds("right", "d") {
+    input.walk = if @holds("left", "a") { :back } else { :forward }
+  }
+
+  if @holds("up", "w") { input.lift = :raise }
+  if @holds("down", "s") { input.lift = :lower }
+  input
+}
+
+fn toggle_key(tab: BrowserTab, edit model: Model, key: Str) {
+  if model.keys.has(key) {
+    tab.key_up(key)
+    model.keys.retain(other => other != key)
+  } else {
+    tab.key_down(key)
+    model.keys.push(key)
+  }
+}
+
+// The keys are let go only once the game has paused.
+fn pause_somehow(tab: BrowserTab, edit model: Model, edit rng: random.Rng) {
+  match rng.below(4) {
+    0 => tab.press("p")
+    1 => tab.press("escape")
+    2 => tab.click("Pause")
+    else => {
+      tab.hide()
+      tab.show()
+    }
+  }
+
+  for key in model.keys { tab.key_up(key) }
+  model.keys.clear()
+  model.is_paused = true
+}
+
+fn go_on_somehow(tab: BrowserTab, edit model: Model, edit rng: random.Rng) {
+  match rng.below(4) {
+    0 => tab.press("p")
+    1 => tab.press("escape")
+    2 => tab.click("Resume")
+    else => {
+      tab.click("Start over")
+      model.game = Game(:first_fog)
+    }
+  }
+
+  model.is_paused = false
+}
+
+const movement_keys = ["left", "right", "up", "down", "a", "d", "w", "s"]
+
+test "through random keys and pauses, the page shows just what the rules' own game has" {
+  set_time_limit(120s)
+  tab = open_game()
+  var rng = random.new(each(0..6)), model = Model {}
+  for _ in 0..40 {
+    if model.is_paused {
+      go_on_somehow(tab, edit model, edit rng)
+    } else if rng.chance(0.2) {
+      pause_somehow(tab, edit model, edit rng)
+    } else {
+      toggle_key(tab, edit model, movement_keys[rng.below(movement_keys.size)])
+    }
+
+    frames = 1 + rng.below(5)
+    wait(250ms * frames)
+    input = model.input()
+    if not model.is_paused {
+      for _ in 0..15 * frames { _ = model.game.advance(input) }
+    }
+
+    shell = model.game.shell
+    expect tab.is_visible("The sun will wait.") == model.is_paused
+    expect has_tilt(tab, model.game.beetle.tilt)
+    expect figures(tab)
+      == [shell.caught, shell.held(), shell.drunk, shell.spilled, shell.evaporated]
+    expect readings(tab)[1..]
+      == ["{model.game.centimeters_left()} cm", "{model.game.seconds_left()} s"]
+  }
+}
