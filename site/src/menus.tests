@@ -115,3 +115,21 @@ test "the beetle behind the title starts again by itself, and earns no stars" {
   wait(5s)
   expect figures(tab)[2] == 0 and tab.name_of(css("[aria-pressed=true] .stars")) == "0 of 3 stars"
 }
+
+test "records that are damaged don't stop the game" {
+  tab = open_page()
+  tab.store(:local, "records", each(`{"drunk": {"first_f`, `{"drunk": {"first_fog": "lots"}}`))
+  tab.reload()
+  expect tab.name_of(css("[aria-pressed=true] .stars")) == "0 of 3 stars"
+  tab.click("Start")
+  expect readings(tab) == ["0 / 400", "23 cm", "60 s"]
+}
+
+test "a win is still shown when there's no room to save it" {
+  set_time_limit(120s)
+  tab = open_game()
+  tab.set_storage_full(true)
+  stand_on_first_crest(tab, 44s)
+  run_home(tab)
+  expect tab.is_visible("Home before the sun") and tab.stored(:local, "records") is none
+}

@@ -102,6 +102,9 @@ pub fn Game.advance(edit self, input: Input) -> List<Event> {
   // Nothing takes back what has been drunk.
   claim @shell.drunk >= old @shell.drunk
 
+  // The drops go by the beetle's own tilt, give or take the ground's.
+  claim if old @outcome() is none { -30 <= @shell.slope - @beetle.tilt <= 30 }
+
   // A unit is counted against the crest underfoot. At the very bottom of a hollow, either will do.
   claim gave_only_at(@beetle.x, old @ridge, @ridge)
   claim @shell.caught <= old @shell.caught + 1
@@ -147,6 +150,11 @@ spec fn has_fallen(before: Beetle, after: Beetle) -> Bool { after.daze > max(bef
 spec fn Game.gathered(self) -> Int { mist_per_unit * @shell.caught + @mist }
 
 fn Game.catch_fog(edit self) {
+  // All the fog that the stance meets goes to make water, as long as the crest has any.
+  claim if any crest in old @ridge.crests { crest.spans(@beetle.x) and crest.given < crest.water } {
+    @gathered() == old @gathered() + intercepted(@beetle.tilt, old @fog())
+  }
+
   claim if @beetle.tilt == 0 {
     @gathered() <= old @gathered() + 10 * old @ridge.fog_limit(@beetle.x)
   }

@@ -105,3 +105,11 @@ test "the play that's proved to earn one star at most does drink, and does reach
 
   expect play_one_crest(:first_fog, 1, plan_to_drink(40))?.outcome() == :home
 }
+
+test "the shell is steeper on the way down a crest than on the way up" {
+  var game = Game(:first_fog)
+  _ = play(edit game, walk, 1.25)
+  expect game.shell.slope < -15
+  _ = play(edit game, walk, 2.1)
+  expect game.shell.slope > 15
+}
