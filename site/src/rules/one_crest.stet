@@ -147,9 +147,6 @@ proof fn progress_at_hollow(beetle: Beetle, crest: Int) {
   claim if beetle.is_striding() and beetle.x < hollow(crest) {
     progress(beetle) <= crest_span * crest + 850
   }
-
-  unfold progress(beetle)
-  cases crest
 }
 
 proof fn allowance_between_hollows(point: Int, from: Int, to: Int) {
@@ -162,7 +159,6 @@ proof fn allowance_between_hollows(point: Int, from: Int, to: Int) {
   }
 
   unfold allowance(point)
-  unfold allowance(crest_span * from - 200)
 }
 
 proof fn stride_is_allowed(ridge: Ridge, before: Beetle, after: Beetle) {
@@ -174,16 +170,12 @@ proof fn stride_is_allowed(ridge: Ridge, before: Beetle, after: Beetle) {
   (from, to) = (progress(before), progress(after))
   claim least_stride * 10 * ridge.fog_limit(after.x) <= allowance(to) - allowance(from)
 
-  prove least_stride <= to - from <= 281 by {
-    unfold progress(before)
-    unfold progress(after)
-  }
+  prove least_stride <= to - from <= 281
 
-  allowance_of_stride(from, to)
-  progress_above(ridge, after, :hollow)
-  progress_above(ridge, after, :foot)
-  progress_above(ridge, after, :flank)
-  progress_above(ridge, after, :shoulder)
+  // Wherever the fog can be thicker than a band's limit, the whole stride is on the step above it.
+  prove every band: Band { ridge.is_in(after.x, band) or is_above(band, to) } by {
+    progress_above(ridge, after, band)
+  }
 }
 
 spec fn is_above(band: Band, point: Int) -> Bool {
@@ -215,24 +207,8 @@ proof fn in_hundredths(x: F64, point: Int, center: F64, crest: Int, distance: In
 
   claim -100 * distance - 10 <= point - crest_span * crest - crest_span / 2 <= 100 * distance + 850
 
-  prove F64(point) - 76_000.0 * F64(crest) + 100.0 * F64(distance) >= 37_995.0
-  prove F64(point) - 76_000.0 * F64(crest) - 100.0 * F64(distance) <= 38_845.0
   prove F64(point - 76_000 * crest + 100 * distance) >= 37_994.0
   prove F64(point - 76_000 * crest - 100 * distance) <= 38_846.0
-}
-
-proof fn allowance_of_stride(from: Int, to: Int) {
-  require least_stride <= to - from <= 281
-
-  gain = allowance(to) - allowance(from)
-  claim gain >= least_stride * 10 * Band.hollow.fog
-  claim if is_above(:hollow, to) { gain >= least_stride * 10 * Band.foot.fog }
-  claim if is_above(:foot, to) { gain >= least_stride * 10 * Band.flank.fog }
-  claim if is_above(:flank, to) { gain >= least_stride * 10 * Band.shoulder.fog }
-  claim if is_above(:shoulder, to) { gain >= least_stride * 10 * 100 }
-
-  unfold allowance(from)
-  unfold allowance(to)
 }
 
 proof fn fog_is_limited(game: Game) {

@@ -84,9 +84,6 @@ fn place(edit drops: List<Drop>, take drop: Drop, slope: Int) {
     invariant is_sound(drop, slope) and every other in drops { is_sound(other, slope) }
     invariant count_on(drops + [drop], :wax) <= count_on(old drops + [old drop], :wax)
     invariant count_on(drops + [drop], :bump) <= count_on(old drops + [old drop], :bump)
-    invariant if are_on_course(old drops) and old drop.skid == 0 {
-      are_on_course(drops) and drop.skid == 0
-    }
 
     index = drops.find_where(other => other.touches(drop)) else break
     drop = merge(drops.swap_remove(index), drop)

@@ -97,7 +97,6 @@ proof fn clearings_add_up(ridge: Ridge, x: F64, count: Int) {
   if count > 0 {
     clearings_add_up(ridge, x, count - 1)
     prove 0.0 <= ridge.crests[count - 1].center <= 5000.0
-    prove 0.0 <= ridge.crests[count - 1].clearing(x) <= 1.5
     cases count
   }
 }
