@@ -29,34 +29,43 @@ The advice picks where to stand:
 - It doesn't foresee fog, so a visit can pass without a drink. Going back from the burrow is enough to save the first two mornings, but not the last three.
 - The run for home is called nearly 2 seconds earlier for each worn crust on the way.
 
+Once it's there, a thirsty beetle is told to raise its rear until it's within 5° of the steepest stance that the wind allows, and then to hold it. One that's steep enough to wobble is told to lower it a little.
+
 ## The rules
 
-These are proved, of the code in site/src/rules:
+These are proved, of the code in site/src/rules. The proofs cover the calls that return, so that nothing panics is only tested.
 
 - Water is counted in whole units, and every unit caught is on the shell, drunk, spilled or evaporated.
-- Merging drops keep their combined amount.
-- No drop rolls unless its amount times the slope in degrees is more than its grip. A drop that's moved by a tick rolls exactly when that's so.
-- Nothing goes over the shell's rim in a tick unless a drop was sliding sideways, and what's drunk is never taken back.
-- Every stumble that's counted sets every bead sliding sideways.
-- A steeper stance meets more of the same fog or wind. That this becomes more water and more wobble is only tested.
-- No wind topples a beetle that's tilted by 15° or less.
+- Merging drops keep their combined amount. The merged drop has the grip and the motion of one of its parts, and lies between them on the way to the mouth.
+- No drop rolls unless its amount times the slope in degrees is more than its grip. A drop that's moved by a tick rolls exactly when that's so. The slope is within 30° of the beetle's tilt, and the ground's share of it is only tested.
+- What's drunk in a tick is just the drops that reach the mouth, and what's spilled is just those that cross the rim. Nothing else drinks or spills, and what's drunk is never taken back.
+- Nothing goes over the rim unless a drop was sliding sideways, and none slides until the beetle has stumbled.
+- Every fall sets every bead sliding sideways, and is counted as one stumble. A shake leaves each bead's amount, place and grip alone.
+- A crust that breaks always fells the beetle. Nothing else fells one that's tilted by 15° or less.
+- A steeper stance meets more of the same fog or wind. All the fog that it meets goes to make water, while the crest has any. That more wind builds up more wobble is only tested.
 - A morning is won exactly when the beetle has drunk enough and is at its burrow before sunrise. It's lost at sunrise, and the game doesn't change once it's over.
-- However it plays on one crest, a beetle earns one star at most if it catches fewer than 100 units on all the others together. That a unit is counted against the crest underfoot, and that walking flat over the whole ridge catches fewer than 100, are only tested.
+- Every unit caught is counted against the crest underfoot, and no crest gives more than its water. So a beetle earns one star at most if it catches fewer than 100 units off one crest.
+- A beetle that walks flat to a crest, plays there in any way at all, and walks flat to the burrow does catch fewer than 100 on the others, however thick the fog. This stops short of a beetle that halts, turns back or stumbles on either walk, that leaves the crest dazed or with its rear up, or that waits at the burrow. That such a walk does reach the burrow is only tested.
+- "Hold it there" never shows while the beetle could be more than 5° steeper without wobbling. It isn't told to hold, to rise or to stay for more stars while the wind is too strong for its stance, or its crest has fewer than 20 units left. That each of those shows when it should is only tested.
 - Adding a game to the records never lowers one, and only a win sets one. Keeping them in the browser is only tested.
+
+It's checked on every call that a new bead lands within the rim.
 
 These are only tested:
 
-- Which drops touch, that those always merge, and that a rolling drop reaches the mouth.
-- That nothing is spilled without a stumble.
-- The ridge, the crusts, the weather and the walking.
-- That following the advice wins every morning, that three stars can be won on each, that scripted players who stand or shuffle on one crest earn one star at most, and that hiding by the burrow loses.
-- That a player who hurries to the burrow and then follows the advice wins First fog and Sea wind, looking at it as seldom as every 0.4 seconds.
-- That a beetle that's sent left is kept to it until it's up on a crest, and that once it's been sent right again, it drinks before it's next sent left. That it's never told to go on drinking on a dry crest.
-- That a saved best keeps its stars.
-- The controls, the menus, and the figures that the page shows. The tests also read some pixels of the beetle, the beads, the fog, a crust, a dry crest and the sun. The rest of the drawing was checked by eye. The sounds run in the tests, but nobody has listened to them.
+- Which drops touch, that those always merge, which of two grips is kept, and that a rolling drop reaches the mouth.
+- The ridge's shape, the wear of its crusts, the weather and the walking.
+- That a player who presses only the keys that the advice's words ask for wins every morning without a stumble, looking at it as seldom as every 0.4 seconds. The advice only aims for the first star.
+- That three stars can be won on each morning, that scripted players who stand or shuffle on one crest earn one star at most, and that hiding by the burrow loses.
+- That a player who hurries to the burrow and then does what the advice says wins First fog and Sea wind, looking at it just as seldom.
+- That a beetle that's sent left is kept to it until it's up on a crest, and that once it's been sent right again, it drinks before it's next sent left. The player in these tests keeps the steepest steady stance.
+- That a saved best keeps its stars, and that damaged records or full storage don't stop the game.
+- The controls, the menus, and the figures that the page shows, which match the rules' own through random keys and pauses. That random clicks, keys and reloads don't break the page.
+- That First fog can be won by touch alone, and that each screen fits five sizes of phone, down to 320 by 568 either way up. These are sizes in Chromium, and no real phone has been tried.
+- Some pixels of the beetle, the beads, the fog, a crust, a dry crest and the sun. The rest of the drawing was checked by eye. The sounds run in the tests, but nobody has listened to them.
 
 ## The code
 
-site/src/rules has the game, with no vars or views. site/src/draw paints the two canvases from it. The files beside app.stet have the state and the views.
+site/src/rules has the game, with no vars or views. Its one_crest.stet and shelter.stet are the proof about one crest, and the page runs neither. That proof allows for six crests at most, none higher than 105. site/src/draw paints the two canvases from it. The files beside app.stet have the state and the views.
 
 The page uses Stet's look, icons, dialog, tooltips and shortcuts. The four movement keys don't go through shortcuts, which reports presses but not releases. The advice isn't a toast, since it has to last exactly as long as it's true.
