@@ -67,6 +67,13 @@ test "doing only what the advice's words say wins every morning without a stumbl
   expect game.outcome() == :home and game.stumbles == 0
 }
 
+test "trying a headstand first, and then doing what the words say, wins Wisps and Gale" {
+  var game = Game(each(Morning.wisps, Morning.gale))
+  play_while(edit game, Input { lift: :raise }, now => now.tick < 60)
+  finish(edit game, 15, reader)
+  expect game.outcome() == :home and game.stumbles == 0
+}
+
 test "a stance is too low, good to hold or too steep, according to the wind" {
   // The beetle reaches the second top in a lull. The wind is 44%, which it can take up to 49°.
   (tilt, advice) = each((43, Advice.rise), (44, Advice.hold), (49, Advice.hold), (50, Advice.ease))
