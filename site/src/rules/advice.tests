@@ -1,5 +1,5 @@
 import random
-import ./beetle { Walk, flat_pace }
+import ./beetle { Tilt, Walk, flat_pace }
 import ./morning { Morning }
 
 // Plays to the end, and looks at the game only once in so many ticks.
@@ -17,8 +17,10 @@ fn finish(edit game: Game, every_ticks: Int, player: fn(Game) -> Input) {
 }
 
 // This player sees nothing but the advice's words, and presses only the keys that they ask for.
-fn reader(game: Game) -> Input {
-  words = advise(game).text.lower_ascii()
+fn reader(game: Game) -> Input { keys_for(advise(game)) }
+
+fn keys_for(advice: Advice) -> Input {
+  words = advice.text.lower_ascii()
   var input = Input {}
   if says(words, ["walk right", "run for the burrow", "as you go"]) { input.walk = :forward }
   if says(words, ["walk left"]) { input.walk = :back }
@@ -72,6 +74,27 @@ test "trying a headstand first, and then doing what the words say, wins Wisps an
   play_while(edit game, Input { lift: :raise }, now => now.tick < 60)
   finish(edit game, 15, reader)
   expect game.outcome() == :home and game.stumbles == 0
+}
+
+test "the words win every morning from whatever stance the player has tried first" (
+  tilt: Tilt,
+  every_ticks: Reaction,
+) {
+  set_time_limit(120s)
+  for morning in Morning.all {
+    var game = Game(morning)
+    play_while(edit game, Input { lift: :raise }, now => now.beetle.tilt < tilt)
+    finish(edit game, every_ticks, reader)
+    expect game.outcome() == :home and game.stumbles == 0
+  }
+}
+
+// The route is timed at a flat pace. Only a beetle that's out of time has to drink as it walks.
+test "any advice that asks for a walk asks for a flat one, unless it's to drink on the way" {
+  for advice in Advice.all.filter(advice => advice != :hurry) {
+    input = keys_for(advice)
+    expect input.walk == :stay or input.lift == :lower
+  }
 }
 
 test "a stance is too low, good to hold or too steep, according to the wind" {
