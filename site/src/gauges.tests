@@ -22,7 +22,7 @@ test "the gauges follow the water, the walk and the clock" {
 
 test "the advice leads a new player to a drink, and through the first gust" {
   tab = open_game()
-  expect tab.has_text(css(".advice"), "Walk right")
+  expect tab.has_text(css(".advice"), "Get low and walk right")
   hold(tab, "right", 2250ms)
   expect tab.has_text(css(".advice"), "Raise your rear")
   hold(tab, "up", 1s)
@@ -43,11 +43,11 @@ test "the advice leads a thirsty beetle from the burrow back up to a crest" {
   tab = open_game()
   hold(tab, "right", 15s)
   expect tab.texts(css(".advice.urgent"))
-    == ["You’re too thirsty to go in. Walk left, back up to a crest!"]
+    == ["You’re too thirsty to go in. Get low and walk left, back up to a crest!"]
   for _ in 0..7 {
     hold(tab, "left", 250ms)
     expect tab.texts(css(".advice"))
-      == ["Walk left, back up to a crest, where the fog is thickest."]
+      == ["Get low and walk left, back up to a crest, where the fog is thickest."]
   }
 
   // It reaches the top just ahead of a gust.

@@ -14,14 +14,14 @@ pub table Advice | text: Str                                         | is_urgent
   get_up         | "A stumble! The beads are shaken off course."     | true
   run_home       | "The sun is close. Get low and run for the burrow!" | true
   hurry          | "The sun is close, and you’re still thirsty. Drink as you go!" | true
-  thirsty        | "You’re too thirsty to go in. Walk left, back up to a crest!" | true
+  thirsty        | "You’re too thirsty to go in. Get low and walk left, back up to a crest!" | true
   shut_out       | "You’re too thirsty to go in. Drink what you can here!" | true
   duck           | "Gust! Keep your rear low until it passes."       | true
   move_on        | "The crust is giving way. Get low and walk right!" | true
   dry_go_on      | "This crest has run dry. Get low and walk right!" | true
   dry_go_back    | "This crest has run dry. Get low and walk left, back to a damp one!" | true
-  climb          | "Walk right to the top of a crest, where the fog is thickest." | false
-  go_back        | "Walk left, back up to a crest, where the fog is thickest." | false
+  climb          | "Get low and walk right to the top of a crest, where the fog is thickest." | false
+  go_back        | "Get low and walk left, back up to a crest, where the fog is thickest." | false
   rise           | "Raise your rear into the fog."                   | false
   ease           | "Too steep for this wind. Lower your rear a little." | true
   hold           | "Hold it there. Heavy beads roll to your mouth."  | false
