@@ -1,5 +1,5 @@
 import test_tabs { BoundingBox, BrowserTab, css, open_blank_tab, wait }
-import ./helpers { readings }
+import ./helpers { readings, stand_on_first_crest }
 import ./rules/advice { follow_advice }
 import ./rules/beetle { Input }
 import ./rules/game { Game }
@@ -79,6 +79,17 @@ test "the pads are large enough for a thumb on the smallest phone" {
   tab.tap("Start")
   pads = tab.bounding_boxes(css(".pads button"))
   expect pads.size == 4 and pads.all(pad => pad.width >= 44.0 and pad.height >= 44.0)
+}
+
+test "the warning of a gust doesn't hide the wobble's arc on the smallest phone" {
+  tab = open_phone(568, 320)
+  tab.tap("Start")
+  stand_on_first_crest(tab, 6500ms)
+  arc = tab.color_at(css("#scene"), 70.0, 95.0)
+  expect arc.r > 230 and arc.b < 130 and tab.has_text(css(".advice"), "Gust!")
+  scene = tab.bounding_box(css("#scene"))
+  pixel = BoundingBox { x: scene.x + 70.0, y: scene.y + 95.0, width: 1.0, height: 1.0 }
+  expect not tab.bounding_box(css(".advice")).overlaps(pixel)
 }
 
 test "a morning can be won by touch alone, and each screen fits a phone either way up" {
