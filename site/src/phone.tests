@@ -1,8 +1,10 @@
 import test_tabs { BoundingBox, BrowserTab, css, open_blank_tab, wait }
-import ./helpers { readings, stand_on_first_crest }
+import ./draw/camera { Camera }
+import ./helpers { hold, readings, stand_on_first_crest }
 import ./rules/advice { follow_advice }
 import ./rules/beetle { Input }
 import ./rules/game { Game }
+import ./rules/vector { Vector }
 
 with test_tabs
 
@@ -90,6 +92,40 @@ test "the warning of a gust doesn't hide the wobble's arc on the smallest phone"
   scene = tab.bounding_box(css("#scene"))
   pixel = BoundingBox { x: scene.x + 70.0, y: scene.y + 95.0, width: 1.0, height: 1.0 }
   expect not tab.bounding_box(css(".advice")).overlaps(pixel)
+}
+
+// The part of the screen that the beetle and its arc can be in, from a hollow to the highest crest.
+fn beetles_room(tab: BrowserTab) -> BoundingBox {
+  scene = tab.bounding_box(css("#scene"))
+  camera = Camera(Vector(scene.width, scene.height), 0.0)
+  BoundingBox {
+    x: scene.x + (-100.0 - camera.left) * camera.scale,
+    y: scene.y + (-316.0 - camera.top) * camera.scale,
+    width: 180.0 * camera.scale,
+    height: 316.0 * camera.scale,
+  }
+}
+
+test "nothing covers the beetle or its arc in any window, even with the longest advice" {
+  set_time_limit(240s)
+  tab = open_phone(390, 800)
+  tab.tap("Start")
+  hold(tab, "right", 15s)
+  expect tab.has_text(css(".advice.urgent"), "too thirsty to go in. Get low and walk left")
+  var covered = List<(Int, Int)>()
+  for long in [568, 640, 667, 740, 844, 1024, 1280] {
+    for short in [320, 360, 400, 440, 480, 530] {
+      for (width, height) in [(long, short), (short, long)] {
+        tab.resize(width, height)
+        room = beetles_room(tab)
+        parts = tab.bounding_boxes(css(".gauges, .advice, .overlay button"))
+        if parts.any(part => part.overlaps(room)) { covered.push((width, height)) }
+      }
+    }
+  }
+
+  expect covered == []
+  expect_game_to_fit(tab)
 }
 
 test "a morning can be won by touch alone, and each screen fits a phone either way up" {
