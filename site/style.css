@@ -23,7 +23,7 @@ main {
   overflow: hidden;
 }
 
-.stage { grid-area: stage; position: relative; container-type: inline-size }
+.stage { grid-area: stage; position: relative; container-type: size }
 
 canvas { position: absolute; inset: 0; width: 100%; height: 100% }
 

@@ -48,3 +48,8 @@
   .gauges { gap: 0.5em; padding-inline: 0.6em }
   .name > :global(svg) { display: none }
 }
+
+/* In a low scene the advice is level with the beetle, so it keeps to the right of it. */
+@container (max-height: 445px) {
+  .advice { justify-self: end; max-width: 52%; padding-inline: 0.7em }
+}

@@ -36,7 +36,7 @@ dd { margin: 0; font-weight: 600; font-variant-numeric: tabular-nums }
 
 @media (orientation: portrait) {
   aside { grid-template: minmax(0, 1fr) / 1fr 1fr }
-  .readings { padding: 0.6em 1em 0.6em 0.4em }
+  .readings { gap: 0.6em; padding: 0.4em 1em 0.4em 0.4em }
   .fates { grid-template-columns: 1fr }
   .slope { text-align: left }
   .slope span { font-size: 0.85em }
