@@ -28,6 +28,26 @@ test "a pause stops the clock, and the same key resumes" {
   expect not tab.is_visible("The sun will wait.") and readings(tab)[2] == "57 s"
 }
 
+test "holding Escape down leaves the game paused" {
+  tab = open_game()
+  tab.key_down("escape")
+  wait(500ms)
+  tab.key_repeat("escape")
+  tab.key_up("escape")
+  wait(5s)
+  expect tab.is_visible("The sun will wait.") and readings(tab)[2] == "60 s"
+}
+
+test "Escape that's held from the closing scene doesn't dismiss the result" {
+  set_time_limit(120s)
+  tab = open_game()
+  wait(61s)
+  tab.key_down("escape")
+  wait(1s)
+  tab.key_repeat("escape")
+  expect tab.is_visible("Caught by the sun")
+}
+
 test "leaving the tab pauses the game, and a key that was held doesn't stick" {
   tab = open_game()
   tab.key_down("up")

@@ -13,3 +13,11 @@ test "M turns the sound off, and it stays off until its button turns it on" {
   tab.click("Sound")
   expect tab.attribute("Sound", "aria-pressed") == "true"
 }
+
+test "M turns the sound off during a pause" {
+  tab = open_game()
+  tab.press("p")
+  tab.press("m")
+  tab.click("Resume")
+  expect tab.attribute("Sound", "aria-pressed") == "false"
+}
