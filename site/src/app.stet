@@ -1,35 +1,14 @@
 import browser
 import icons { Icon }
-import widgets/shortcuts
 import widgets/tooltips
 import ./controls
 import ./draw/scene
 import ./gauges { AdviceLine, Gauges }
+import ./keys
 import ./menus
 import ./play
 import ./shell_panel { ShellPanel }
 import ./sound
-
-type Command = pause | mute
-
-const commands = [
-  shortcuts.Command { id: Command.pause, label: "Pause", keys: "p" },
-  shortcuts.Command { id: Command.pause, label: "Pause", keys: "escape" },
-  shortcuts.Command { id: Command.mute, label: "Sound", keys: "m" },
-]
-
-var listener = shortcuts.Listener()
-
-fn press_key(event: KeyEvent) {
-  if play.phase != :playing { return }
-  controls.press_key(event)
-  if event.repeat { return }
-  command = @listener.press(event, commands) else return
-  match command {
-    :pause => play.pause()
-    :mute => sound.toggle()
-  }
-}
 
 fn paint_scene(canvas: HTMLCanvasElement) {
   pen = canvas.get_context("2d") else return
@@ -40,7 +19,7 @@ fn paint_scene(canvas: HTMLCanvasElement) {
 }
 
 view Page() {
-  <main class="dark" on.keydown={press_key(event)} on.keyup={controls.release_key(event)}>
+  <main class="dark" on.keydown={keys.press(event)} on.keyup={controls.release_key(event)}>
     <section class="stage">
       <canvas
         id="scene"

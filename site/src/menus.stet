@@ -1,6 +1,7 @@
 // The title screen, and the dialogs for a pause and for the end of a morning.
 import widgets/dialog
 import ./gauges { Stars }
+import ./keys
 import ./play
 import ./rules/game { Game }
 import ./rules/morning { Morning }
@@ -41,11 +42,7 @@ pub view Title() {
 }
 
 pub view Paused() {
-  <dialog.Dialog
-    aria-label="Paused"
-    on.close={play.resume()}
-    on.keydown={if event.key.lower_ascii() == "p" and not event.repeat { play.resume() }}
-  >
+  <dialog.Dialog aria-label="Paused" on.close={play.resume()} on.keydown={keys.press(event)}>
     <div class="sheet">
       <h2>"Paused"</h2>
       <p>"The sun will wait."</p>
@@ -62,7 +59,11 @@ pub view Ending() {
   live is_home = play.game.outcome() == :home
   live next = if @is_home { @morning.next() } else { none }
 
-  <dialog.AlertDialog aria-label="The morning is over" on.close={play.show_title(@morning)}>
+  <dialog.AlertDialog
+    aria-label="The morning is over"
+    on.close={play.show_title(@morning)}
+    on.keydown={keys.press(event)}
+  >
     <div class="sheet">
       if @is_home {
         <div class="award"><Stars count={@morning.stars(play.game.shell.drunk)}/></div>
