@@ -1,5 +1,5 @@
 import test_tabs { css, wait }
-import ./helpers { has_tilt, hold, open_game, readings }
+import ./helpers { has_tilt, hold, open_game, open_page, readings }
 
 with test_tabs
 
@@ -39,6 +39,24 @@ test "a control stays held until both of its keys are let go" {
   hold(tab, "up", 250ms)
   wait(250ms)
   expect has_tilt(tab, 30) and tab.texts(css(".held")) == ["Raise rear"]
+}
+
+test "a key that's held ready during a pause ducks as soon as the game goes on" {
+  tab = open_game()
+  hold(tab, "up", 1s)
+  tab.press("p")
+  tab.key_down("down")
+  tab.press("p")
+  wait(500ms)
+  expect has_tilt(tab, 0)
+}
+
+test "a key that's held ready on the title walks as soon as the game starts" {
+  tab = open_page()
+  tab.key_down("right")
+  tab.press("enter")
+  wait(3s)
+  expect readings(tab)[1] == "18 cm"
 }
 
 test "two fingers hold two pads, and a touch that's interrupted lets go" {
