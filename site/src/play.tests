@@ -50,20 +50,21 @@ fn toggle_key(tab: BrowserTab, edit model: Model, key: Str) {
   }
 }
 
-// The keys are let go only once the game has paused.
+// Keys are let go while the player is away, and the page isn't told.
+fn go_away(tab: BrowserTab, edit model: Model) {
+  tab.hide()
+  tab.show()
+  model.keys.clear()
+}
+
 fn pause_somehow(tab: BrowserTab, edit model: Model, edit rng: random.Rng) {
   match rng.below(4) {
     0 => tab.press("p")
     1 => tab.press("escape")
     2 => tab.click("Pause")
-    else => {
-      tab.hide()
-      tab.show()
-    }
+    else => go_away(tab, edit model)
   }
 
-  for key in model.keys { tab.key_up(key) }
-  model.keys.clear()
   model.is_paused = true
 }
 
@@ -87,10 +88,12 @@ test "through random keys and pauses, the page shows just what the rules' own ga
   set_time_limit(120s)
   tab = open_game()
   var rng = random.new(each(0..6)), model = Model {}
-  for _ in 0..40 {
-    if model.is_paused {
+  for _ in 0..50 {
+    if model.is_paused and rng.chance(0.5) {
       go_on_somehow(tab, edit model, edit rng)
-    } else if rng.chance(0.2) {
+    } else if model.is_paused and rng.chance(0.1) {
+      go_away(tab, edit model)
+    } else if not model.is_paused and rng.chance(0.2) {
       pause_somehow(tab, edit model, edit rng)
     } else {
       toggle_key(tab, edit model, movement_keys[rng.below(movement_keys.size)])
