@@ -43,16 +43,19 @@ table lift(lower: Bool, raise: Bool) -> Lift {
   false | false => :hold
 }
 
-pub fn press_key(event: KeyEvent) {
-  if event.ctrl or event.meta or event.alt { return }
-  control = control_for(event.code) else return
-  event.prevent_default()
+// Returns false if the key isn't a control's.
+pub fn press_key(event: KeyEvent) -> Bool {
+  if event.ctrl or event.meta or event.alt { return false }
+  control = control_for(event.code) else return false
   @held[:keyboard(event.code)] = control
+  true
 }
 
 pub fn release_key(event: KeyEvent) { release(:keyboard(event.code)) }
 
 fn release(holder: Holder) { _ = @held.swap_remove(holder) }
+
+pub fn release_pads() { @held.retain((holder, _) => holder is :keyboard(_)) }
 
 pub fn release_all() { @held = Map() }
 

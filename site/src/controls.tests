@@ -81,3 +81,23 @@ test "a pad lets go when the mouse is released somewhere else" {
   wait(1s)
   expect has_tilt(tab, 15)
 }
+
+test "a pad that's let go during a pause doesn't stick" {
+  tab = open_game()
+  tab.finger_down("Raise rear", 20.0, 20.0)
+  wait(250ms)
+  tab.press("p")
+  tab.finger_up()
+  tab.press("p")
+  wait(1s)
+  expect has_tilt(tab, 15)
+}
+
+test "a key that's held to the end of a morning and let go over its result doesn't stick" {
+  set_time_limit(120s)
+  tab = open_game()
+  hold(tab, "up", 62s)
+  tab.click("Try again")
+  wait(1s)
+  expect has_tilt(tab, 0)
+}

@@ -15,7 +15,8 @@ const commands = [
 var listener = shortcuts.Listener()
 
 pub fn press(event: KeyEvent) {
-  if play.phase == :playing { controls.press_key(event) }
+  // A control can be held ready on any screen. Outside play, the arrows still scroll.
+  if controls.press_key(event) and play.phase == :playing { event.prevent_default() }
 
   // The listener has to see a repeat too, or the browser would close a dialog on Escape's.
   command = @listener.press(event, commands) else return

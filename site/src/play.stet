@@ -50,8 +50,8 @@ pub fn resume() {
 }
 
 fn enter(next: Phase) {
-  // A key that's let go in a dialog or in another window may never be reported.
-  controls.release_all()
+  // A pad that's gone or behind a dialog doesn't hear its pointer being lifted.
+  controls.release_pads()
   sound.blow(0.0)
   @phase = next
 }
@@ -59,6 +59,9 @@ fn enter(next: Phase) {
 task pause_when_away {
   loop {
     await Window.wait_for(["blur", "visibilitychange"])
+
+    // A key that's let go in another window is never reported.
+    controls.release_all()
     pause()
   }
 }

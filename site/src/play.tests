@@ -25,7 +25,13 @@ test "after random steps the account adds up, and a morning can still be played"
 }
 
 // What the page should be doing, kept without any of its state or its controls.
-data Model { game: Game = Game(:first_fog), keys: List<Text> = [], is_paused: Bool = false }
+data Model {
+  game: Game = Game(:first_fog),
+  keys: List<Text> = [],
+  // The test's browser takes these to be down still, and has to lift one before it can press it.
+  let_go_elsewhere: Set<Text> = Set(),
+  is_paused: Bool = false,
+}
 
 fn Model.holds(self, arrow: Str, letter: Str) -> Bool { @keys.has(arrow) or @keys.has(letter) }
 
@@ -45,6 +51,7 @@ fn toggle_key(tab: BrowserTab, edit model: Model, key: Str) {
     tab.key_up(key)
     model.keys.retain(other => other != key)
   } else {
+    if model.let_go_elsewhere.swap_remove(key) { tab.key_up(key) }
     tab.key_down(key)
     model.keys.push(key)
   }
@@ -54,6 +61,7 @@ fn toggle_key(tab: BrowserTab, edit model: Model, key: Str) {
 fn go_away(tab: BrowserTab, edit model: Model) {
   tab.hide()
   tab.show()
+  for key in model.keys { _ = model.let_go_elsewhere.add(key) }
   model.keys.clear()
 }
 
