@@ -1,4 +1,4 @@
-import test_tabs { css, wait }
+import test_tabs { css, role, wait }
 import ./helpers {
   figures, has_tilt, hold, open_game, open_page, readings, run_home, stand_on_first_crest,
 }
@@ -26,6 +26,15 @@ test "a pause stops the clock, and the same key resumes" {
   tab.press(key)
   wait(1s)
   expect not tab.is_visible("The sun will wait.") and readings(tab)[2] == "57 s"
+}
+
+test "Escape pauses the game while a tooltip shows" {
+  tab = open_game()
+  tab.hover(each("Pause", "Sound"))
+  wait(1s)
+  expect tab.is_visible(role(:tooltip))
+  tab.press("escape")
+  expect tab.is_visible("The sun will wait.")
 }
 
 test "holding Escape down leaves the game paused" {
