@@ -1,29 +1,42 @@
-// What the keys do. A keydown never leaves a dialog, so each dialog sends its own here too.
+// What the keys do, on every screen.
+import browser
 import widgets/shortcuts
 import ./controls
 import ./play
 import ./sound
 
-type Command = pause | escape | mute
+type Command = pause | mute
 
 const commands = [
   shortcuts.Command { id: Command.pause, label: "Pause", keys: "p" },
-  shortcuts.Command { id: Command.escape, label: "Pause or close", keys: "escape" },
   shortcuts.Command { id: Command.mute, label: "Sound", keys: "m" },
 ]
 
 var listener = shortcuts.Listener()
 
+// A keydown never leaves a dialog, so each dialog has to call this too.
 pub fn press(event: KeyEvent) {
   // A control can be held ready on any screen. Outside play, the arrows still scroll.
   if controls.press_key(event) and play.phase == :playing { event.prevent_default() }
-
-  // The listener has to see a repeat too, or the browser would close a dialog on Escape's.
-  command = @listener.press(event, commands) else return
   if event.repeat { return }
+  command = @listener.press(event, commands) else return
   match command {
-    :escape if play.phase == :ended => play.show_title(play.game.morning)
-    :pause | :escape => if play.phase == :paused { play.resume() } else { play.pause() }
+    :pause => toggle_pause()
     :mute => sound.toggle()
   }
+}
+
+// Escape is caught on its way in, or a tooltip would take it, and a dialog would close on a repeat.
+pub fn listen_for_escape() { window.on_keydown(event => catch_escape(event), capture: true) }
+
+fn catch_escape(event: KeyboardEvent) {
+  is_modified = event.shift_key or event.ctrl_key or event.alt_key or event.meta_key
+  if event.key != "Escape" or is_modified { return }
+  event.prevent_default()
+  if event.repeat { return }
+  if play.phase == :ended { play.show_title(play.game.morning) } else { toggle_pause() }
+}
+
+fn toggle_pause() {
+  if play.phase == :paused { play.resume() } else { play.pause() }
 }
