@@ -2,6 +2,7 @@ import test_tabs { css, role, wait }
 import ./helpers {
   figures, has_tilt, hold, open_game, open_page, readings, run_home, stand_on_first_crest,
 }
+import ./rules/beetle { Input }
 
 with test_tabs
 
@@ -161,4 +162,25 @@ test "a win is still shown when there's no room to save it" {
   stand_on_first_crest(tab, 44s)
   run_home(tab)
   expect tab.is_visible("Home before the sun") and tab.stored(:local, "records") is none
+}
+
+// Drinks its fill on the first crest, and waits there until this tick before it runs for home.
+fn leave_at(tick: Int) -> Game {
+  var game = Game(:first_fog)
+  while game.outcome() is none {
+    is_walking = game.tick < 135 or game.tick >= tick
+    is_drinking = 135 <= game.tick < 2400
+    _ = game.advance(Input {
+      walk: if is_walking { :forward } else { :stay },
+      lift: if is_drinking { :raise } else { :lower },
+    })
+  }
+
+  game
+}
+
+test "a beetle that reaches its burrow just as the sun rises isn't told that it was 0 cm short" {
+  game = leave_at(2879)
+  expect game.outcome() == :sunstruck and game.is_quenched() and game.is_at_burrow()
+  expect verdict(game) == "The beetle drank enough and reached its burrow, but a moment too late."
 }
