@@ -184,3 +184,10 @@ test "a beetle that reaches its burrow just as the sun rises isn't told that it 
   expect game.outcome() == :sunstruck and game.is_quenched() and game.is_at_burrow()
   expect verdict(game) == "The beetle drank enough and reached its burrow, but a moment too late."
 }
+
+test "however close the finish, a verdict has no amount of nothing in it" {
+  set_time_limit(120s)
+  games = List.filled_by(60, i => leave_at(2850 + i))
+  expect games[0].outcome() == :home and not games[59].is_at_burrow()
+  for game in games { expect not verdict(game).contains(" 0 ") }
+}
