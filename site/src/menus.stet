@@ -88,8 +88,12 @@ fn verdict(game: Game) -> Text {
   shortfall = game.morning.goal_after(game.shell.drunk) - game.shell.drunk
   more = shortfall.with_noun("more unit", "more units")
   if not game.is_quenched() { return "The beetle needed {more} to last the day." }
-  if game.outcome() != :home {
+  if not game.is_at_burrow() {
     return "The beetle drank enough, but was still {game.centimeters_left()} cm from its burrow."
+  }
+
+  if game.outcome() != :home {
+    return "The beetle drank enough and reached its burrow, but a moment too late."
   }
 
   spare = game.seconds_left().with_noun("second", "seconds")
