@@ -19,7 +19,12 @@ fn paint_scene(canvas: HTMLCanvasElement) {
 }
 
 view Page() {
-  <main class="dark" on.mount={keys.listen_for_escape()} on.keydown={keys.press(event)} on.keyup={controls.release_key(event)}>
+  <main
+    class="dark"
+    on.mount={keys.listen_for_escape()}
+    on.keydown={keys.press(event)}
+    on.keyup={controls.release_key(event)}
+  >
     <section class="stage">
       <canvas
         id="scene"

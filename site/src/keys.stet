@@ -27,7 +27,9 @@ pub fn press(event: KeyEvent) {
 }
 
 // Escape is caught on its way in, or a tooltip would take it, and a dialog would close on a repeat.
-pub fn listen_for_escape() { window.on_keydown(event => catch_escape(event), capture: true) }
+pub fn listen_for_escape() {
+  window.on_keydown(event => catch_escape(event), capture: true)
+}
 
 fn catch_escape(event: KeyboardEvent) {
   is_modified = event.shift_key or event.ctrl_key or event.alt_key or event.meta_key
