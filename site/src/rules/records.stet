@@ -14,6 +14,10 @@ pub fn Records.stars(self, morning: Morning) -> Int { morning.stars(@best(mornin
 pub fn Records.add(edit self, game: Game) {
   // A record is never lowered, and a morning that wasn't won sets none.
   claim every morning: Morning { @best(morning) >= (old self).best(morning) }
+  claim every morning: Morning {
+    morning == game.morning or @best(morning) == (old self).best(morning)
+  }
+
   claim if game.outcome() == :home {
     @best(game.morning) == max(old @best(game.morning), game.shell.drunk)
   } else {
