@@ -109,6 +109,13 @@ pub fn Game.advance(edit self, input: Input) -> List<Event> {
   claim gave_only_at(@beetle.x, old @ridge, @ridge)
   claim @shell.caught <= old @shell.caught + 1
 
+  // All the fog that the stance meets goes to make water, as long as the crest has any. That's the
+  // fog where the beetle has stepped to, before this tick has dried or worn the ridge.
+  claim if old @outcome() is none and (old @ridge).has_water_at(@beetle.x) {
+    fog = fog_met(@weather, old @ridge, @beetle.x)
+    @gathered() == old @gathered() + intercepted(@beetle.tilt, fog)
+  }
+
   // The proof about one crest goes by how much a tick can catch, and how far it takes a flat walk.
   claim if old @outcome() is none and old @beetle.is_striding() and input == flat_walk {
     @gathered() <= old @gathered() + 10 * (old @ridge).fog_limit(@beetle.x)
@@ -146,12 +153,15 @@ pub fn Game.advance(edit self, input: Input) -> List<Event> {
 // A daze wears off by one each tick, unless the beetle is knocked down in that tick.
 spec fn has_fallen(before: Beetle, after: Beetle) -> Bool { after.daze > max(before.daze - 1, 0) }
 
+spec fn fog_met(weather: Weather, ridge: Ridge, x: F64) -> Percent {
+  to_percent(weather.fog(x) * ridge.dampness(x) * ridge.exposure(x) * ridge.exposure(x))
+}
+
 // All the fog that the beetle has intercepted and kept, whether or not it's water yet.
 spec fn Game.gathered(self) -> Int { mist_per_unit * @shell.caught + @mist }
 
 fn Game.catch_fog(edit self) {
-  // All the fog that the stance meets goes to make water, as long as the crest has any.
-  claim if any crest in old @ridge.crests { crest.spans(@beetle.x) and crest.given < crest.water } {
+  claim if (old @ridge).has_water_at(@beetle.x) {
     @gathered() == old @gathered() + intercepted(@beetle.tilt, old @fog())
   }
 

@@ -112,12 +112,16 @@ pub fn Ridge.dampness(self, x: F64) -> F64 {
 
 // Takes a unit from the crest at this place, and returns false if it has none left.
 pub fn Ridge.give_water(edit self, x: F64) -> Bool {
-  claim result == any crest in old @crests { crest.spans(x) and crest.given < crest.water }
+  claim result == (old self).has_water_at(x)
   claim gave_only_at(x, old self, self)
 
   index = @crests.find_where(crest => crest.spans(x) and crest.water_left() > 0) else return false
   @crests[index].given += 1
   true
+}
+
+pub spec fn Ridge.has_water_at(self, x: F64) -> Bool {
+  any crest in @crests { crest.spans(x) and crest.given < crest.water }
 }
 
 // Whether every crest has given just what it had before, unless this place is between its hollows.
