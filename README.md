@@ -8,6 +8,15 @@ A small game about a Namib beetle that drinks by standing on its head. Walk it a
 
 It's written in Stet, whose pages are experimental. It has only been tried in Chromium.
 
+## Questions for the owner
+
+The spec doesn't settle these, so the game is left as it's described.
+
+- **Should the later mornings forgive a slow start?** A player who does just what the advice says loses Gale after waiting 3 seconds at the start, Wisps after 4 and Thin crust after 7. One who hurries to the burrow first loses all three. The advice never says that a morning is past saving. The goals could be lower, or the clock could wait for the first key.
+- **Should the advice coach for more stars?** Once the beetle has enough, it says "Head home, or stay for more stars" and no longer says to raise the rear. A player who goes by the words stays low after the next gust, and gets 664 on First fog, where rising again gets 1,120.
+- **What should a beetle that's out of time be told?** "Drink as you go!" takes the place of any warning of a gust or a crust, and "Drink what you can here!" shows at the burrow even if the fog there has gone. Telling it to get low and run would save fewer mornings.
+- **Should a player who never ducks win?** Holding → and ↑ throughout earns a star on First fog and Sea wind. Walking straight through Gale at 50° earns two.
+
 ## Playing
 
 | To | Press |
@@ -17,55 +26,56 @@ It's written in Stet, whose pages are experimental. It has only been tried in Ch
 | Pause | P or Escape. Leaving the window pauses too. |
 | Turn the sound off or on | M |
 
-The pads on the screen work with fingers or a mouse. Crests get the most fog and wind, and their crusts crack under you. Gusts show as blown sand, and an arc over the beetle fills as it wobbles. Facing downhill steepens the shell, so smaller beads roll. A morning has the same weather every time.
+A key can be held ready before the game starts or resumes. The pads on the screen work with fingers or a mouse. Crests get the most fog and wind, and their crusts crack under you. Gusts show as blown sand, and an arc over the beetle fills as it wobbles. Facing downhill steepens the shell, so smaller beads roll. A morning has the same weather every time.
 
 Each crest, from the hollow before it to the hollow after it, has only so much water to give: 700 units on First fog, 550 on Sea wind, 500 on Thin crust, 400 on Wisps and 250 on Gale. Every unit caught there counts, even if it's spilled later. The crest's sand pales from the top down as it dries. The fog over it clears as the last 40 units go, and doesn't come back that morning.
 
 The advice picks where to stand:
 
 - It leads to the next whole crust on the right. If there's none, it settles for the sand just past a worn crust, or for a broken crest.
-- It says to leave a crest that has fewer than 20 units left, and sends nobody to one with fewer than 80.
+- It says to leave a crest that has fewer than 20 units left, and sends nobody from another crest to one with fewer than 80. The burrow counts as part of the last crest.
+- It says to get low for each walk to a crest, since a headstand is over three times as slow.
 - A thirsty beetle that has passed all such places is told to walk left until it's up on the nearest, if there's time to drink for 3 seconds and be home with 4 to spare. It's led onto the top if the crust has 7 seconds left, and otherwise to the sand just past it. It's led away from a broken crest if there's time to go back to a whole one.
-- It doesn't foresee fog, so a visit can pass without a drink. Going back from the burrow is enough to save the first two mornings, but not the last three.
+- It doesn't foresee fog, so a visit can pass without a drink.
 - The run for home is called nearly 2 seconds earlier for each worn crust on the way.
 
 Once it's there, a thirsty beetle is told to raise its rear until it's within 5° of the steepest stance that the wind allows, and then to hold it. One that's steep enough to wobble is told to lower it a little.
 
 ## The rules
 
-These are proved, of the code in site/src/rules. The proofs cover the calls that return, so that nothing panics is only tested.
+These are proved, of the code in site/src/rules. That it never panics, and that the page passes it the right keys and shows its answers, are only tested.
 
 - Water is counted in whole units, and every unit caught is on the shell, drunk, spilled or evaporated.
 - Merging drops keep their combined amount. The merged drop has the grip and the motion of one of its parts, and lies between them on the way to the mouth.
-- No drop rolls unless its amount times the slope in degrees is more than its grip. A drop that's moved by a tick rolls exactly when that's so. The slope is within 30° of the beetle's tilt, and the ground's share of it is only tested.
+- No drop rolls unless its amount times the slope in degrees is more than its grip. The slope is within 30° of the beetle's tilt, and the ground's share of it is only tested.
 - What's drunk in a tick is just the drops that reach the mouth, and what's spilled is just those that cross the rim. Nothing else drinks or spills, and what's drunk is never taken back.
 - Nothing goes over the rim unless a drop was sliding sideways, and none slides until the beetle has stumbled.
 - Every fall sets every bead sliding sideways, and is counted as one stumble. A shake leaves each bead's amount, place and grip alone.
 - A crust that breaks always fells the beetle. Nothing else fells one that's tilted by 15° or less.
-- A steeper stance meets more of the same fog or wind. All the fog that it meets goes to make water, while the crest has any. That more wind builds up more wobble is only tested.
+- A steeper stance meets more of the same fog or wind. In every tick, all the fog that it meets goes to make water, while the crest has any. That the wind makes it wobble and fall is only tested.
 - A morning is won exactly when the beetle has drunk enough and is at its burrow before sunrise. It's lost at sunrise, and the game doesn't change once it's over.
-- Every unit caught is counted against the crest underfoot, and no crest gives more than its water. So a beetle earns one star at most if it catches fewer than 100 units off one crest.
-- A beetle that walks flat to a crest, plays there in any way at all, and walks flat to the burrow does catch fewer than 100 on the others, however thick the fog. This stops short of a beetle that halts, turns back or stumbles on either walk, that leaves the crest dazed or with its rear up, or that waits at the burrow. That such a walk does reach the burrow is only tested.
-- "Hold it there" never shows while the beetle could be more than 5° steeper without wobbling. It isn't told to hold, to rise or to stay for more stars while the wind is too strong for its stance, or its crest has fewer than 20 units left. That each of those shows when it should is only tested.
-- Adding a game to the records never lowers one, and only a win sets one. Keeping them in the browser is only tested.
+- Every unit caught is counted against the crest underfoot, and no crest gives more than its water. So a second star takes at least 100 units from outside the crest that gave the most.
+- A beetle that walks flat to a crest, plays there in any way at all, and walks flat to the burrow catches fewer than 100 on the others, however thick the fog, and so earns one star at most. The proof leaves out a beetle that halts, turns back or stumbles on either walk, that leaves the crest dazed or with its rear up, or that waits at the burrow. Those can catch more. That such a walk does reach the burrow is only tested.
+- "Hold it there" never shows while the beetle could be more than 5° steeper without wobbling. "Hold it there", "Raise your rear" and "stay for more stars" never show while the wind is too strong for its stance, or its crest has fewer than 20 units left. That they show when they should, and all the other advice, are only tested.
+- A morning's best is never lowered, and only a win on that morning raises it, to what was drunk. Keeping the bests in the browser is only tested.
 
 It's checked on every call that a new bead lands within the rim.
 
 These are only tested:
 
-- Which drops touch, that those always merge, which of two grips is kept, and that a rolling drop reaches the mouth.
+- Which drops touch, that those always merge, which of two grips is kept, that a drop that's heavy enough does roll to the mouth, and that beads evaporate.
 - The ridge's shape, the wear of its crusts, the weather and the walking.
-- That a player who presses only the keys that the advice's words ask for wins every morning without a stumble, looking at it as seldom as every 0.4 seconds. The advice only aims for the first star.
+- That a player who presses only the keys that the advice's words ask for wins every morning without a stumble, looking at it as seldom as every 0.4 seconds. The player may first spend a second trying any stance.
 - That three stars can be won on each morning, that scripted players who stand or shuffle on one crest earn one star at most, and that hiding by the burrow loses.
 - That a player who hurries to the burrow and then does what the advice says wins First fog and Sea wind, looking at it just as seldom.
 - That a beetle that's sent left is kept to it until it's up on a crest, and that once it's been sent right again, it drinks before it's next sent left. The player in these tests keeps the steepest steady stance.
 - That a saved best keeps its stars, and that damaged records or full storage don't stop the game.
 - The controls, the menus, and the figures that the page shows, which match the rules' own through random keys and pauses. That random clicks, keys and reloads don't break the page.
-- That First fog can be won by touch alone, and that each screen fits five sizes of phone, down to 320 by 568 either way up. These are sizes in Chromium, and no real phone has been tried.
+- That First fog can be won by touch alone, and that each screen fits five sizes of phone, down to 320 by 568 either way up. That nothing covers the beetle or its arc in 84 sizes of window. These are sizes in Chromium, and no real phone has been tried.
 - Some pixels of the beetle, the beads, the fog, a crust, a dry crest and the sun. The rest of the drawing was checked by eye. The sounds run in the tests, but nobody has listened to them.
 
 ## The code
 
 site/src/rules has the game, with no vars or views. Its one_crest.stet and shelter.stet are the proof about one crest, and the page runs neither. That proof allows for six crests at most, none higher than 105. site/src/draw paints the two canvases from it. The files beside app.stet have the state and the views.
 
-The page uses Stet's look, icons, dialog, tooltips and shortcuts. The four movement keys don't go through shortcuts, which reports presses but not releases. The advice isn't a toast, since it has to last exactly as long as it's true.
+The page uses Stet's look, icons, dialog, tooltips and shortcuts. The four movement keys don't go through shortcuts, which reports presses but not releases. Nor does Escape, which a tooltip would take first. The advice isn't a toast, since it has to last exactly as long as it's true.
