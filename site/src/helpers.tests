@@ -14,6 +14,10 @@ pub fn open_game() -> BrowserTab {
   tab
 }
 
+pub fn is_sun_waiting(tab: BrowserTab) -> Bool {
+  tab.is_visible("The sun is waiting for your first move.")
+}
+
 pub fn hold(tab: BrowserTab, key: Str, time: Duration) {
   tab.key_down(key)
   wait(time)

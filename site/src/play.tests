@@ -1,9 +1,60 @@
 import random
 import test_tabs { BrowserTab, css, wait }
-import ./helpers { figures, has_tilt, hold, open_game, readings }
+import ./helpers { figures, has_tilt, hold, is_sun_waiting, open_game, open_page, readings }
 import ./rules/beetle { Input }
 
 with test_tabs
+
+test "Gale stands still through a long wait, the sound and a pause, and runs from the first tap" {
+  set_time_limit(120s)
+  tab = open_page()
+  tab.click(css("button", text: "Gale"))
+  tab.click("Start")
+  wait(90s)
+  expect readings(tab) == ["0 / 350", "46 cm", "80 s"] and figures(tab)[0] == 0
+  expect is_sun_waiting(tab) and tab.has_text(css(".advice"), "Get low and walk right")
+  for key in ["m", "p", "p"] { tab.press(key) }
+  wait(5s)
+  expect readings(tab) == ["0 / 350", "46 cm", "80 s"] and figures(tab)[0] == 0
+  expect is_sun_waiting(tab)
+  tab.press("down")
+  wait(1s)
+  expect readings(tab)[2] == "79 s" and not is_sun_waiting(tab)
+  wait(4s)
+  expect readings(tab)[2] == "75 s"
+}
+
+// Plays out First fog with → and ↑ held, and then lets them go.
+fn expect_the_usual_win(tab: BrowserTab) {
+  wait(50s)
+  expect figures(tab)[2] == 731
+  expect tab.has_text(css("dialog p"), "You had 13 seconds to spare, after 1 stumble.")
+  for key in ["right", "up"] { tab.key_up(key) }
+}
+
+fn expect_to_wait(tab: BrowserTab, first_readings: List<Text>) {
+  wait(3s)
+  expect readings(tab) == first_readings and is_sun_waiting(tab)
+}
+
+test "a wait before the first move changes nothing, and each new beginning waits again" {
+  set_time_limit(240s)
+  tab = open_page()
+  for key in ["right", "up"] { tab.key_down(key) }
+  tab.click("Start")
+  expect_the_usual_win(tab)
+  tab.click("Try again")
+  expect_to_wait(tab, ["0 / 400", "23 cm", "60 s"])
+  hold(tab, "right", 2s)
+  tab.click("Pause")
+  tab.click("Start over")
+  expect_to_wait(tab, ["0 / 400", "23 cm", "60 s"])
+  wait(27s)
+  for key in ["right", "up"] { tab.key_down(key) }
+  expect_the_usual_win(tab)
+  tab.click("Next: Sea wind")
+  expect_to_wait(tab, ["0 / 300", "31 cm", "70 s"])
+}
 
 test "after random steps the account adds up, and a morning can still be played" {
   set_time_limit(240s)
