@@ -82,6 +82,7 @@ data Model {
   // The test's browser takes these to be down still, and has to lift one before it can press it.
   let_go_elsewhere: Set<Text> = Set(),
   is_paused: Bool = false,
+  has_moved: Bool = false,
 }
 
 fn Model.holds(self, arrow: Str, letter: Str) -> Bool { @keys.has(arrow) or @keys.has(letter) }
@@ -135,6 +136,7 @@ fn go_on_somehow(tab: BrowserTab, edit model: Model, edit rng: random.Rng) {
     else => {
       tab.click("Start over")
       model.game = Game(:first_fog)
+      model.has_moved = false
     }
   }
 
@@ -142,6 +144,24 @@ fn go_on_somehow(tab: BrowserTab, edit model: Model, edit rng: random.Rng) {
 }
 
 const movement_keys = ["left", "right", "up", "down", "a", "d", "w", "s"]
+
+// Lets time pass for the page and the model, and compares them.
+fn expect_to_agree(tab: BrowserTab, edit model: Model, frames: Int) {
+  wait(250ms * frames)
+  if not model.is_paused and not model.keys.is_empty() { model.has_moved = true }
+  input = model.input()
+  if not model.is_paused and model.has_moved {
+    for _ in 0..15 * frames { _ = model.game.advance(input) }
+  }
+
+  shell = model.game.shell
+  expect tab.is_visible("The sun will wait.") == model.is_paused
+  expect model.is_paused or is_sun_waiting(tab) != model.has_moved
+  expect has_tilt(tab, model.game.beetle.tilt)
+  expect figures(tab) == [shell.caught, shell.held(), shell.drunk, shell.spilled, shell.evaporated]
+  expect readings(tab)[1..]
+    == ["{model.game.centimeters_left()} cm", "{model.game.seconds_left()} s"]
+}
 
 test "through random keys and pauses, the page shows just what the rules' own game has" {
   set_time_limit(120s)
@@ -158,19 +178,42 @@ test "through random keys and pauses, the page shows just what the rules' own ga
       toggle_key(tab, edit model, movement_keys[rng.below(movement_keys.size)])
     }
 
-    frames = 1 + rng.below(5)
-    wait(250ms * frames)
-    input = model.input()
-    if not model.is_paused {
-      for _ in 0..15 * frames { _ = model.game.advance(input) }
+    expect_to_agree(tab, edit model, 1 + rng.below(5))
+  }
+}
+
+// Does something that isn't a move, and ends with the game unpaused and no key down.
+fn dawdle(tab: BrowserTab, edit model: Model, edit rng: random.Rng) {
+  key = movement_keys[rng.below(movement_keys.size)]
+  match rng.below(5) {
+    0 => tab.press("m")
+    1 => tab.click("Sound")
+    2 => tab.press(["x", "shift", "alt+s"][rng.below(3)])
+    else => {
+      pause_somehow(tab, edit model, edit rng)
+      hold(tab, key, 250ms)
+      go_on_somehow(tab, edit model, edit rng)
+    }
+  }
+}
+
+test "whatever else the player does, only a key or a pad starts a morning, however briefly held" {
+  set_time_limit(120s)
+  tab = open_game()
+  var rng = random.new(0), model = Model {}
+  for control in movement_keys.list() + ["Walk back", "Walk on", "Lower rear", "Raise rear"] {
+    for _ in 0..3 {
+      dawdle(tab, edit model, edit rng)
+      expect_to_agree(tab, edit model, rng.below(8))
     }
 
-    shell = model.game.shell
-    expect tab.is_visible("The sun will wait.") == model.is_paused
-    expect has_tilt(tab, model.game.beetle.tilt)
-    expect figures(tab)
-      == [shell.caught, shell.held(), shell.drunk, shell.spilled, shell.evaporated]
-    expect readings(tab)[1..]
-      == ["{model.game.centimeters_left()} cm", "{model.game.seconds_left()} s"]
+    if movement_keys.has(control) { tab.press(control) } else { tab.tap(control) }
+    model.has_moved = true
+    tab.press("p")
+    tab.press("p")
+    expect_to_agree(tab, edit model, 5)
+    tab.press("p")
+    tab.click("Start over")
+    model = Model {}
   }
 }
