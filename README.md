@@ -12,7 +12,6 @@ It's written in Stet, whose pages are experimental. It has only been tried in Ch
 
 The spec doesn't settle these, so the game is left as it's described.
 
-- **Should the later mornings forgive a slow start?** A player who does just what the advice says loses Gale after waiting 3 seconds at the start, Wisps after 4 and Thin crust after 7. One who hurries to the burrow first loses all three. The advice never says that a morning is past saving. The goals could be lower, or the clock could wait for the first key.
 - **Should the advice coach for more stars?** Once the beetle has enough, it says "Head home, or stay for more stars" and no longer says to raise the rear. A player who goes by the words stays low after the next gust, and gets 664 on First fog, where rising again gets 1,120.
 - **What should a beetle that's out of time be told?** "Drink as you go!" takes the place of any warning of a gust or a crust, and "Drink what you can here!" shows at the burrow even if the fog there has gone. Telling it to get low and run would save fewer mornings.
 - **Should a player who never ducks win?** Holding → and ↑ throughout earns a star on First fog and Sea wind. Walking straight through Gale at 50° earns two.
@@ -26,7 +25,9 @@ The spec doesn't settle these, so the game is left as it's described.
 | Pause | P or Escape. Leaving the window pauses too. |
 | Turn the sound off or on | M |
 
-A key can be held ready before the game starts or resumes. The pads on the screen work with fingers or a mouse. Crests get the most fog and wind, and their crusts crack under you. Gusts show as blown sand, and an arc over the beetle fills as it wobbles. Facing downhill steepens the shell, so smaller beads roll. A morning has the same weather every time.
+However a morning is begun, it stands still until a walking or tilting control is first held, and the page says so. A key can be held ready before the game starts or resumes, and then starts it at once. The pads on the screen work with fingers or a mouse.
+
+Crests get the most fog and wind, and their crusts crack under you. Gusts show as blown sand, and an arc over the beetle fills as it wobbles. Facing downhill steepens the shell, so smaller beads roll. A morning has the same weather every time.
 
 Each crest, from the hollow before it to the hollow after it, has only so much water to give: 700 units on First fog, 550 on Sea wind, 500 on Thin crust, 400 on Wisps and 250 on Gale. Every unit caught there counts, even if it's spilled later. The crest's sand pales from the top down as it dries. The fog over it clears as the last 40 units go, and doesn't come back that morning.
 
@@ -70,6 +71,7 @@ These are only tested:
 - That a player who hurries to the burrow and then does what the advice says wins First fog and Sea wind, looking at it just as seldom.
 - That a beetle that's sent left is kept to it until it's up on a crest, and that once it's been sent right again, it drinks before it's next sent left. The player in these tests keeps the steepest steady stance.
 - That a saved best keeps its stars, and that damaged records or full storage don't stop the game.
+- That a morning waits for the first move, that nothing else starts it, and that the wait changes nothing in it.
 - The controls, the menus, and the figures that the page shows, which match the rules' own through random keys and pauses. That random clicks, keys and reloads don't break the page.
 - That First fog can be won by touch alone, and that each screen fits five sizes of phone, down to 320 by 568 either way up. That nothing covers the beetle or its arc in 84 sizes of window. These are sizes in Chromium, and no real phone has been tried.
 - Some pixels of the beetle, the beads, the fog, a crust, a dry crest and the sun. The rest of the drawing was checked by eye. The sounds run in the tests, but nobody has listened to them.

@@ -3,7 +3,7 @@ import icons { Icon }
 import widgets/tooltips
 import ./controls
 import ./draw/scene
-import ./gauges { AdviceLine, Gauges }
+import ./gauges { Gauges, Messages }
 import ./keys
 import ./menus
 import ./play
@@ -66,7 +66,7 @@ view Overlay() {
         <Icon name={icons.pause}/>
       </button>
     </header>
-    <AdviceLine/>
-    <controls.Pads/>
+    <Messages/>
+    <controls.Pads on.press={play.stop_waiting_if_held()}/>
   </div>
 }

@@ -1,5 +1,5 @@
 import test_tabs { BrowserTab, TestColor, css, wait }
-import ./helpers { hold, open_game, open_page, stand_on_first_crest }
+import ./helpers { hold, open_game, open_page, stand_on_first_crest, start_clock }
 
 with test_tabs
 
@@ -35,6 +35,7 @@ test "it's the beetle's rear that goes up, and not its head" {
 test "the sun hides behind the dune, and clears it as the clock runs out" {
   set_time_limit(120s)
   tab = open_game()
+  start_clock(tab)
   wait(44s)
   expect not is_sunlight(pixel(tab, 644.0, 292.0))
   wait(14s)

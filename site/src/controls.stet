@@ -28,6 +28,8 @@ pub live input = Input {
   lift: lift(is_held(:lower), is_held(:raise)),
 }
 
+pub live is_any_held = not @held.is_empty()
+
 fn is_held(control: Control) -> Bool { @held.any((_, other) => other == control) }
 
 table walk(back: Bool, forward: Bool) -> Walk {
@@ -59,8 +61,9 @@ pub fn release_pads() { @held.retain((holder, _) => holder is :keyboard(_)) }
 
 pub fn release_all() { @held = Map() }
 
-pub view Pads() {
-  <div class="pads" on.contextmenu.prevent={}>
+// `on.press` comes after the pad has been noted as held.
+pub view Pads(on.press) {
+  <div class="pads" on.pointerdown={on.press()} on.contextmenu.prevent={}>
     <Pad control={:back}><Icon name={icons.arrow_left}/></Pad>
     <Pad control={:forward}><Icon name={icons.arrow_right}/></Pad>
     <span></span>

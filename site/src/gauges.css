@@ -25,9 +25,9 @@
 .stars :global(svg) { width: 1em; height: 1em }
 .won :global(svg) { color: var(--sun); fill: currentColor }
 
-.advice {
-  justify-self: center;
-  align-self: start;
+.messages { display: grid; justify-items: center; align-content: start; gap: 0.4em }
+
+.messages p {
   margin: 0;
   padding: 0.45em 1.1em;
   border-radius: 1.3em;
@@ -37,11 +37,12 @@
   text-wrap: balance;
 }
 
-.advice.urgent { background: var(--sun); color: var(--night); font-weight: 600 }
+.messages .urgent { background: var(--sun); color: var(--night); font-weight: 600 }
+.messages .waiting { color: var(--sun) }
 
 @media (max-width: 700px) {
   .name { width: 100% }
-  .advice { font-size: 1em }
+  .messages p { font-size: 1em }
 }
 
 @container (max-width: 400px) {
@@ -51,5 +52,6 @@
 
 /* In a low scene the advice is level with the beetle, so it keeps to the right of it. */
 @container (max-height: 445px) {
-  .advice { justify-self: end; max-width: 52%; padding-inline: 0.7em }
+  .messages { justify-items: end }
+  .messages p { max-width: 52%; padding-inline: 0.7em }
 }

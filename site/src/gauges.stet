@@ -44,8 +44,13 @@ pub view Stars(count: Int) {
   </span>
 }
 
-pub view AdviceLine() {
+pub view Messages() {
   live advice = advise(play.game)
 
-  <p class="advice" class.urgent={@advice.is_urgent} role="status">{@advice.text}</p>
+  <div class="messages">
+    <p class="advice" class.urgent={@advice.is_urgent} role="status">{@advice.text}</p>
+    if play.is_waiting {
+      <p class="waiting" role="status">"The sun is waiting for your first move."</p>
+    }
+  </div>
 }

@@ -14,6 +14,9 @@ pub fn open_game() -> BrowserTab {
   tab
 }
 
+// Lowering a rear that's already flat starts the morning, and does nothing else.
+pub fn start_clock(tab: BrowserTab) { tab.press("down") }
+
 pub fn is_sun_waiting(tab: BrowserTab) -> Bool {
   tab.is_visible("The sun is waiting for your first move.")
 }

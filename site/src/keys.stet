@@ -17,7 +17,11 @@ var listener = shortcuts.Listener()
 // A keydown never leaves a dialog, so each dialog has to call this too.
 pub fn press(event: KeyEvent) {
   // A control can be held ready on any screen. Outside play, the arrows still scroll.
-  if controls.press_key(event) and play.phase == :playing { event.prevent_default() }
+  if controls.press_key(event) and play.phase == :playing {
+    event.prevent_default()
+    play.stop_waiting_if_held()
+  }
+
   if event.repeat { return }
   command = @listener.press(event, commands) else return
   match command {

@@ -1,5 +1,5 @@
 import test_tabs { BrowserTab, css, wait }
-import ./helpers { open_page }
+import ./helpers { open_page, start_clock }
 
 with test_tabs
 
@@ -14,7 +14,9 @@ table after_press(screen: Screen, key: Str) -> Screen {
 
 fn open_on(screen: Screen) -> BrowserTab {
   tab = open_page()
-  if screen != :title { tab.click("Start") }
+  if screen == :title { return tab }
+  tab.click("Start")
+  start_clock(tab)
   if screen == :paused { tab.press("p") }
   if screen == :result { wait(62s) }
   tab

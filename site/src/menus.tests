@@ -1,6 +1,7 @@
 import test_tabs { css, role, wait }
 import ./helpers {
   figures, has_tilt, hold, open_game, open_page, readings, run_home, stand_on_first_crest,
+  start_clock,
 }
 import ./rules/beetle { Input }
 
@@ -20,6 +21,7 @@ test "the title says what the chosen morning asks, and Start begins it afresh" {
 test "a pause stops the clock, and the same key resumes" {
   key = each("p", "escape")
   tab = open_game()
+  start_clock(tab)
   wait(2s)
   tab.press(key)
   wait(5s)
@@ -40,6 +42,7 @@ test "Escape pauses the game while a tooltip shows" {
 
 test "holding Escape down leaves the game paused" {
   tab = open_game()
+  start_clock(tab)
   tab.key_down("escape")
   wait(500ms)
   tab.key_repeat("escape")
@@ -51,6 +54,7 @@ test "holding Escape down leaves the game paused" {
 test "Escape that's held from the closing scene doesn't dismiss the result" {
   set_time_limit(120s)
   tab = open_game()
+  start_clock(tab)
   wait(61s)
   tab.key_down("escape")
   wait(1s)

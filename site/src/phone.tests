@@ -1,6 +1,6 @@
 import test_tabs { BoundingBox, BrowserTab, css, open_blank_tab, wait }
 import ./draw/camera { Camera }
-import ./helpers { hold, readings, stand_on_first_crest }
+import ./helpers { hold, is_sun_waiting, readings, stand_on_first_crest }
 import ./rules/advice { follow_advice }
 import ./rules/beetle { Input }
 import ./rules/game { Game }
@@ -63,7 +63,7 @@ fn expect_to_fit(tab: BrowserTab, parts: Str, frame: Str) {
 }
 
 fn expect_game_to_fit(tab: BrowserTab) {
-  expect_to_fit(tab, ".gauge, .advice, .overlay button", ".stage")
+  expect_to_fit(tab, ".gauge, .messages p, .overlay button", ".stage")
   expect_to_fit(tab, ".lens, .slope, aside dl div", "aside")
 }
 
@@ -94,16 +94,35 @@ test "the warning of a gust doesn't hide the wobble's arc on the smallest phone"
   expect not tab.bounding_box(css(".advice")).overlaps(pixel)
 }
 
-// The part of the screen that the beetle and its arc can be in, from a hollow to the highest crest.
-fn beetles_room(tab: BrowserTab) -> BoundingBox {
+// The part of the screen that the beetle and its arc can be in, from a hollow up to this height.
+fn beetles_room(tab: BrowserTab, ground: F64) -> BoundingBox {
+  height = ground + 187.0
   scene = tab.bounding_box(css("#scene"))
   camera = Camera(Vector(scene.width, scene.height), 0.0)
   BoundingBox {
     x: scene.x + (-100.0 - camera.left) * camera.scale,
-    y: scene.y + (-316.0 - camera.top) * camera.scale,
+    y: scene.y + (-height - camera.top) * camera.scale,
     width: 180.0 * camera.scale,
-    height: 316.0 * camera.scale,
+    height: height * camera.scale,
   }
+}
+
+const highest_crest = 129.0
+
+fn expect_beetle_to_show(tab: BrowserTab, ground: F64) {
+  var covered = List<(Int, Int)>()
+  for long in [568, 640, 667, 740, 844, 1024, 1280] {
+    for short in [320, 360, 400, 440, 480, 530] {
+      for (width, height) in [(long, short), (short, long)] {
+        tab.resize(width, height)
+        room = beetles_room(tab, ground)
+        parts = tab.bounding_boxes(css(".gauges, .messages p, .overlay button"))
+        if parts.any(part => part.overlaps(room)) { covered.push((width, height)) }
+      }
+    }
+  }
+
+  expect covered == []
 }
 
 test "nothing covers the beetle or its arc in any window, even with the longest advice" {
@@ -112,20 +131,16 @@ test "nothing covers the beetle or its arc in any window, even with the longest 
   tab.tap("Start")
   hold(tab, "right", 15s)
   expect tab.has_text(css(".advice.urgent"), "too thirsty to go in. Get low and walk left")
-  var covered = List<(Int, Int)>()
-  for long in [568, 640, 667, 740, 844, 1024, 1280] {
-    for short in [320, 360, 400, 440, 480, 530] {
-      for (width, height) in [(long, short), (short, long)] {
-        tab.resize(width, height)
-        room = beetles_room(tab)
-        parts = tab.bounding_boxes(css(".gauges, .advice, .overlay button"))
-        if parts.any(part => part.overlaps(room)) { covered.push((width, height)) }
-      }
-    }
-  }
-
-  expect covered == []
+  expect_beetle_to_show(tab, highest_crest)
   expect_game_to_fit(tab)
+}
+
+test "nothing covers the beetle in any window while it waits in the first hollow" {
+  set_time_limit(240s)
+  tab = open_phone(390, 800)
+  tab.tap("Start")
+  expect is_sun_waiting(tab)
+  expect_beetle_to_show(tab, 0.0)
 }
 
 test "a morning can be won by touch alone, and each screen fits a phone either way up" {

@@ -24,6 +24,9 @@ pub var game = Game(:first_fog)
 pub var effects = Effects()
 pub var ticks_since_end = 0
 
+// The player's morning stands still until their first move, so that they can read the screen.
+pub var is_waiting = false
+
 live saved = storage.slot("records", Records {})
 pub live records = @saved.value
 
@@ -38,7 +41,13 @@ fn begin(morning: Morning, first_phase: Phase) {
   @game = Game(morning)
   @effects = Effects()
   @ticks_since_end = 0
+  @is_waiting = first_phase == :playing
   enter(first_phase)
+}
+
+// This is called at each press, since a quick tap can be over before the next frame.
+pub fn stop_waiting_if_held() {
+  if @phase == :playing and controls.is_any_held { @is_waiting = false }
 }
 
 pub fn pause() {
@@ -54,6 +63,7 @@ fn enter(next: Phase) {
   controls.release_pads()
   sound.blow(0.0)
   @phase = next
+  stop_waiting_if_held()
 }
 
 task pause_when_away {
@@ -67,7 +77,7 @@ task pause_when_away {
 }
 
 task keep_time {
-  run while @phase is :title | :playing | :closing
+  run while @phase is :title | :playing | :closing and not @is_waiting
   restart on @phase
 
   var last_frame = await Window.next_frame(), owed_ms = 0.0
