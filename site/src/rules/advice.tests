@@ -89,6 +89,40 @@ test "the words win every morning from whatever stance the player has tried firs
   }
 }
 
+// A line of advice, the tick in which the player acts on it, and how many ticks it showed for.
+data Line { advice: Advice, obeyed_at: Int, ticks: Int = 0 }
+
+data Reading { game: Game, lines: List<Line> }
+
+// This player obeys every line in turn, so many ticks after it shows. `lateness` gets its number.
+fn read_late(morning: Morning, lateness: fn(Int) -> Int) -> Reading {
+  var game = Game(morning), lines = List<Line>()
+  while game.outcome() is none {
+    advice = advise(game)
+    if lines.last()?.advice != advice {
+      lines.push(Line { advice, obeyed_at: game.tick + lateness(lines.size) })
+    }
+
+    lines[lines.size - 1].ticks += 1
+    obeyed = lines.last_where(line => line.obeyed_at <= game.tick)
+    _ = game.advance(obeyed.map(line => keys_for(line.advice)) else Input {})
+  }
+
+  Reading { game, lines }
+}
+
+fn Reading.is_clean_win(self) -> Bool { @game.outcome() == :home and @game.stumbles == 0 }
+
+// The lines that showed for under 0.3 seconds.
+fn Reading.brief_lines(self) -> Int { @lines.count(line => line.ticks < 18) }
+
+test "a player who's 0.1, 0.2, 0.3 or 0.4 seconds late wins Gale, and sees few brief lines" {
+  ticks = each(6, 12, 18, 24)
+  reading = read_late(:gale, _ => ticks)
+  expect reading.is_clean_win()
+  expect reading.brief_lines() <= 5
+}
+
 // The route is timed at a flat pace. Only a beetle that's out of time has to drink as it walks.
 test "any advice that asks for a walk asks for a flat one, unless it's to drink on the way" {
   for advice in Advice.all.filter(advice => advice != :hurry) {
