@@ -123,6 +123,37 @@ test "a player who's 0.1, 0.2, 0.3 or 0.4 seconds late wins Gale, and sees few b
   expect reading.brief_lines() <= 5
 }
 
+// Whether the player was told to tilt a second time, with no gust or walk in between.
+fn Reading.was_unsettled(self) -> Bool {
+  orders = @lines.map(line => line.advice).filter(advice => keys_for(advice) != Input {})
+  any i in 1..orders.size {
+    orders[i - 1] is :rise | :ease and orders[i] is :rise | :ease
+  }
+}
+
+test "at every lateness up to 0.4 seconds, the words win, and from 0.1 they're steady too" {
+  set_time_limit(120s)
+  ticks = each(0..=24)
+
+  // The sun waits for the first move, but that may not be the one that the advice asks for.
+  first_ticks = each(0, ticks)
+  for morning in Morning.all {
+    reading = read_late(morning, line => if line == 0 { first_ticks } else { ticks })
+    expect reading.is_clean_win()
+    if ticks >= 6 {
+      expect reading.brief_lines() <= 5 and not reading.was_unsettled()
+    }
+  }
+}
+
+test "the words win for a player whose lateness varies from line to line" (seed: Int) {
+  set_time_limit(120s)
+  var rng = random.new(seed)
+  for morning in Morning.all {
+    expect read_late(morning, _ => rng.between(0, 24)).is_clean_win()
+  }
+}
+
 // The route is timed at a flat pace. Only a beetle that's out of time has to drink as it walks.
 test "any advice that asks for a walk asks for a flat one, unless it's to drink on the way" {
   for advice in Advice.all.filter(advice => advice != :hurry) {
