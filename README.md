@@ -35,12 +35,12 @@ The advice picks where to stand:
 
 - It leads to the next whole crust on the right. If there's none, it settles for the sand just past a worn crust, or for a broken crest.
 - It says to leave a crest that has fewer than 20 units left, and sends nobody from another crest to one with fewer than 80. The burrow counts as part of the last crest.
-- It says to get low for each walk to a crest, since a headstand is over three times as slow.
+- It says to get low for each walk to a crest, since a headstand is over three times as slow. A beetle that's low already isn't stopped for a gust on the way.
 - A thirsty beetle that has passed all such places is told to walk left until it's up on the nearest, if there's time to drink for 3 seconds and be home with 4 to spare. It's led onto the top if the crust has 7 seconds left, and otherwise to the sand just past it. It's led away from a broken crest if there's time to go back to a whole one.
 - It doesn't foresee fog, so a visit can pass without a drink.
 - The run for home is called nearly 2 seconds earlier for each worn crust on the way.
 
-Once it's there, a thirsty beetle is told to raise its rear until it's within 5° of the steepest stance that the wind allows, and then to hold it. One that's steep enough to wobble is told to lower it a little.
+Once it's there, a thirsty beetle is told to raise its rear, and to hold it when it's within 5° of the steepest stance that the wind allows. If the wind won't allow a full headstand, it's told to let go 24° short of that stance, which is how far the rear goes while a player takes 0.4 seconds to react. That line is skipped if a warning is about to end the rise anyway. A beetle that's steep enough to wobble is told to lower its rear a little.
 
 ## The rules
 
@@ -57,7 +57,7 @@ These are proved, of the code in site/src/rules. That it never panics, and that 
 - A morning is won exactly when the beetle has drunk enough and is at its burrow before sunrise. It's lost at sunrise, and the game doesn't change once it's over.
 - Every unit caught is counted against the crest underfoot, and no crest gives more than its water. So a second star takes at least 100 units from outside the crest that gave the most.
 - A beetle that walks flat to a crest, plays there in any way at all, and walks flat to the burrow catches fewer than 100 on the others, however thick the fog, and so earns one star at most. The proof leaves out a beetle that halts, turns back or stumbles on either walk, that leaves the crest dazed or with its rear up, or that waits at the burrow. Those can catch more. That such a walk does reach the burrow is only tested.
-- "Hold it there" never shows while the beetle could be more than 5° steeper without wobbling. "Hold it there", "Raise your rear" and "stay for more stars" never show while the wind is too strong for its stance, or its crest has fewer than 20 units left. That they show when they should, and all the other advice, are only tested.
+- "Hold it there" never shows while the beetle could be more than 5° steeper without wobbling. "Hold it there", "Raise your rear", "Let go now" and "stay for more stars" never show while the wind is too strong for its stance, or its crest has fewer than 20 units left. A beetle that isn't rising yet is told to raise its rear only if it could be over 24° steeper, or all the way up, without wobbling. "Let go now" shows only if it couldn't. That they show when they should, and all the other advice, are only tested.
 - A morning's best is never lowered, and only a win on that morning raises it, to what was drunk. Keeping the bests in the browser is only tested.
 
 It's checked on every call that a new bead lands within the rim.
@@ -67,6 +67,7 @@ These are only tested:
 - Which drops touch, that those always merge, which of two grips is kept, that a drop that's heavy enough does roll to the mouth, and that beads evaporate.
 - The ridge's shape, the wear of its crusts, the weather and the walking.
 - That a player who presses only the keys that the advice's words ask for wins every morning without a stumble, looking at it as seldom as every 0.4 seconds. The player may first spend a second trying any stance.
+- That a player who obeys each line up to 0.4 seconds late wins in the same way. One who's always late by the same time, from 0.1 to 0.4 seconds, is never told to tilt twice running in a steady wind, and sees five lines at most in a morning that last under 0.3 seconds.
 - That three stars can be won on each morning, that scripted players who stand or shuffle on one crest earn one star at most, and that hiding by the burrow loses.
 - That a player who hurries to the burrow and then does what the advice says wins First fog and Sea wind, looking at it just as seldom.
 - That a beetle that's sent left is kept to it until it's up on a crest, and that once it's been sent right again, it drinks before it's next sent left. The player in these tests keeps the steepest steady stance.

@@ -1,5 +1,5 @@
 import test_tabs { BrowserTab, css, wait }
-import ./helpers { figures, hold, open_game, readings, stand_on_first_crest }
+import ./helpers { figures, hold, open_game, open_page, readings, stand_on_first_crest }
 
 with test_tabs
 
@@ -36,6 +36,19 @@ test "the advice leads a new player to a drink, and through the first gust" {
   expect tab.has_text(css(".advice.urgent"), "The crust is giving way")
   wait(2s)
   expect tab.has_text(css(".advice.urgent"), "A stumble!")
+}
+
+test "on Gale, a player who lets go when told is left to hold that stance" {
+  tab = open_page()
+  tab.click(css("button", text: "Gale"))
+  tab.click("Start")
+  hold(tab, "right", 2250ms)
+  expect tab.has_text(css(".advice"), "Raise your rear")
+  hold(tab, "up", 750ms)
+  for _ in 0..12 {
+    expect tab.texts(css(".advice")) == ["Let go now. That’s steep enough for this wind."]
+    wait(250ms)
+  }
 }
 
 test "the advice leads a thirsty beetle from the burrow back up to a crest" {

@@ -10,6 +10,9 @@ const warning_ticks = 50
 // A stance is good enough to hold if it's within this many degrees of the steepest steady one.
 const leeway = 5
 
+// The rear goes up this many more degrees if the player takes 0.4 seconds to let go.
+const overshoot = 24
+
 pub table Advice | text: Str                                         | is_urgent: Bool {
   get_up         | "A stumble! The beads are shaken off course."     | true
   run_home       | "The sun is close. Get low and run for the burrow!" | true
@@ -23,19 +26,26 @@ pub table Advice | text: Str                                         | is_urgent
   climb          | "Get low and walk right to the top of a crest, where the fog is thickest." | false
   go_back        | "Get low and walk left, back up to a crest, where the fog is thickest." | false
   rise           | "Raise your rear into the fog."                   | false
+  let_go         | "Let go now. That’s steep enough for this wind."  | false
   ease           | "Too steep for this wind. Lower your rear a little." | true
   hold           | "Hold it there. Heavy beads roll to your mouth."  | false
   linger         | "That’s enough to live on. Head home, or stay for more stars." | false
 }
 
 pub fn advise(game: Game) -> Advice {
-  // A beetle isn't told to stop raising its rear while it could safely go over 5° steeper.
+  // A beetle isn't told "Hold it there" while it could safely go over 5° steeper.
   claim if result == :hold and game.beetle.tilt <= 54 {
     intercepted(game.beetle.tilt + 6, game.wind()) > footing
   }
 
-  // Nor is it told to stay as it is, or to go higher, while it wobbles or its crest has run dry.
-  claim if result is :rise | :hold | :linger {
+  // It's told to start rising only if it could safely go over 24° steeper or all the way up, which
+  // leaves a late player room to stop. It's told to let go only if it couldn't.
+  spec has_room = intercepted(min(game.beetle.tilt + 25, 60), game.wind()) <= footing
+  claim if result == :rise and not game.beetle.is_rising { has_room }
+  claim if result == :let_go { not has_room }
+
+  // It's never told to stay as it is, or to go higher, while it wobbles or its crest has run dry.
+  claim if result is :rise | :let_go | :hold | :linger {
     intercepted(game.beetle.tilt, game.wind()) <= footing and every crest in game.ridge.crests {
       if crest.spans(game.beetle.x) { crest.water - crest.given >= 20 }
     }
@@ -51,20 +61,31 @@ pub fn advise(game: Game) -> Advice {
     return if way == :back { :thirsty } else { :shut_out }
   }
 
+  if way != :back and is_crust_going(game) { return :move_on }
+
+  // On the way to a crest, there's no time to wait out a gust that can't hurt.
+  if is_gust_near(game) and (way == :stay or not is_low(game)) { return :duck }
   if way == :back {
-    // There's no time to wait out a gust that can't hurt.
-    if is_gust_near(game) and not is_low(game) { return :duck }
     return if is_on_dry_crest(game) { :dry_go_back } else { :go_back }
   }
 
-  if game.ridge.crust_at(game.beetle.x) is some(crest) and is_giving_way(crest) { return :move_on }
-  if is_gust_near(game) { return :duck }
   if is_on_dry_crest(game) { return :dry_go_on }
   if way == :forward { return :climb }
   steepest = steepest_steady(game.wind())
   if game.beetle.tilt > steepest { return :ease }
   if game.is_quenched() { return :linger }
-  if game.beetle.tilt < steepest - leeway { :rise } else { :hold }
+  if game.beetle.tilt >= steepest - leeway { return :hold }
+  if is_time_to_let_go(game, steepest) { :let_go } else { :rise }
+}
+
+// Whether a late player who was still told to rise would end up too steep.
+fn is_time_to_let_go(game: Game, steepest: Int) -> Bool {
+  if steepest == max_tilt or game.beetle.tilt < steepest - overshoot { return false }
+
+  // If a warning is about to end the rise anyway, a line before it would only flash by.
+  ticks_to_hold = steepest - leeway - game.beetle.tilt
+  is_warning_due = is_gust_near(game, ticks_to_hold) or is_crust_going(game, ticks_to_hold)
+  not (game.beetle.is_rising and is_warning_due)
 }
 
 fn steepest_steady(wind: Percent) -> Int {
@@ -72,8 +93,12 @@ fn steepest_steady(wind: Percent) -> Int {
 }
 
 // Whether the wind is about to be well beyond what a full headstand can take.
-fn is_gust_near(game: Game) -> Bool {
-  intercepted(max_tilt, game.wind_ahead(warning_ticks)) > footing * 5 / 4
+fn is_gust_near(game: Game, after_ticks: Int = 0) -> Bool {
+  intercepted(max_tilt, game.wind_ahead(warning_ticks + after_ticks)) > footing * 5 / 4
+}
+
+fn is_crust_going(game: Game, after_ticks: Int = 0) -> Bool {
+  game.ridge.crust_at(game.beetle.x) is some(crest) and is_giving_way(crest, after_ticks)
 }
 
 // Whether this stance can take any wind at all.
@@ -85,7 +110,7 @@ pub fn follow_advice(game: Game) -> Input {
     :run_home | :hurry | :move_on | :dry_go_on | :climb => Input { walk: :forward, lift: :lower }
     :thirsty | :dry_go_back | :go_back => Input { walk: :back, lift: :lower }
     :get_up | :duck => Input { lift: :lower }
-    :shut_out | :rise | :ease | :hold | :linger => Input { lift: lift_for_wind(game) }
+    :shut_out | :rise | :let_go | :ease | :hold | :linger => Input { lift: lift_for_wind(game) }
   }
 }
 

@@ -89,8 +89,8 @@ test "the words win every morning from whatever stance the player has tried firs
   }
 }
 
-// A line of advice, the tick in which the player acts on it, and how many ticks it showed for.
-data Line { advice: Advice, obeyed_at: Int, ticks: Int = 0 }
+// A line of advice, the wind as it came, the tick of the player's answer, and how long it showed.
+data Line { advice: Advice, wind: Int, obeyed_at: Int, ticks: Int = 0 }
 
 data Reading { game: Game, lines: List<Line> }
 
@@ -100,7 +100,7 @@ fn read_late(morning: Morning, lateness: fn(Int) -> Int) -> Reading {
   while game.outcome() is none {
     advice = advise(game)
     if lines.last()?.advice != advice {
-      lines.push(Line { advice, obeyed_at: game.tick + lateness(lines.size) })
+      lines.push(Line { advice, wind: game.wind(), obeyed_at: game.tick + lateness(lines.size) })
     }
 
     lines[lines.size - 1].ticks += 1
@@ -123,11 +123,12 @@ test "a player who's 0.1, 0.2, 0.3 or 0.4 seconds late wins Gale, and sees few b
   expect reading.brief_lines() <= 5
 }
 
-// Whether the player was told to tilt a second time, with no gust or walk in between.
+// Whether the player was told to tilt twice running, in much the same wind.
 fn Reading.was_unsettled(self) -> Bool {
-  orders = @lines.map(line => line.advice).filter(advice => keys_for(advice) != Input {})
+  orders = @lines.filter(line => keys_for(line.advice) != Input {})
   any i in 1..orders.size {
-    orders[i - 1] is :rise | :ease and orders[i] is :rise | :ease
+    pair = orders[i - 1..i + 1]
+    pair.all(line => line.advice is :rise | :ease) and (pair[0].wind - pair[1].wind).abs() < 10
   }
 }
 
@@ -162,9 +163,16 @@ test "any advice that asks for a walk asks for a flat one, unless it's to drink 
   }
 }
 
-test "a stance is too low, good to hold or too steep, according to the wind" {
+test "a stance is too low, steep enough, good to hold or too steep, according to the wind" {
   // The beetle reaches the second top in a lull. The wind is 44%, which it can take up to 49°.
-  (tilt, advice) = each((43, Advice.rise), (44, Advice.hold), (49, Advice.hold), (50, Advice.ease))
+  (tilt, advice) = each(
+    (24, Advice.rise),
+    (25, Advice.let_go),
+    (43, Advice.let_go),
+    (44, Advice.hold),
+    (49, Advice.hold),
+    (50, Advice.ease),
+  )
   var game = Game(:gale)
   play_while(edit game, Input {}, now => now.tick < 75)
   play_while(edit game, walk_flat, now => now.beetle.x < 1130.0)
@@ -384,7 +392,7 @@ test "a thirsty beetle past the last crest is told to walk left until it's up on
       expect game.outcome() is none
     }
 
-    expect is_up(game) and advise(game) is :rise | :hold | :linger
+    expect is_up(game) and advise(game) is :rise | :let_go | :hold | :linger
   }
 }
 
@@ -447,7 +455,7 @@ test "the advice never keeps a beetle drinking on a crest that has run dry" (see
     var game = wander(morning, seed)
     drink_while(edit game, now => now.ridge.dampness(now.beetle.x) > 0.4)
     while game.outcome() is none {
-      if advise(game) is :rise | :ease | :hold | :linger {
+      if advise(game) is :rise | :let_go | :ease | :hold | :linger {
         expect game.ridge.dampness(game.beetle.x) > 0.4
       }
 

@@ -45,6 +45,7 @@ pub type Beetle {
   pub readonly x: F64 = 0.0,
   pub readonly pace: F64 = 0.0,
   pub readonly tilt: Tilt = 0,
+  pub readonly is_rising: Bool = false,
   wobble: Int where 0 <= it < wobble_limit = 0,
   // The ticks that are left until it's back on its feet after a stumble.
   pub readonly daze: Int where 0 <= it <= daze_ticks = 0,
@@ -72,6 +73,7 @@ pub fn Beetle.advance(edit self, input: Input, ridge_length: F64) {
     is_stride(old self, self, ridge_length)
   }
 
+  tilt_before = @tilt
   if @is_dazed() {
     @daze -= 1
     @tilt = max(@tilt - 5, 0)
@@ -82,6 +84,7 @@ pub fn Beetle.advance(edit self, input: Input, ridge_length: F64) {
     @pace = mix(@pace, input.walk.sign * full_pace, 0.25)
   }
 
+  @is_rising = @tilt > tilt_before
   @x = (@x + @pace).clamp(0.0, ridge_length)
 }
 

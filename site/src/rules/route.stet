@@ -34,8 +34,9 @@ data Perch { center: F64, stretch: Stretch }
 
 fn Perch.is_behind(self, x: F64) -> Bool { x - @center > @stretch.to }
 
-pub fn is_giving_way(crest: Crest) -> Bool {
-  not crest.is_broken() and crest.ticks_left() < crust_to_stay
+// Whether it's time to leave this crust, or will be once it has borne the beetle for so many ticks.
+pub fn is_giving_way(crest: Crest, after_ticks: Int = 0) -> Bool {
+  not crest.is_broken() and crest.ticks_left() - after_ticks < crust_to_stay
 }
 
 pub fn is_on_dry_crest(game: Game) -> Bool {
