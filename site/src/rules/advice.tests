@@ -487,3 +487,19 @@ test "the run for home is called in time to stumble on every worn crust" {
   play_while(edit game, walk_flat, now => not now.is_at_burrow())
   expect game.stumbles == 3 and game.outcome() is none
 }
+
+test "a beetle that's shut out is told to drink what it can, unless the fog there is gone" {
+  // A few more units are caught on the way down to the burrow.
+  (units_on_leaving, units) = each((11, 10), (24, 19), (25, 20), (106, 100))
+  var game = Game(:wisps)
+  play_while(edit game, walk_flat, now => now.beetle.x < now.ridge.crests[4].center + 120.0)
+  drink_while(edit game, now => now.ridge.crests[4].water_left() > units_on_leaving)
+  play_while(edit game, walk_flat, now => now.seconds_left() > 5)
+  expect game.is_at_burrow() and game.ridge.crests[4].water_left() == units
+  words = advise(game).text
+  if units < 20 {
+    expect ["fog here is gone", "beads on your shell", "start over"].all(it => words.contains(it))
+  } else {
+    expect words == "You’re too thirsty to go in. Drink what you can here!"
+  }
+}
