@@ -44,12 +44,18 @@ pub fn advise(game: Game) -> Advice {
   claim if result == :rise and not game.beetle.is_rising { has_room }
   claim if result == :let_go { not has_room }
 
-  // It's never told to stay as it is, or to go higher, while it wobbles or its crest has run dry.
+  // It's never told to stay as it is, or to go higher, while it wobbles.
   claim if result is :rise | :let_go | :hold | :linger {
-    intercepted(game.beetle.tilt, game.wind()) <= footing and every crest in game.ridge.crests {
-      if crest.spans(game.beetle.x) { crest.water - crest.given >= 20 }
-    }
+    intercepted(game.beetle.tilt, game.wind()) <= footing
   }
+
+  // On a crest that has run dry, it's only ever sent away, or told of a stumble or a gust.
+  spec is_dry = any crest in game.ridge.crests {
+    crest.spans(game.beetle.x) and crest.water - crest.given < 20
+  }
+
+  spec is_sent_away = result is :run_home | :hurry | :thirsty | :move_on | :dry_go_on | :dry_go_back
+  claim if is_dry { is_sent_away or result is :get_up | :duck }
 
   if game.beetle.is_dazed() { return :get_up }
   if is_time_to_leave(game) {
