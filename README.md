@@ -13,7 +13,7 @@ It's written in Stet, whose pages are experimental. It has only been tried in Ch
 The spec doesn't settle these, so the game is left as it's described.
 
 - **Should the advice coach for more stars?** Once the beetle has enough, it says "Head home, or stay for more stars" and no longer says to raise the rear. A player who goes by the words stays low after the next gust, and gets 664 on First fog, where rising again gets 1,120.
-- **What should a beetle that's out of time be told?** "Drink as you go!" takes the place of any warning of a gust or a crust, and "Drink what you can here!" shows at the burrow even if the fog there has gone. Telling it to get low and run would save fewer mornings.
+- **What should a beetle that's out of time be told?** "Drink as you go!" takes the place of any warning of a gust or a crust. Telling it to get low and run would save fewer mornings.
 - **Should a player who never ducks win?** Holding → and ↑ throughout earns a star on First fog and Sea wind. Walking straight through Gale at 50° earns two.
 
 ## Playing
@@ -37,6 +37,7 @@ The advice picks where to stand:
 - It says to leave a crest that has fewer than 20 units left, and sends nobody from another crest to one with fewer than 80. The burrow counts as part of the last crest.
 - It says to get low for each walk to a crest, since a headstand is over three times as slow. A beetle that's low already isn't stopped for a gust on the way.
 - A thirsty beetle that has passed all such places is told to walk left until it's up on the nearest, if there's time to drink for 3 seconds and be home with 4 to spare. It's led onto the top if the crust has 7 seconds left, and otherwise to the sand just past it. It's led away from a broken crest if there's time to go back to a whole one.
+- A thirsty beetle at the burrow that isn't sent back is told to drink what it can. If the last crest has fewer than 20 units left, it's told instead that the fog there is gone, and that the morning can be started over.
 - It doesn't foresee fog, so a visit can pass without a drink.
 - The run for home is called nearly 2 seconds earlier for each worn crust on the way.
 
@@ -57,7 +58,7 @@ These are proved, of the code in site/src/rules. That it never panics, and that 
 - A morning is won exactly when the beetle has drunk enough and is at its burrow before sunrise. It's lost at sunrise, and the game doesn't change once it's over.
 - Every unit caught is counted against the crest underfoot, and no crest gives more than its water. So a second star takes at least 100 units from outside the crest that gave the most.
 - A beetle that walks flat to a crest, plays there in any way at all, and walks flat to the burrow catches fewer than 100 on the others, however thick the fog, and so earns one star at most. The proof leaves out a beetle that halts, turns back or stumbles on either walk, that leaves the crest dazed or with its rear up, or that waits at the burrow. Those can catch more. That such a walk does reach the burrow is only tested.
-- "Hold it there" never shows while the beetle could be more than 5° steeper without wobbling. "Hold it there", "Raise your rear", "Let go now" and "stay for more stars" never show while the wind is too strong for its stance, or its crest has fewer than 20 units left. A beetle that isn't rising yet is told to raise its rear only if it could be over 24° steeper, or all the way up, without wobbling. "Let go now" shows only if it couldn't. That they show when they should, and all the other advice, are only tested.
+- "Hold it there" never shows while the beetle could be more than 5° steeper without wobbling. "Hold it there", "Raise your rear", "Let go now" and "stay for more stars" never show while the wind is too strong for its stance, or its crest has fewer than 20 units left. A beetle that isn't rising yet is told to raise its rear only if it could be over 24° steeper, or all the way up, without wobbling. "Let go now" shows only if it couldn't. "Drink what you can here" never shows on a crest with fewer than 20 units left, and "The fog here is gone" shows only to a thirsty beetle at the burrow of such a crest. That they show when they should, and all the other advice, are only tested.
 - A morning's best is never lowered, and only a win on that morning raises it, to what was drunk. Keeping the bests in the browser is only tested.
 
 It's checked on every call that a new bead lands within the rim.

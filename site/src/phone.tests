@@ -1,7 +1,7 @@
 import test_tabs { BoundingBox, BrowserTab, css, open_blank_tab, wait }
 import ./draw/camera { Camera }
 import ./helpers { hold, is_sun_waiting, readings, stand_on_first_crest }
-import ./rules/advice { follow_advice }
+import ./rules/advice { advise, follow_advice }
 import ./rules/beetle { Input }
 import ./rules/game { Game }
 import ./rules/vector { Vector }
@@ -125,13 +125,27 @@ fn expect_beetle_to_show(tab: BrowserTab, ground: F64) {
   expect covered == []
 }
 
-test "nothing covers the beetle or its arc in any window, even with the longest advice" {
+test "nothing covers the beetle or its arc in any window, even with long advice" {
   set_time_limit(240s)
   tab = open_phone(390, 800)
   tab.tap("Start")
   hold(tab, "right", 15s)
   expect tab.has_text(css(".advice.urgent"), "too thirsty to go in. Get low and walk left")
   expect_beetle_to_show(tab, highest_crest)
+  expect_game_to_fit(tab)
+}
+
+test "after hurrying home on Wisps, the beetle is told that the fog is gone, and isn't covered" {
+  set_time_limit(240s)
+  tab = open_phone(390, 800)
+  tab.tap(css("button", text: "Wisps"))
+  tab.tap("Start")
+  var game = Game(:wisps)
+  hold(tab, "right", 24s)
+  for _ in 0..24 * 60 { _ = game.advance(Input { walk: :forward }) }
+  while game.outcome() is none and advise(game) != :fog_gone { make_move(tab, edit game) }
+  expect tab.has_text(css(".advice.urgent"), "The fog here is gone.")
+  expect_beetle_to_show(tab, 0.0)
   expect_game_to_fit(tab)
 }
 

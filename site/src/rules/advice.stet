@@ -19,6 +19,7 @@ pub table Advice | text: Str                                         | is_urgent
   hurry          | "The sun is close, and you’re still thirsty. Drink as you go!" | true
   thirsty        | "You’re too thirsty to go in. Get low and walk left, back up to a crest!" | true
   shut_out       | "You’re too thirsty to go in. Drink what you can here!" | true
+  fog_gone       | "The fog here is gone. Only the beads on your shell are left to drink. You can pause and start over." | true
   duck           | "Gust! Keep your rear low until it passes."       | true
   move_on        | "The crust is giving way. Get low and walk right!" | true
   dry_go_on      | "This crest has run dry. Get low and walk right!" | true
@@ -49,13 +50,14 @@ pub fn advise(game: Game) -> Advice {
     intercepted(game.beetle.tilt, game.wind()) <= footing
   }
 
-  // On a crest that has run dry, it's only ever sent away, or told of a stumble or a gust.
+  // On a crest that has run dry, it's only ever sent away, or told of that, a stumble or a gust.
   spec is_dry = any crest in game.ridge.crests {
     crest.spans(game.beetle.x) and crest.water - crest.given < 20
   }
 
   spec is_sent_away = result is :run_home | :hurry | :thirsty | :move_on | :dry_go_on | :dry_go_back
-  claim if is_dry { is_sent_away or result is :get_up | :duck }
+  claim if is_dry { is_sent_away or result is :fog_gone | :get_up | :duck }
+  claim if result == :fog_gone { is_dry and game.is_at_burrow() and not game.is_quenched() }
 
   if game.beetle.is_dazed() { return :get_up }
   if is_time_to_leave(game) {
@@ -64,7 +66,8 @@ pub fn advise(game: Game) -> Advice {
 
   way = way_to_drink(game)
   if game.is_at_burrow() and not game.is_quenched() {
-    return if way == :back { :thirsty } else { :shut_out }
+    if way == :back { return :thirsty }
+    return if is_on_dry_crest(game) { :fog_gone } else { :shut_out }
   }
 
   if way != :back and is_crust_going(game) { return :move_on }
@@ -116,7 +119,9 @@ pub fn follow_advice(game: Game) -> Input {
     :run_home | :hurry | :move_on | :dry_go_on | :climb => Input { walk: :forward, lift: :lower }
     :thirsty | :dry_go_back | :go_back => Input { walk: :back, lift: :lower }
     :get_up | :duck => Input { lift: :lower }
-    :shut_out | :rise | :let_go | :ease | :hold | :linger => Input { lift: lift_for_wind(game) }
+    :shut_out | :fog_gone | :rise | :let_go | :ease | :hold | :linger => Input {
+      lift: lift_for_wind(game),
+    }
   }
 }
 
