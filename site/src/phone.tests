@@ -1,6 +1,6 @@
 import test_tabs { BoundingBox, BrowserTab, css, open_blank_tab, wait }
 import ./draw/camera { Camera }
-import ./helpers { hold, is_sun_waiting, readings, stand_on_first_crest }
+import ./helpers { has_tilt, hold, is_sun_waiting, readings, stand_on_first_crest }
 import ./rules/advice { advise, follow_advice }
 import ./rules/beetle { Input }
 import ./rules/game { Game }
@@ -178,4 +178,28 @@ test "a morning can be won by touch alone, and each screen fits a phone either w
   expect_to_fit(tab, ".award, dialog h2, dialog p, dialog dl div, dialog button", "dialog")
   tab.tap("Next: Sea wind")
   expect readings(tab) == ["0 / 300", "31 cm", "70 s"] and tab.count(css(".held")) == 0
+}
+
+fn is_sound_on(tab: BrowserTab) -> Bool { tab.stored(:local, "sound") != "false" }
+
+fn is_paused(tab: BrowserTab) -> Bool { tab.is_visible("The sun will wait.") }
+
+fn tap_with_second_finger(tab: BrowserTab, button: Str) {
+  tab.finger_down(button, 20.0, 20.0, finger: 2)
+  tab.finger_up(finger: 2)
+}
+
+test "a second finger can tap Sound and Pause while a pad is held" {
+  tab = open_phone(390, 800)
+  tab.tap("Start")
+  tab.finger_down("Raise rear", 20.0, 20.0)
+  wait(250ms)
+  tap_with_second_finger(tab, "Sound")
+  wait(250ms)
+  expect not is_sound_on(tab) and has_tilt(tab, 30)
+  tap_with_second_finger(tab, "Pause")
+  expect is_paused(tab)
+  tab.finger_up()
+  wait(1s)
+  expect is_paused(tab) and not is_sound_on(tab) and has_tilt(tab, 30)
 }
