@@ -203,3 +203,52 @@ test "a second finger can tap Sound and Pause while a pad is held" {
   wait(1s)
   expect is_paused(tab) and not is_sound_on(tab) and has_tilt(tab, 30)
 }
+
+// The ways to press a button, by what a finger on a pad does meanwhile.
+type Press = mouse | key | lone_finger | pad_throughout | pad_lifted_first | pad_joining
+
+fn press_button(tab: BrowserTab, button: Str, how: Press) {
+  if how == :mouse { return tab.click(button) }
+  if how == :key { return tab.press_in(button, "enter") }
+  if how is :pad_throughout | :pad_lifted_first { tab.finger_down("Walk on", 20.0, 20.0) }
+  tab.finger_down(button, 20.0, 20.0, finger: 2)
+  if how == :pad_joining { tab.finger_down("Walk on", 20.0, 20.0) }
+  if how == :pad_lifted_first { tab.finger_up() }
+
+  // A thumb on a pad is never quite still.
+  if how is :pad_throughout | :pad_joining { tab.finger_move("Walk on", 45.0, 45.0) }
+  tab.finger_up(finger: 2)
+  if how is :pad_throughout | :pad_joining { tab.finger_up() }
+}
+
+test "every button beside the gauges answers each press once, however it's pressed" {
+  set_time_limit(120s)
+  tab = open_phone(390, 800)
+  tab.tap("Start")
+  expect tab.count(css(".overlay > header button")) == 2
+  for how in Press.all {
+    for is_on in [false, true] {
+      press_button(tab, "Sound", how)
+      wait(1s)
+      expect is_sound_on(tab) == is_on and not is_paused(tab)
+    }
+
+    press_button(tab, "Pause", how)
+    wait(1s)
+    expect is_paused(tab) and is_sound_on(tab)
+    tab.tap("Resume")
+  }
+}
+
+test "a finger that slides off a button before it's lifted doesn't press it" {
+  tab = open_phone(390, 800)
+  tab.tap("Start")
+  if each(false, true) { tab.finger_down("Walk on", 20.0, 20.0) }
+  for button in ["Sound", "Pause"] {
+    tab.finger_down(button, 20.0, 20.0, finger: 2)
+    tab.finger_move(button, 20.0, 150.0, finger: 2)
+    tab.finger_up(finger: 2)
+  }
+
+  expect is_sound_on(tab) and not is_paused(tab)
+}
