@@ -34,6 +34,10 @@ dd { margin: 0; font-weight: 600; font-variant-numeric: tabular-nums }
 .fate-spilled { --fate: var(--alarm) }
 .fate-evaporated { --fate: #9a8fc4 }
 
+@media (max-width: 1000px) {
+  .fates { column-gap: 0.8em }
+}
+
 @media (orientation: portrait) {
   aside { grid-template: minmax(0, 1fr) / 1fr 1fr }
   .readings { gap: 0.6em; padding: 0.4em 1em 0.4em 0.4em }
