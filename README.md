@@ -25,7 +25,7 @@ The spec doesn't settle these, so the game is left as it's described.
 | Pause | P or Escape. Leaving the window pauses too. |
 | Turn the sound off or on | M |
 
-However a morning is begun, it stands still until a walking or tilting control is first held, and the page says so. A key can be held ready before the game starts or resumes, and then starts it at once. The pads on the screen work with fingers or a mouse.
+However a morning is begun, it stands still until a walking or tilting control is first held, and the page says so. A key can be held ready before the game starts or resumes, and then starts it at once. The pads on the screen work with fingers or a mouse, and a second finger can tap Pause or Sound while one is held.
 
 Crests get the most fog and wind, and their crusts crack under you. Gusts show as blown sand, and an arc over the beetle fills as it wobbles. Facing downhill steepens the shell, so smaller beads roll. A morning has the same weather every time.
 
@@ -75,7 +75,7 @@ These are only tested:
 - That a saved best keeps its stars, and that damaged records or full storage don't stop the game.
 - That a morning waits for the first move, that nothing else starts it, and that the wait changes nothing in it.
 - The controls, the menus, and the figures that the page shows, which match the rules' own through random keys and pauses. That random clicks, keys and reloads don't break the page.
-- That First fog can be won by touch alone, and that each screen fits five sizes of phone, down to 320 by 568 either way up. That nothing covers the beetle or its arc in 84 sizes of window. These are sizes in Chromium, and no real phone has been tried.
+- That Pause and Sound answer each tap once, with or without a finger on a pad. That First fog can be won by touch alone, and that each screen fits five sizes of phone, down to 320 by 568 either way up. That nothing covers the beetle or its arc in 84 sizes of window. These are sizes in Chromium, and no real phone has been tried.
 - Some pixels of the beetle, the beads, the fog, a crust, a dry crest and the sun. The rest of the drawing was checked by eye. The sounds run in the tests, but nobody has listened to them.
 
 ## The code

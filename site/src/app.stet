@@ -9,6 +9,7 @@ import ./menus
 import ./play
 import ./shell_panel { ShellPanel }
 import ./sound
+import ./tap_button { TapButton }
 
 fn paint_scene(canvas: HTMLCanvasElement) {
   pen = canvas.get_context("2d") else return
@@ -46,25 +47,25 @@ view Overlay() {
   <div class="overlay">
     <header>
       <Gauges/>
-      <button
+      <TapButton
         class="icon"
         aria-label="Sound"
         aria-pressed={sound.is_on}
         data-tip="Sound"
         data-tip-keys="M"
-        on.click={sound.toggle()}
+        on.press={sound.toggle()}
       >
         <Icon name={if sound.is_on { icons.volume_2 } else { icons.volume_x }}/>
-      </button>
-      <button
+      </TapButton>
+      <TapButton
         class="icon"
         aria-label="Pause"
         data-tip="Pause"
         data-tip-keys="P"
-        on.click={play.pause()}
+        on.press={play.pause()}
       >
         <Icon name={icons.pause}/>
-      </button>
+      </TapButton>
     </header>
     <Messages/>
     <controls.Pads on.press={play.stop_waiting_if_held()}/>
