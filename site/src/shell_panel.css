@@ -35,7 +35,7 @@ dd { margin: 0; font-weight: 600; font-variant-numeric: tabular-nums }
 .fate-evaporated { --fate: #9a8fc4 }
 
 @media (max-width: 1000px) {
-  .fates { column-gap: 0.8em }
+  .readings .fates { column-gap: 0.8em }
 }
 
 @media (orientation: portrait) {
