@@ -252,3 +252,27 @@ test "a finger that slides off a button before it's lifted doesn't press it" {
 
   expect is_sound_on(tab) and not is_paused(tab)
 }
+
+fn expect_game_in_the_clear(tab: BrowserTab) {
+  notices = css("[role=alert], [role=status]:not(.messages p)")
+  if tab.texts(notices).is_empty() { return }
+  parts = tab.bounding_boxes(css(".overlay button, .gauge, .messages p, #close-up"))
+  for notice in tab.bounding_boxes(notices) {
+    expect parts.count(part => part.overlaps(notice)) == 0
+  }
+}
+
+fn tells_of_failed_save(tab: BrowserTab) -> Bool { tab.screen().contains("t be saved") }
+
+test "a win that can't be saved is reported, and the next morning is in the clear" {
+  set_time_limit(120s)
+  (width, height) = each((568, 320), (390, 800))
+  tab = open_phone(width, height)
+  tab.set_storage_full(true)
+  tab.tap("Start")
+  tab.key_down("up")
+  hold(tab, "right", 50s)
+  expect tab.is_visible("Home before the sun") and tells_of_failed_save(tab)
+  tab.press_in("Try again", "enter")
+  expect_game_in_the_clear(tab)
+}
