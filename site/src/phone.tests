@@ -276,3 +276,23 @@ test "a win that can't be saved is reported, and the next morning is in the clea
   tab.press_in("Try again", "enter")
   expect_game_in_the_clear(tab)
 }
+
+test "on whichever screen a save fails, the player is told, and no notice covers the game" {
+  set_time_limit(120s)
+  screen = each("title", "play", "pause")
+  tab = open_phone(568, 320)
+  tab.set_storage_full(true)
+  if screen != "title" { tab.tap("Start") }
+  if screen == "pause" { tab.tap("Pause") }
+  expect not tells_of_failed_save(tab)
+  tab.press("m")
+  expect tells_of_failed_save(tab)
+  if screen != "play" {
+    tab.press_in(if screen == "title" { "Start" } else { "Resume" }, "enter")
+  }
+
+  for (width, height) in [(568, 320), (320, 568), (800, 360), (390, 800), (1280, 800)] {
+    tab.resize(width, height)
+    expect_game_in_the_clear(tab)
+  }
+}
