@@ -43,6 +43,10 @@ The advice picks where to stand:
 
 Once it's there, a thirsty beetle is told to raise its rear, and to hold it when it's within 5° of the steepest stance that the wind allows. If the wind won't allow a full headstand, it's told to let go 24° short of that stance, which is how far the rear goes while a player takes 0.4 seconds to react. That line is skipped if a warning is about to end the rise anyway. A beetle that's steep enough to wobble is told to lower its rear a little.
 
+## What's saved
+
+The browser keeps each morning's best, and whether the sound is on. If a win can't be saved, its result says so. Any other notice, such as that the sound's setting couldn't be saved, lies over the figures by the close-up until it's dismissed. During play, none covers a pad, a gauge, the advice or the close-up.
+
 ## The rules
 
 These are proved, of the code in site/src/rules. That it never panics, and that the page passes it the right keys and shows its answers, are only tested.
@@ -72,7 +76,7 @@ These are only tested:
 - That three stars can be won on each morning, that scripted players who stand or shuffle on one crest earn one star at most, and that hiding by the burrow loses.
 - That a player who hurries to the burrow and then does what the advice says wins First fog and Sea wind, looking at it just as seldom.
 - That a beetle that's sent left is kept to it until it's up on a crest, and that once it's been sent right again, it drinks before it's next sent left. The player in these tests keeps the steepest steady stance.
-- That a saved best keeps its stars, and that damaged records or full storage don't stop the game.
+- That a saved best keeps its stars, and that damaged records or full storage don't stop the game. That a failed save is reported, and where.
 - That a morning waits for the first move, that nothing else starts it, and that the wait changes nothing in it.
 - The controls, the menus, and the figures that the page shows, which match the rules' own through random keys and pauses. That random clicks, keys and reloads don't break the page.
 - That Pause and Sound answer each tap once, with or without a finger on a pad. That First fog can be won by touch alone, and that each screen fits five sizes of phone, down to 320 by 568 either way up. That nothing covers the beetle or its arc in 84 sizes of window. These are sizes in Chromium, and no real phone has been tried.
@@ -82,4 +86,4 @@ These are only tested:
 
 site/src/rules has the game, with no vars or views. Its one_crest.stet and shelter.stet are the proof about one crest, and the page runs neither. That proof allows for six crests at most, none higher than 105. site/src/draw paints the two canvases from it. The files beside app.stet have the state and the views.
 
-The page uses Stet's look, icons, dialog, tooltips and shortcuts. The four movement keys don't go through shortcuts, which reports presses but not releases. Nor does Escape, which a tooltip would take first. The advice isn't a toast, since it has to last exactly as long as it's true.
+The page uses Stet's look, icons, dialog, notices, tooltips and shortcuts. The four movement keys don't go through shortcuts, which reports presses but not releases. Nor does Escape, which a tooltip would take first. The advice isn't a toast, since it has to last exactly as long as it's true. Nor is a failed save, since a toast floats over the game.

@@ -41,3 +41,7 @@ dialog::backdrop { background: rgb(21 19 42 / 0.3); backdrop-filter: none }
 @media (max-width: 1000px), (max-height: 520px) {
   main { font-size: 0.8rem }
 }
+
+@media (max-height: 400px) {
+  dialog { padding-block: 0.7rem }
+}

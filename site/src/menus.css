@@ -41,6 +41,7 @@ header p { max-width: 40em; font-size: 1.15em }
 .sheet { display: grid; gap: 1rem; text-align: center }
 .sheet h2 { margin: 0; font: 2rem var(--font-heading) }
 .sheet p { color: var(--faint) }
+.sheet .unsaved { color: var(--alarm) }
 .award { font-size: 2.4rem; line-height: 0 }
 .choices { display: flex; flex-wrap: wrap; gap: 0.5rem; margin-top: 0.5rem }
 .choices button { flex: auto }

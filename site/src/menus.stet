@@ -72,6 +72,9 @@ pub view Ending() {
         if @is_home { "Home before the sun" } else { "Caught by the sun" }
       </h2>
       <p>{verdict(play.game)}</p>
+      if @is_home and play.has_save_failed {
+        <p class="unsaved" role="alert">"This result couldn’t be saved on this device."</p>
+      }
       <Account shell={play.game.shell}/>
       <div class="choices">
         if @next is some(next) {

@@ -273,7 +273,9 @@ test "a win that can't be saved is reported, and the next morning is in the clea
   tab.key_down("up")
   hold(tab, "right", 50s)
   expect tab.is_visible("Home before the sun") and tells_of_failed_save(tab)
-  tab.press_in("Try again", "enter")
+  expect_to_fit(tab, ".award, dialog h2, dialog p, dialog dl div, dialog button", "dialog")
+  tab.resize(width, height)
+  tab.tap("Try again")
   expect_game_in_the_clear(tab)
 }
 

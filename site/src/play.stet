@@ -27,8 +27,10 @@ pub var ticks_since_end = 0
 // The player's morning stands still until their first move, so that they can read the screen.
 pub var is_waiting = false
 
-live saved = storage.slot("records", Records {})
+// The result says if a save has failed, so that no notice is left over for the next morning.
+live saved = storage.slot("records", Records {}, shows_notice: false)
 pub live records = @saved.value
+pub live has_save_failed = @saved.has_failed
 
 pub fn show_title(morning: Morning) { begin(morning, :title) }
 

@@ -3,7 +3,18 @@ aside { display: grid; grid-template-rows: minmax(0, 1fr) auto; min-height: 0; b
 .lens { position: relative }
 .lens::after { content: ""; position: absolute; inset: 0; box-shadow: inset 0 0 2.5rem 0.4rem var(--night) }
 
-.readings { display: grid; gap: 1em; align-content: center; padding: 0.8em 1.3em 1.3em }
+.readings { position: relative; display: grid; gap: 1em; align-content: center; padding: 0.8em 1.3em 1.3em }
+.notices { position: absolute; inset: auto 0.4em 0.4em; max-height: calc(100% - 0.4em); overflow: auto }
+
+.notices :global([role]) {
+  display: grid;
+  gap: 0.5em;
+  margin: 0;
+  padding: 0.7em;
+  border: 1px solid var(--alarm);
+  border-radius: 0.9rem;
+  background: var(--night);
+}
 
 .slope { display: grid; margin: 0; text-align: center }
 .slope span, .fates dt { color: var(--faint) }

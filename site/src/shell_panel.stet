@@ -1,5 +1,6 @@
 // The close-up, and the account of the water below it.
 import browser
+import notices { Notices }
 import ./draw/close_up
 import ./play
 import ./rules/drop { smallest_to_roll }
@@ -26,6 +27,8 @@ pub view ShellPanel() {
     <div class="readings">
       <Slope degrees={play.game.shell.slope}/>
       <Account shell={play.game.shell}/>
+      // The figures are all that a player can spare, so any notice goes over them.
+      <div class="notices"><Notices/><Notices status/></div>
     </div>
   </aside>
 }
