@@ -1,4 +1,4 @@
-import test_tabs { css, role, wait }
+import test_tabs { BrowserTab, css, role, wait }
 import ./helpers {
   figures, has_tilt, hold, open_game, open_page, readings, run_home, stand_on_first_crest,
   start_clock,
@@ -157,6 +157,32 @@ test "records that are damaged don't stop the game" {
   expect tab.name_of(css("[aria-pressed=true] .stars")) == "0 of 3 stars"
   tab.click("Start")
   expect readings(tab) == ["0 / 400", "23 cm", "60 s"]
+}
+
+fn stars_on_title(tab: BrowserTab) -> List<Text> {
+  List.filled_by(
+    5,
+    i => tab.name_of(css(".mornings button:nth-child({i + 1}) .stars")).first_bytes(1),
+  )
+}
+
+test "one damaged record doesn't hide the others, and a win keeps them" {
+  set_time_limit(120s)
+  tab = open_page()
+  tab.store(:local, "records", `{"drunk": {"first_fog": 900, "sea_wind": "lots", "gale": 510}}`)
+  tab.reload()
+  expect stars_on_title(tab) == ["2", "0", "0", "0", "3"]
+  tab.click(css("button", text: "Sea wind"))
+  tab.click("Start")
+  tab.key_down("up")
+  hold(tab, "right", 72s)
+  expect tab.is_visible("Home before the sun")
+  drunk = figures(tab)[2]
+  tab.reload()
+  for (morning, best) in [("First fog", 900), ("Sea wind", drunk), ("Gale", 510)] {
+    tab.click(css("button", text: morning))
+    expect tab.has_text(css(".forecast"), "Your best is {best}.")
+  }
 }
 
 test "a win is still shown when there's no room to save it" {
