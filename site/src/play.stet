@@ -5,7 +5,7 @@ import ./draw/effects { Effects }
 import ./rules/advice { follow_advice }
 import ./rules/game { Event, Game, Outcome }
 import ./rules/morning { Morning, ticks_per_second }
-import ./rules/records { Records }
+import ./rules/records { Records, read_records }
 import ./sound
 
 const tick_ms = 1000.0 / F64(ticks_per_second)
@@ -28,7 +28,7 @@ pub var ticks_since_end = 0
 pub var is_waiting = false
 
 // The result says if a save has failed, so that no notice is left over for the next morning.
-live saved = storage.slot("records", Records {}, shows_notice: false)
+live saved = storage.slot("records", Records {}, from_text: read_records, shows_notice: false)
 pub live records = @saved.value
 pub live has_save_failed = @saved.has_failed
 

@@ -7,6 +7,8 @@ import ./morning { Morning }
 pub data Records { drunk: Map<Text, Int> = Map() }
 pub Records is Json
 
+pub fn read_records(text: Str) -> Records? { json.try_decode<Records>(text) }
+
 pub fn Records.best(self, morning: Morning) -> Int { @drunk.get(morning.name) else 0 }
 
 pub fn Records.stars(self, morning: Morning) -> Int { morning.stars(@best(morning)) }
