@@ -45,7 +45,9 @@ Once it's there, a thirsty beetle is told to raise its rear, and to hold it when
 
 ## What's saved
 
-The browser keeps each morning's best, and whether the sound is on. If a win can't be saved, its result says so. Any other notice, such as that the sound's setting couldn't be saved, lies over the figures by the close-up until it's dismissed. During play, none covers a pad, a gauge, the advice or the close-up.
+The browser keeps each morning's best, and whether the sound is on. If some of the bests are damaged, the rest are still shown and kept. If the saved text isn't JSON, or has no best that can be read, the game starts with none, and the next save sets that text aside under "records.unread".
+
+If a win can't be saved, its result says so. Any other notice, such as that the sound's setting couldn't be saved, lies over the figures by the close-up until it's dismissed. During play, none covers a pad, a gauge, the advice or the close-up.
 
 ## The rules
 
@@ -76,7 +78,7 @@ These are only tested:
 - That three stars can be won on each morning, that scripted players who stand or shuffle on one crest earn one star at most, and that hiding by the burrow loses.
 - That a player who hurries to the burrow and then does what the advice says wins First fog and Sea wind, looking at it just as seldom.
 - That a beetle that's sent left is kept to it until it's up on a crest, and that once it's been sent right again, it drinks before it's next sent left. The player in these tests keeps the steepest steady stance.
-- That a saved best keeps its stars, and that damaged records or full storage don't stop the game. That a failed save is reported, and where.
+- That a saved best keeps its stars, and is still read beside damaged ones, and that damaged records or full storage don't stop the game. That a failed save is reported, and where.
 - That a morning waits for the first move, that nothing else starts it, and that the wait changes nothing in it.
 - The controls, the menus, and the figures that the page shows, which match the rules' own through random keys and pauses. That random clicks, keys and reloads don't break the page.
 - That Pause and Sound answer each tap once, with or without a finger on a pad. That First fog can be won by touch alone, and that each screen fits five sizes of phone, down to 320 by 568 either way up. That nothing covers the beetle or its arc in 84 sizes of window. These are sizes in Chromium, and no real phone has been tried.

@@ -185,6 +185,16 @@ test "one damaged record doesn't hide the others, and a win keeps them" {
   }
 }
 
+test "saved text that can't be read at all is set aside by the next win" {
+  set_time_limit(120s)
+  tab = open_game()
+  tab.store(:local, "records", `{"drunk": {"first_f`)
+  tab.key_down("up")
+  hold(tab, "right", 50s)
+  expect tab.stored(:local, "records") == `{"drunk":{"first_fog":731}}`
+  expect tab.stored(:local, "records.unread") == `{"drunk": {"first_f`
+}
+
 test "a win is still shown when there's no room to save it" {
   set_time_limit(120s)
   tab = open_game()

@@ -7,7 +7,23 @@ import ./morning { Morning }
 pub data Records { drunk: Map<Text, Int> = Map() }
 pub Records is Json
 
-pub fn read_records(text: Str) -> Records? { json.try_decode<Records>(text) }
+pub fn read_records(text: Str) -> Records? {
+  whole = json.try_decode<Records>(text)
+  if whole is not none { whole } else { salvage(text) }
+}
+
+// The bests that can still be read from damaged records, or none if there aren't any.
+fn salvage(text: Str) -> Records? {
+  options = json.Options { allow_duplicates: true, keep_deeper_raw: true }
+  saved = json.parse_with(text, options) catch _ { return none }
+  var drunk = Map<Text, Int>()
+  for entry in try saved.at("drunk").as_object() {
+    best = entry.value.decode<Int>() catch _ { continue }
+    drunk[entry.name] = max(best, drunk.get(entry.name) else 0)
+  }
+
+  if drunk.is_empty() { none } else { Records { drunk } }
+}
 
 pub fn Records.best(self, morning: Morning) -> Int { @drunk.get(morning.name) else 0 }
 
