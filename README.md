@@ -8,14 +8,6 @@ A small game about a Namib beetle that drinks by standing on its head. Walk it a
 
 It's written in Stet, whose pages are experimental. It has only been tried in Chromium.
 
-## Questions for the owner
-
-The spec doesn't settle these, so the game is left as it's described.
-
-- **Should the advice coach for more stars?** Once the beetle has enough, it says "Head home, or stay for more stars" and no longer says to raise the rear. A player who goes by the words stays low after the next gust, and gets 664 on First fog, where rising again gets 1,120.
-- **What should a beetle that's out of time be told?** "Drink as you go!" takes the place of any warning of a gust or a crust. Telling it to get low and run would save fewer mornings.
-- **Should a player who never ducks win?** Holding → and ↑ throughout earns a star on First fog and Sea wind. Walking straight through Gale at 50° earns two.
-
 ## Playing
 
 | To | Press |
@@ -31,7 +23,9 @@ Crests get the most fog and wind, and their crusts crack under you. Gusts show a
 
 Each crest, from the hollow before it to the hollow after it, has only so much water to give: 700 units on First fog, 550 on Sea wind, 500 on Thin crust, 400 on Wisps and 250 on Gale. Every unit caught there counts, even if it's spilled later. The crest's sand pales from the top down as it dries. The fog over it clears as the last 40 units go, and doesn't come back that morning.
 
-The advice picks where to stand:
+The first star takes 400 units on First fog, 300 on Sea wind, 450 on Thin crust, 400 on Wisps and 350 on Gale. A player who hurries to the burrow may lose the last three mornings. One who never ducks may win the first two. A steady walk through Gale may earn two stars, and so may standing past the crusts of two or more crests.
+
+The advice aims only for the first star, since the others are the player's own to find. It picks where to stand:
 
 - It leads to the next whole crust on the right. If there's none, it settles for the sand just past a worn crust, or for a broken crest.
 - It says to leave a crest that has fewer than 20 units left, and sends nobody from another crest to one with fewer than 80. The burrow counts as part of the last crest.
@@ -39,7 +33,7 @@ The advice picks where to stand:
 - A thirsty beetle that has passed all such places is told to walk left until it's up on the nearest, if there's time to drink for 3 seconds and be home with 4 to spare. It's led onto the top if the crust has 7 seconds left, and otherwise to the sand just past it. It's led away from a broken crest if there's time to go back to a whole one.
 - A thirsty beetle at the burrow that isn't sent back is told to drink what it can. If the last crest has fewer than 20 units left, it's told instead that the fog there is gone, and that the morning can be started over.
 - It doesn't foresee fog, so a visit can pass without a drink.
-- The run for home is called nearly 2 seconds earlier for each worn crust on the way.
+- The run for home is called nearly 2 seconds earlier for each worn crust on the way. If the beetle is still thirsty then, "Drink as you go!" takes the place of any warning of a gust or a crust.
 
 Once it's there, a thirsty beetle is told to raise its rear, and to hold it when it's within 5° of the steepest stance that the wind allows. If the wind won't allow a full headstand, it's told to let go 24° short of that stance, which is how far the rear goes while a player takes 0.4 seconds to react. That line is skipped if a warning is about to end the rise anyway. A beetle that's steep enough to wobble is told to lower its rear a little.
 
