@@ -134,7 +134,9 @@ fn Reading.was_unsettled(self) -> Bool {
 
 test "at every lateness up to 0.4 seconds, the words win, and from 0.1 they're steady too" {
   set_time_limit(120s)
-  ticks = each(0..=24)
+
+  // A screen with 20 frames a second can show a line 2 ticks after it's due.
+  ticks = each(0..=26)
 
   // The sun waits for the first move, but that may not be the one that the advice asks for.
   first_ticks = each(0, ticks)
@@ -166,8 +168,8 @@ test "any advice that asks for a walk asks for a flat one, unless it's to drink 
 test "a stance is too low, steep enough, good to hold or too steep, according to the wind" {
   // The beetle reaches the second top in a lull. The wind is 44%, which it can take up to 49°.
   (tilt, advice) = each(
-    (24, Advice.rise),
-    (25, Advice.let_go),
+    (22, Advice.rise),
+    (23, Advice.let_go),
     (43, Advice.let_go),
     (44, Advice.hold),
     (49, Advice.hold),
