@@ -70,7 +70,7 @@ These are only tested:
 - That a player who presses only the keys that the advice's words ask for wins every morning without a stumble, looking at it as seldom as every 0.4 seconds. The player may first spend a second trying any stance.
 - That a player who obeys each line up to 0.4 seconds late wins in the same way. One who's always late by the same time, from 0.1 to 0.4 seconds, is never told to tilt twice running in a steady wind, and sees five lines at most in a morning that last under 0.3 seconds.
 - That three stars can be won on each morning, that scripted players who stand or shuffle on one crest earn one star at most, and that hiding by the burrow loses.
-- That a player who hurries to the burrow and then does what the advice says wins First fog and Sea wind, looking at it just as seldom.
+- That a player who hurries to the burrow and then does what the advice says wins First fog and Sea wind, looking at it as seldom as every 0.4 seconds.
 - That a beetle that's sent left is kept to it until it's up on a crest, and that once it's been sent right again, it drinks before it's next sent left. The player in these tests keeps the steepest steady stance.
 - That a saved best keeps its stars, and is still read beside damaged ones, and that damaged records or full storage don't stop the game. That a failed save is reported, and where.
 - That a morning waits for the first move, that nothing else starts it, and that the wait changes nothing in it.

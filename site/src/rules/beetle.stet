@@ -68,6 +68,7 @@ pub fn Beetle.is_striding(self) -> Bool { @tilt == 0 and @daze == 0 and @pace >=
 
 // Follows the player for a tick, on a ridge of this length.
 pub fn Beetle.advance(edit self, input: Input, ridge_length: F64) {
+  claim @is_rising == (@tilt > old @tilt)
   claim if 0.0 <= old @x <= ridge_length <= 5000.0 { 0.0 <= @x <= ridge_length }
   claim if 0.0 <= old @x <= ridge_length <= 5000.0 and old @is_striding() and input == flat_walk {
     is_stride(old self, self, ridge_length)
