@@ -35,7 +35,7 @@ The advice aims only for the first star, since the others are the player's own t
 - It doesn't foresee fog, so a visit can pass without a drink.
 - The run for home is called nearly 2 seconds earlier for each worn crust on the way. If the beetle is still thirsty then, "Drink as you go!" takes the place of any warning of a gust or a crust.
 
-Once it's there, a thirsty beetle is told to raise its rear, and to hold it when it's within 5° of the steepest stance that the wind allows. If the wind won't allow a full headstand, it's told to let go 26° short of that stance, which is how far the rear goes while a slow screen shows the line and a player takes 0.4 seconds to react. A quicker player ends up lower. That line is skipped if a warning is about to end the rise anyway. A beetle that's steep enough to wobble is told to lower its rear a little.
+Once it's there, a thirsty beetle is told to raise its rear, and to hold it when it's within 5° of the steepest stance that the wind allows. If the wind won't allow a full headstand, it's told to let go 25° short of that stance, which is how far the rear goes while a slow screen shows the line and a player takes 0.4 seconds to react. A quicker player ends up lower. That line is skipped if a warning is about to end the rise anyway. A beetle that's steep enough to wobble is told to lower its rear a little.
 
 ## What's saved
 
@@ -58,7 +58,7 @@ These are proved, of the code in site/src/rules. That it never panics, and that 
 - A morning is won exactly when the beetle has drunk enough and is at its burrow before sunrise. It's lost at sunrise, and the game doesn't change once it's over.
 - Every unit caught is counted against the crest underfoot, and no crest gives more than its water. So a second star takes at least 100 units from outside the crest that gave the most.
 - A beetle that walks flat to a crest, plays there in any way at all, and walks flat to the burrow catches fewer than 100 on the others, however thick the fog, and so earns one star at most. The proof leaves out a beetle that halts, turns back or stumbles on either walk, that leaves the crest dazed or with its rear up, or that waits at the burrow. Those can catch more. That such a walk does reach the burrow is only tested.
-- "Hold it there" never shows while the beetle could be more than 5° steeper without wobbling. "Hold it there", "Raise your rear", "Let go now" and "stay for more stars" never show while the wind is too strong for its stance, or its crest has fewer than 20 units left. A beetle that isn't rising yet is told to raise its rear only if it could be over 26° steeper, or all the way up, without wobbling. "Let go now" shows only if it couldn't. "Drink what you can here" never shows on a crest with fewer than 20 units left, and "The fog here is gone" shows only to a thirsty beetle at the burrow of such a crest. That they show when they should, and all the other advice, are only tested.
+- "Hold it there" never shows while the beetle could be more than 5° steeper without wobbling. "Hold it there", "Raise your rear", "Let go now" and "stay for more stars" never show while the wind is too strong for its stance, or its crest has fewer than 20 units left. A beetle that isn't rising yet is told to raise its rear only if it could be over 25° steeper, or all the way up, without wobbling. "Let go now" shows only if it couldn't. "Drink what you can here" never shows on a crest with fewer than 20 units left, and "The fog here is gone" shows only to a thirsty beetle at the burrow of such a crest. That they show when they should, and all the other advice, are only tested.
 - A morning's best is never lowered, and only a win on that morning raises it, to what was drunk. Keeping the bests in the browser is only tested.
 
 It's checked on every call that a new bead lands within the rim.

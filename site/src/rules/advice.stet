@@ -10,9 +10,9 @@ const warning_ticks = 50
 // A stance is good enough to hold if it's within this many degrees of the steepest steady one.
 const leeway = 5
 
-// The rear goes up this many more degrees while a slow screen takes 2 ticks to show a line,
-// and a late player takes 0.4 seconds to let go.
-const overshoot = 26
+// The rear goes up this many more degrees while a slow screen takes a tick to show a line,
+// and a late player takes 0.4 seconds to let go. Any more, and a quick one can lose Gale.
+const overshoot = 25
 
 pub table Advice | text: Str                                         | is_urgent: Bool {
   get_up         | "A stumble! The beads are shaken off course."     | true
@@ -40,9 +40,9 @@ pub fn advise(game: Game) -> Advice {
     intercepted(game.beetle.tilt + 6, game.wind()) > footing
   }
 
-  // It's told to start rising only if it could safely go over 26° steeper or all the way up, which
+  // It's told to start rising only if it could safely go over 25° steeper or all the way up, which
   // leaves a late player room to stop. It's told to let go only if it couldn't.
-  spec has_room = intercepted(min(game.beetle.tilt + 27, 60), game.wind()) <= footing
+  spec has_room = intercepted(min(game.beetle.tilt + 26, 60), game.wind()) <= footing
   claim if result == :rise and not game.beetle.is_rising { has_room }
   claim if result == :let_go { not has_room }
 

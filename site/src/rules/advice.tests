@@ -135,8 +135,8 @@ fn Reading.was_unsettled(self) -> Bool {
 test "at every lateness up to 0.4 seconds, the words win, and from 0.1 they're steady too" {
   set_time_limit(120s)
 
-  // A screen with 20 frames a second can show a line 2 ticks after it's due.
-  ticks = each(0..=26)
+  // A screen with 30 frames a second can show a line a tick after it's due.
+  ticks = each(0..=25)
 
   // The sun waits for the first move, but that may not be the one that the advice asks for.
   first_ticks = each(0, ticks)
@@ -157,6 +157,12 @@ test "the words win for a player whose lateness varies from line to line" (seed:
   }
 }
 
+// The quickest player stops lowest, and so has the least water to spare.
+test "the words win Gale for a player who's a tick late at most" {
+  var rng = random.new(each(0..20))
+  expect read_late(:gale, _ => rng.between(0, 1)).is_clean_win()
+}
+
 // The route is timed at a flat pace. Only a beetle that's out of time has to drink as it walks.
 test "any advice that asks for a walk asks for a flat one, unless it's to drink on the way" {
   for advice in Advice.all.filter(advice => advice != :hurry) {
@@ -168,8 +174,8 @@ test "any advice that asks for a walk asks for a flat one, unless it's to drink 
 test "a stance is too low, steep enough, good to hold or too steep, according to the wind" {
   // The beetle reaches the second top in a lull. The wind is 44%, which it can take up to 49°.
   (tilt, advice) = each(
-    (22, Advice.rise),
-    (23, Advice.let_go),
+    (23, Advice.rise),
+    (24, Advice.let_go),
     (43, Advice.let_go),
     (44, Advice.hold),
     (49, Advice.hold),
