@@ -37,9 +37,21 @@ The advice aims only for the first star, since the others are the player's own t
 
 Once it's there, a thirsty beetle is told to raise its rear, and to hold it when it's within 5° of the steepest stance that the wind allows. If the wind won't allow a full headstand, it's told to let go 25° short of that stance, which is how far the rear goes while a slow screen shows the line and a player takes 0.4 seconds to react. A quicker player ends up lower. That line is skipped if a warning is about to end the rise anyway. A beetle that's steep enough to wobble is told to lower its rear a little.
 
+## A dry season
+
+A season is seven new mornings, with water carried between them. Seasons are numbered 1 to 999, and a number always gives the same mornings. Each has its own ridge of three to six crests and its own weather, lasts 60 to 80 seconds, and plays by the rules above. They vary in kind and grow leaner. Each can be won with an empty reserve, and the advice is enough for the first two. Before each, the player is told its forecast and the next one's.
+
+A day uses 500 units. The beetle keeps a reserve of up to 300, which starts empty, and a morning's thirst is 500 less the reserve. After a win, the reserve is the old one plus what was drunk, less 500, and anything over 300 overflows. Beads left on the shell don't count. The water gauge runs to the thirst, and then to what fills the reserve. The advice aims for the thirst, speaks of the reserve and never of stars, and never suggests a try that the player hasn't got.
+
+A season has three spare tries. After a morning's first move, losing it, starting over, quitting to the title, or reloading or closing the page spends one, and the morning is played again with the reserve that it began with. With none left, any of these ends the season. Before the first move they're free, and pausing always is.
+
+A season earns no stars, and never changes the five mornings' bests. The best season is the one with the most mornings won, and then the most drunk on them. The earlier keeps a tie. It's updated at each win.
+
 ## What's saved
 
 The browser keeps each morning's best, and whether the sound is on. If some of the bests are damaged, the rest are still shown and kept. If the saved text isn't JSON, or has no best that can be read, the game starts with none, and the next save sets that text aside under "records.unread".
+
+It also keeps the season in progress and the best season, each apart from the rest. Beginning another season asks first. A season whose save is damaged is dropped, and the player is told. With storage full, a season can still be played through, and the player is told that it isn't saved.
 
 If a win can't be saved, its result says so. Any other notice, such as that the sound's setting couldn't be saved, lies over the figures by the close-up until it's dismissed. During play, none covers a pad, a gauge, the advice or the close-up.
 
