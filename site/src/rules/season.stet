@@ -1,0 +1,127 @@
+// A dry season so far: the mornings that have been won, the reserve, and the tries that are left.
+import json { Json }
+import ./reserve { Drunk, Reserve, Win, daily_use, thirst_with }
+
+pub const season_count = 999
+pub const morning_count = 7
+pub const first_spare_tries = 3
+
+pub type SeasonNumber = Int where 1 <= it <= season_count
+pub type MorningNumber = Int where 1 <= it <= morning_count
+pub type SpareTries = Int where 0 <= it <= first_spare_tries
+
+// One try at one morning. No two in a season are alike.
+pub data Attempt {
+  season: SeasonNumber,
+  morning: MorningNumber,
+  reserve: Reserve,
+  spare_tries: SpareTries,
+}
+
+pub fn Attempt.thirst(self) -> Int { thirst_with(@reserve) }
+
+pub type Season {
+  pub readonly number: SeasonNumber,
+  pub readonly morning: MorningNumber,
+  pub readonly reserve: Reserve,
+  // This counts the next try as well as the spare ones. A try is taken at its first move, and is
+  // given back if it's won, so it stays spent however else it ends, even if the page is closed.
+  tries: Int where 0 <= it <= first_spare_tries + 1,
+  pub readonly wins: List<Win>,
+}
+  // Every unit drunk on a morning that was won is used, overflowed or in the reserve.
+  claim @wins.sum(win => Int(win.drunk))
+    == 500 * @wins.size + @wins.sum(win => win.overflow()) + @reserve
+  // Each morning begins with the reserve that the one before it left.
+  claim every i, win in @wins { win.old_reserve == reserve_after(@wins[..i]) }
+  claim @reserve == reserve_after(@wins)
+  // There's one win for each morning that has gone by.
+  claim @wins.size <= 7 and @morning == min(@wins.size + 1, 7)
+
+pub Season is Json
+
+fn reserve_after(wins: [Win]) -> Int { wins.last()?.reserve() else 0 }
+
+pub fn Season.new(number: SeasonNumber) -> Season {
+  claim result.next_attempt() == Attempt { season: number, morning: 1, reserve: 0, spare_tries: 3 }
+
+  Season { number, morning: 1, reserve: 0, tries: first_spare_tries + 1, wins: [] }
+}
+
+pub fn Season.is_survived(self) -> Bool { @wins.size == morning_count }
+
+// This is none once the season is over.
+pub fn Season.next_attempt(self) -> Attempt? {
+  claim (result is none) == (@tries == 0 or @wins.size == 7)
+
+  if @tries == 0 or @is_survived() { none } else { @attempt(@tries - 1) }
+}
+
+fn Season.attempt(self, spare_tries: SpareTries) -> Attempt {
+  Attempt { season: @number, morning: @morning, reserve: @reserve, spare_tries }
+}
+
+// Whether this is the latest try to have been taken, and hasn't been won.
+pub fn Season.has_taken(self, attempt: Attempt) -> Bool {
+  not @is_survived() and attempt.spare_tries == @tries and attempt == @attempt(attempt.spare_tries)
+}
+
+// Takes the try at its first move, and returns false if it isn't the season's next.
+pub fn Season.take_try(edit self, attempt: Attempt) -> Bool {
+  claim result == (old @next_attempt() == attempt)
+  claim if result { @has_taken(attempt) } else { identical(self, old self) }
+  claim @wins == old @wins
+
+  // Unless it's won, the same morning comes next with one spare try fewer, or the season is over.
+  claim if result and attempt.spare_tries == 0 { @next_attempt() is none }
+  claim if result and attempt.spare_tries > 0 {
+    @next_attempt() == Attempt { ..attempt, spare_tries: attempt.spare_tries - 1 }
+  }
+
+  if @next_attempt() != attempt { return false }
+  @tries -= 1
+  true
+}
+
+// Counts the morning, and returns false if this try isn't under way or didn't drink enough.
+pub fn Season.win(edit self, attempt: Attempt, drunk: Drunk) -> Bool {
+  claim result == (old @has_taken(attempt) and attempt.reserve + drunk >= 500)
+  claim if not result { identical(self, old self) }
+  claim if result {
+    @wins == old @wins + [Win { old_reserve: attempt.reserve, drunk }]
+  }
+
+  // No morning counts twice, or out of its turn.
+  claim if result {
+    old @wins.size == attempt.morning - 1 and @wins.size == attempt.morning
+  }
+
+  // A win costs no try, and leads to the next morning of the same season.
+  claim @number == old @number
+  claim if result and attempt.morning < 7 {
+    @next_attempt() == Attempt { ..attempt, morning: attempt.morning + 1, reserve: @reserve }
+  }
+
+  if not @has_taken(attempt) or drunk < attempt.thirst() { return false }
+  win = Win { old_reserve: @reserve, drunk }
+  @reserve = win.reserve()
+  @wins.push(win)
+  @morning = min(@morning + 1, morning_count)
+  @tries += 1
+  true
+}
+
+pub data Totals { drunk: Int, used: Int, overflowed: Int, reserve: Int }
+
+pub fn Season.totals(self) -> Totals {
+  claim result.drunk == result.used + result.overflowed + result.reserve
+  claim result.drunk == @wins.sum(win => Int(win.drunk))
+  claim result.used == 500 * @wins.size and result.reserve == @reserve
+
+  Totals {
+    drunk: @wins.sum(win => Int(win.drunk)),
+    used: daily_use * @wins.size,
+    overflowed: @wins.sum(win => win.overflow()),
+    reserve: @reserve,
+  }
+}
