@@ -5,8 +5,8 @@ import ./rules/advice { advise }
 
 pub view Gauges() {
   live drunk = play.game.shell.drunk
-  live goal = play.game.morning.goal_after(@drunk)
-  live stars = play.game.morning.stars(@drunk)
+  live goal = play.game.goal()
+  live stars = play.game.stars()
 
   <div class="gauges">
     <Gauge id="water" reading="{@drunk} / {@goal}" share={F64(@drunk) / F64(@goal)}>

@@ -40,7 +40,7 @@ fn catch_escape(event: KeyboardEvent) {
   if event.key != "Escape" or is_modified { return }
   event.prevent_default()
   if event.repeat { return }
-  if play.phase == :ended { play.show_title(play.game.morning) } else { toggle_pause() }
+  if play.phase == :ended { play.show_title(play.morning) } else { toggle_pause() }
 }
 
 fn toggle_pause() {

@@ -7,7 +7,7 @@ import ./rules/game { Game }
 import ./rules/morning { Morning }
 import ./shell_panel { Account }
 
-live morning = play.game.morning
+live morning = play.morning
 
 pub view Title() {
   live best = play.records.best(@morning)
@@ -66,7 +66,7 @@ pub view Ending() {
   >
     <div class="sheet">
       if @is_home {
-        <div class="award"><Stars count={@morning.stars(play.game.shell.drunk)}/></div>
+        <div class="award"><Stars count={play.game.stars()}/></div>
       }
       <h2>
         if @is_home { "Home before the sun" } else { "Caught by the sun" }
@@ -88,7 +88,7 @@ pub view Ending() {
 }
 
 fn verdict(game: Game) -> Text {
-  shortfall = game.morning.goal_after(game.shell.drunk) - game.shell.drunk
+  shortfall = game.goal() - game.shell.drunk
   more = shortfall.with_noun("more unit", "more units")
   if not game.is_quenched() { return "The beetle needed {more} to last the day." }
   if not game.is_at_burrow() {

@@ -20,6 +20,9 @@ const closing_ticks = 90
 pub type Phase = title | playing | paused | closing | ended
 
 pub var phase = Phase.title
+
+// The one of the five mornings that was last chosen.
+pub var morning = Morning.first_fog
 pub var game = Game(:first_fog)
 pub var effects = Effects()
 pub var ticks_since_end = 0
@@ -40,6 +43,7 @@ pub fn start(morning: Morning) {
 }
 
 fn begin(morning: Morning, first_phase: Phase) {
+  @morning = morning
   @game = Game(morning)
   @effects = Effects()
   @ticks_since_end = 0
@@ -122,5 +126,5 @@ fn wind_down(outcome: Outcome) {
 
   @ticks_since_end += 1
   if @ticks_since_end < closing_ticks { return }
-  if @phase == :title { show_title(@game.morning) } else { enter(:ended) }
+  if @phase == :title { show_title(@morning) } else { enter(:ended) }
 }

@@ -212,13 +212,13 @@ test "a sheltered hollow never gives enough to drink" (morning: Morning) {
   expect play_out(morning, 10, timid).outcome() == :sunstruck
 }
 
-const walk_flat = Input { walk: :forward, lift: :lower }
+pub const walk_flat = Input { walk: :forward, lift: :lower }
 
-fn play_while(edit game: Game, input: Input, goes_on: fn(Game) -> Bool) {
+pub fn play_while(edit game: Game, input: Input, goes_on: fn(Game) -> Bool) {
   while game.outcome() is none and goes_on(game) { _ = game.advance(input) }
 }
 
-fn drink_while(edit game: Game, goes_on: fn(Game) -> Bool) {
+pub fn drink_while(edit game: Game, goes_on: fn(Game) -> Bool) {
   while game.outcome() is none and goes_on(game) {
     _ = game.advance(Input { lift: lift_for_wind(game) })
   }
@@ -227,7 +227,7 @@ fn drink_while(edit game: Game, goes_on: fn(Game) -> Bool) {
 // Walks flat to the burrow, and returns the stars that the water would earn there.
 fn stars_at_home(edit game: Game) -> Int {
   play_while(edit game, walk_flat, now => not now.is_at_burrow())
-  game.morning.stars(game.shell.drunk)
+  game.stars()
 }
 
 test "standing just past one crust earns one star at most" {

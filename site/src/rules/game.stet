@@ -2,11 +2,14 @@
 import random
 import ./beetle { Beetle, Input, flat_walk, intercepted, is_stride }
 import ./drop { Drop }
+import ./dry_morning { DryMorning }
 import ./morning { Morning, ticks_per_second }
+import ./reserve { full_reserve }
 import ./ridge {
   Band, Crest, Ridge, band_is_sheltered, crest_spacing, dampness_is_a_share, gave_only_at,
   has_same_crusts,
 }
+import ./season { Attempt }
 import ./shell { Shell, are_on_course }
 import ./spot { Spot, bumps }
 import ./weather { Percent, Weather, to_percent }
@@ -17,13 +20,17 @@ part one_crest
 const mist_per_unit = 8000
 const dryness_per_unit = 45_000
 
+// What's being played: one of the five mornings, or a try at one of a season's.
+pub type Outing = single(Morning) | in_season(Attempt)
+
 pub type Outcome = home | sunstruck
 
 // What happened in a tick, for the page to show and play.
 pub type Event = drank(Int) | spilled(Drop) | crumbled(Crest) | stumbled
 
 pub type Game {
-  pub readonly morning: Morning,
+  pub readonly outing: Outing,
+  seconds: Int,
   pub readonly ridge: Ridge,
   pub readonly weather: Weather,
   pub readonly beetle: Beetle = Beetle(),
@@ -37,27 +44,76 @@ pub type Game {
 }
   // Every unit that's caught comes from a crest, and none gives more than the morning allows.
   claim @shell.caught == @ridge.crests.sum(crest => crest.given)
-  claim every crest in @ridge.crests { crest.water == @morning.crest_water() }
+  claim if @outing is :single(morning) {
+    @seconds == morning.seconds
+      and every crest in @ridge.crests { crest.water == morning.crest_water() }
+  }
   // The beetle stays on the ridge, and the fog never owes it a whole unit.
   claim @ridge.crests.size <= 6 and 0.0 <= @beetle.x <= @ridge.length() <= 5000.0
   claim 0 <= @mist < mist_per_unit
   // Nothing is spilled without a stumble.
   claim @stumbles > 0 or (@stumbles == 0 and @shell.spilled == 0 and are_on_course(@shell.drops))
 
-pub fn Game.new(morning: Morning) -> Game {
-  Game {
-    morning,
-    ridge: morning.ridge(),
-    weather: morning.weather(),
-    rng: random.new(Int(morning)),
+pub fn Game.new(morning: Morning) -> Game { Game.of(:single(morning)) }
+
+pub fn Game.of(outing: Outing) -> Game {
+  match outing {
+    :single(morning) => Game {
+      outing,
+      seconds: morning.seconds,
+      ridge: morning.ridge(),
+      weather: morning.weather(),
+      rng: random.new(Int(morning)),
+    }
+    :in_season(attempt) => {
+      morning = DryMorning(attempt.season, attempt.morning)
+      Game {
+        outing,
+        seconds: morning.seconds,
+        ridge: morning.ridge(),
+        weather: morning.weather(),
+        rng: random.new(morning.seed),
+      }
+    }
   }
 }
 
-pub fn Game.is_quenched(self) -> Bool { @shell.drunk >= @morning.thirst }
+// This is none in a season.
+pub fn Game.morning(self) -> Morning? {
+  if @outing is :single(morning) { morning } else { none }
+}
+
+// This is none outside a season.
+pub fn Game.attempt(self) -> Attempt? {
+  if @outing is :in_season(attempt) { attempt } else { none }
+}
+
+pub fn Game.thirst(self) -> Int {
+  claim if @outing is :single(morning) { result == morning.thirst }
+  claim if @outing is :in_season(attempt) { result == 500 - attempt.reserve }
+
+  match @outing {
+    :single(morning) => morning.thirst
+    :in_season(attempt) => attempt.thirst()
+  }
+}
+
+// What the water gauge runs to.
+pub fn Game.goal(self) -> Int {
+  if @outing is :single(morning) { return morning.goal_after(@shell.drunk) }
+  if @is_quenched() { @thirst() + full_reserve } else { @thirst() }
+}
+
+// The stars for coming home with what has been drunk so far.
+pub fn Game.stars(self) -> Int { @morning()?.stars(@shell.drunk) else 0 }
+
+pub fn Game.is_quenched(self) -> Bool { @shell.drunk >= @thirst() }
 
 pub fn Game.is_at_burrow(self) -> Bool { @beetle.x >= @ridge.length() }
 
-pub fn Game.ticks_left(self) -> Int { @morning.ticks() - @tick }
+fn Game.ticks(self) -> Int { @seconds * ticks_per_second }
+
+pub fn Game.ticks_left(self) -> Int { @ticks() - @tick }
 
 pub fn Game.seconds_left(self) -> Int { @ticks_left().ceil_div(ticks_per_second) }
 
@@ -66,12 +122,12 @@ pub fn Game.centimeters_left(self) -> Int {
 }
 
 // This goes from 0 at the start to 1 as the sun clears the dune.
-pub fn Game.dawn(self) -> F64 { F64(@tick) / F64(@morning.ticks()) }
+pub fn Game.dawn(self) -> F64 { F64(@tick) / F64(@ticks()) }
 
 pub fn Game.outcome(self) -> Outcome? {
-  spec is_before_sunrise = @tick < @morning.seconds * 60
+  spec is_before_sunrise = @tick < @seconds * 60
   claim (result == :home)
-    == (is_before_sunrise and @shell.drunk >= @morning.thirst and @beetle.x >= @ridge.length())
+    == (is_before_sunrise and @shell.drunk >= @thirst() and @beetle.x >= @ridge.length())
   claim (result == :sunstruck) == not is_before_sunrise
 
   if @ticks_left() <= 0 { return :sunstruck }

@@ -6,21 +6,22 @@ const passing_units = 100
 
 pub proof fn one_crest_earns_one_star(game: Game) {
   claim every crest in game.ridge.crests {
-    if game.shell.caught - crest.given < passing_units { game.morning.stars(game.shell.drunk) <= 1 }
+    if game.shell.caught - crest.given < passing_units { game.stars() <= 1 }
   }
 }
 
 // Walks flat to a crest, follows any plan for as long as that stays on it, and walks flat home. The
 // play stops short if the beetle stumbles on a walk, or doesn't leave the crest flat and to the
 // right.
-pub fn play_one_crest(morning: Morning, crest: Int, plan: [Input]) -> Game? {
+pub fn play_one_crest(outing: Outing, crest: Int, plan: [Input]) -> Game? {
   claim if result is some(game) {
     0 <= crest < game.ridge.crests.size
       and game.caught_off(crest) < passing_units
-      and morning.stars(game.shell.drunk) <= 1
+      and game.outing == outing
+      and game.stars() <= 1
   }
 
-  var game = Game(morning)
+  var game = Game.of(outing)
   count = game.ridge.crests.size
   if not (0 <= crest < count) { return none }
   walk_flat(edit game, 0, crest)
@@ -99,7 +100,7 @@ fn walk_flat(edit game: Game, from: Int, to: Int) {
 
 // Whether this could be the same game, later on.
 spec fn follows(earlier: Game, later: Game) -> Bool {
-  later.morning == earlier.morning
+  later.outing == earlier.outing
     and later.ridge.crests.size == earlier.ridge.crests.size
     and every i, crest in earlier.ridge.crests { later.ridge.crests[i].given >= crest.given }
 }

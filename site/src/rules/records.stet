@@ -30,19 +30,20 @@ pub fn Records.best(self, morning: Morning) -> Int { @drunk.get(morning.name) el
 pub fn Records.stars(self, morning: Morning) -> Int { morning.stars(@best(morning)) }
 
 pub fn Records.add(edit self, game: Game) {
-  // A record is never lowered, and a morning that wasn't won sets none.
+  // A record is never lowered, and a morning that wasn't won, or was a season's, sets none.
   claim every morning: Morning { @best(morning) >= (old self).best(morning) }
   claim every morning: Morning {
-    morning == game.morning or @best(morning) == (old self).best(morning)
+    morning == game.morning() or @best(morning) == (old self).best(morning)
   }
 
-  claim if game.outcome() == :home {
-    @best(game.morning) == max(old @best(game.morning), game.shell.drunk)
+  claim if game.outing is :single(morning) and game.outcome() == :home {
+    @best(morning) == max(old @best(morning), game.shell.drunk)
   } else {
     identical(self, old self)
   }
 
-  if game.outcome() == :home and game.shell.drunk > @best(game.morning) {
-    @drunk[game.morning.name] = game.shell.drunk
+  morning = game.morning() else return
+  if game.outcome() == :home and game.shell.drunk > @best(morning) {
+    @drunk[morning.name] = game.shell.drunk
   }
 }
