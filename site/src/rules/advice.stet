@@ -21,6 +21,7 @@ pub table Advice | text: Str                                         | is_urgent
   thirsty        | "You’re too thirsty to go in. Get low and walk left, back up to a crest!" | true
   shut_out       | "You’re too thirsty to go in. Drink what you can here!" | true
   fog_gone       | "The fog here is gone. Only the beads on your shell are left to drink. You can pause and start over." | true
+  all_gone       | "The fog here is gone. Only the beads on your shell are left to drink." | true
   duck           | "Gust! Keep your rear low until it passes."       | true
   move_on        | "The crust is giving way. Get low and walk right!" | true
   dry_go_on      | "This crest has run dry. Get low and walk right!" | true
@@ -32,6 +33,8 @@ pub table Advice | text: Str                                         | is_urgent
   ease           | "Too steep for this wind. Lower your rear a little." | true
   hold           | "Hold it there. Heavy beads roll to your mouth."  | false
   linger         | "That’s enough to live on. Head home, or stay for more stars." | false
+  stock_up       | "That’s enough for today. Head home, or stay to fill the reserve." | false
+  stocked        | "That fills the reserve, and any more will overflow. Head home when you like." | false
 }
 
 pub fn advise(game: Game) -> Advice {
@@ -47,7 +50,7 @@ pub fn advise(game: Game) -> Advice {
   claim if result == :let_go { not has_room }
 
   // It's never told to stay as it is, or to go higher, while it wobbles.
-  claim if result is :rise | :let_go | :hold | :linger {
+  claim if result is :rise | :let_go | :hold | :linger | :stock_up | :stocked {
     intercepted(game.beetle.tilt, game.wind()) <= footing
   }
 
@@ -57,8 +60,24 @@ pub fn advise(game: Game) -> Advice {
   }
 
   spec is_sent_away = result is :run_home | :hurry | :thirsty | :move_on | :dry_go_on | :dry_go_back
-  claim if is_dry { is_sent_away or result is :fog_gone | :get_up | :duck }
-  claim if result == :fog_gone { is_dry and game.is_at_burrow() and not game.is_quenched() }
+  claim if is_dry {
+    is_sent_away or result is :fog_gone | :all_gone | :get_up | :duck
+  }
+
+  claim if result is :fog_gone | :all_gone {
+    is_dry and game.is_at_burrow() and not game.is_quenched()
+  }
+
+  // In a season it's never told of stars, or of a try that it hasn't got. Only a season has a
+  // reserve, and it's said to be full just when it would be.
+  claim if game.outing is :in_season(attempt) {
+    result != :linger
+      and (result != :fog_gone or attempt.spare_tries > 0)
+      and (result != :stock_up or 500 <= attempt.reserve + game.shell.drunk < 800)
+      and (result != :stocked or attempt.reserve + game.shell.drunk >= 800)
+  } else {
+    result is not :all_gone | :stock_up | :stocked
+  }
 
   if game.beetle.is_dazed() { return :get_up }
   if is_time_to_leave(game) {
@@ -68,7 +87,8 @@ pub fn advise(game: Game) -> Advice {
   way = way_to_drink(game)
   if game.is_at_burrow() and not game.is_quenched() {
     if way == :back { return :thirsty }
-    return if is_on_dry_crest(game) { :fog_gone } else { :shut_out }
+    if not is_on_dry_crest(game) { return :shut_out }
+    return if game.attempt()?.spare_tries == 0 { :all_gone } else { :fog_gone }
   }
 
   if way != :back and is_crust_going(game) { return :move_on }
@@ -83,9 +103,14 @@ pub fn advise(game: Game) -> Advice {
   if way == :forward { return :climb }
   steepest = steepest_steady(game.wind())
   if game.beetle.tilt > steepest { return :ease }
-  if game.is_quenched() { return :linger }
+  if game.is_quenched() { return advise_quenched(game) }
   if game.beetle.tilt >= steepest - leeway { return :hold }
   if is_time_to_let_go(game, steepest) { :let_go } else { :rise }
+}
+
+fn advise_quenched(game: Game) -> Advice {
+  if game.outing is :single(_) { return :linger }
+  if game.shell.drunk < game.goal() { :stock_up } else { :stocked }
 }
 
 // Whether a late player who was still told to rise would end up too steep.
@@ -120,7 +145,8 @@ pub fn follow_advice(game: Game) -> Input {
     :run_home | :hurry | :move_on | :dry_go_on | :climb => Input { walk: :forward, lift: :lower }
     :thirsty | :dry_go_back | :go_back => Input { walk: :back, lift: :lower }
     :get_up | :duck => Input { lift: :lower }
-    :shut_out | :fog_gone | :rise | :let_go | :ease | :hold | :linger => Input {
+    :shut_out | :fog_gone | :all_gone => Input { lift: lift_for_wind(game) }
+    :rise | :let_go | :ease | :hold | :linger | :stock_up | :stocked => Input {
       lift: lift_for_wind(game),
     }
   }

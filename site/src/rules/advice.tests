@@ -1,6 +1,9 @@
 import random
 import ./beetle { Tilt, Walk, flat_pace }
+import ./game { carry_home, give, season_game }
 import ./morning { Morning }
+import ./reserve { Reserve, Win }
+import ./season { Attempt, MorningNumber, SeasonNumber }
 
 // Plays to the end, and looks at the game only once in so many ticks.
 fn play_out(morning: Morning, every_ticks: Int, player: fn(Game) -> Input) -> Game {
@@ -96,7 +99,11 @@ data Reading { game: Game, lines: List<Line> }
 
 // This player obeys every line in turn, so many ticks after it shows. `lateness` gets its number.
 fn read_late(morning: Morning, lateness: fn(Int) -> Int) -> Reading {
-  var game = Game(morning), lines = List<Line>()
+  read_game_late(Game(morning), lateness)
+}
+
+fn read_game_late(take game: Game, lateness: fn(Int) -> Int) -> Reading {
+  var lines = List<Line>()
   while game.outcome() is none {
     advice = advise(game)
     if lines.last()?.advice != advice {
@@ -510,4 +517,64 @@ test "a beetle that's shut out is told to drink what it can, unless the fog ther
   } else {
     expect words == "You’re too thirsty to go in. Drink what you can here!"
   }
+}
+
+fn first_try(season: SeasonNumber, morning: MorningNumber, reserve: Reserve) -> Game {
+  Game.of(:in_season(Attempt { season, morning, reserve, spare_tries: 3 }))
+}
+
+test "doing what the words say, 0.2 seconds late, wins the first two mornings of every season" {
+  set_time_limit(120s)
+  season = each(1..=999)
+
+  // The sun waits for the first move, but that may not be the one that the advice asks for.
+  first_ticks = each(0, 12)
+  var reserve: Reserve = 0
+  for morning in 1..=2 {
+    start = first_try(season, morning, reserve)
+    game = read_game_late(start, line => if line == 0 { first_ticks } else { 12 }).game
+    expect game.outcome() == :home
+    reserve = Win { old_reserve: reserve, drunk: game.shell.drunk }.reserve()
+  }
+}
+
+test "the words win a season's first two mornings with any reserve, up to 0.4 seconds late" (
+  season: SeasonNumber,
+  reserve: Reserve,
+  ticks: Reaction,
+) {
+  set_time_limit(120s)
+  for start in [first_try(season, 1, 0), first_try(season, 2, reserve)] {
+    expect read_game_late(start, _ => ticks).game.outcome() == :home
+  }
+}
+
+test "in a season, the advice aims for the thirst, and then speaks of the reserve" {
+  (drunk, words) = each(
+    (349, "Raise your rear"),
+    (350, "stay to fill the reserve"),
+    (649, "stay to fill the reserve"),
+    (650, "That fills the reserve"),
+  )
+  var game = season_game(2, 150)
+  play_while(edit game, walk_flat, now => now.beetle.x < 1900.0)
+  play_while(edit game, Input {}, now => advise(now) != :rise)
+  give(edit game, drunk - game.shell.drunk)
+  expect game.shell.drunk == drunk and advise(game).text.contains(words)
+}
+
+test "a beetle that's shut out with no fog is told to start over only if it has a spare try" {
+  spare_tries = each(0..=3)
+  var game = season_game(7, 0, spare_tries: spare_tries)
+  give(edit game, 0, on_shell: game.ridge.crests.sum(crest => crest.water))
+  carry_home(edit game)
+  words = advise(game).text
+  expect words.contains("fog here is gone") and words.contains("start over") == (spare_tries > 0)
+}
+
+// The claims about stars and tries name these two lines.
+test "only one line speaks of stars, and only one of another try" {
+  expect Advice.all.filter(advice => says(advice.text, ["stars", "star ", "star."])) == [:linger]
+  expect Advice.all.filter(advice => says(advice.text, ["start over", "try", "again"]))
+    == [:fog_gone]
 }
