@@ -1,5 +1,6 @@
 // A dry season so far: the mornings that have been won, the reserve, and the tries that are left.
 import json { Json }
+import ./game { Game }
 import ./reserve { Drunk, Reserve, Win, daily_use, thirst_with }
 
 pub const season_count = 999
@@ -84,7 +85,7 @@ pub fn Season.take_try(edit self, attempt: Attempt) -> Bool {
 }
 
 // Counts the morning, and returns false if this try isn't under way or didn't drink enough.
-pub fn Season.win(edit self, attempt: Attempt, drunk: Drunk) -> Bool {
+fn Season.win(edit self, attempt: Attempt, drunk: Drunk) -> Bool {
   claim result == (old @has_taken(attempt) and attempt.reserve + drunk >= 500)
   claim if not result { identical(self, old self) }
   claim if result {
@@ -109,6 +110,21 @@ pub fn Season.win(edit self, attempt: Attempt, drunk: Drunk) -> Bool {
   @morning = min(@morning + 1, morning_count)
   @tries += 1
   true
+}
+
+// Counts a game if it was won, and was the try that's under way.
+pub fn Season.add(edit self, game: Game) {
+  // Only what was drunk counts, and not the beads on the shell.
+  claim if game.outing is :in_season(attempt)
+      and old @has_taken(attempt)
+      and game.outcome() == :home {
+    @wins.size == attempt.morning and @wins[attempt.morning - 1].drunk == game.shell.drunk
+  } else {
+    identical(self, old self)
+  }
+
+  attempt = game.attempt() else return
+  if game.outcome() == :home { _ = @win(attempt, game.shell.drunk) }
 }
 
 pub data Totals { drunk: Int, used: Int, overflowed: Int, reserve: Int }

@@ -1,3 +1,6 @@
+import ./game { carry_home, give }
+import ./records { Records }
+
 pub fn next_of(season: Season) -> Attempt { season.next_attempt() else panic("the season is over") }
 
 // A season whose mornings were won at the first try, with these amounts drunk.
@@ -42,6 +45,20 @@ test "a try counts once, and not at all after a later one has been taken" {
   expect season.take_try(second) and not season.win(first, 650)
   expect season.win(second, 700) and not season.win(second, 700)
   expect season.totals().drunk == 700 and next_of(season).spare_tries == 2
+}
+
+test "a game counts for what was drunk once it's home, and sets none of the five mornings' bests" {
+  var season = season_after(42, [650]), records = Records {}
+  attempt = next_of(season)
+  var game = Game.of(:in_season(attempt))
+  expect season.take_try(attempt)
+  give(edit game, 600, on_shell: 40)
+  season.add(game)
+  expect season.morning == 2
+  carry_home(edit game)
+  for _ in 0..2 { season.add(game) }
+  records.add(game)
+  expect season.morning == 3 and season.reserve == 250 and records == Records {}
 }
 
 type Ending = given_up | home(u8)
