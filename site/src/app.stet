@@ -33,9 +33,9 @@ view Page() {
         aria-label="A beetle on a dune, with its rear raised {play.game.beetle.tilt}°"
         on.mount={await paint_scene(element)}
       ></canvas>
-      if play.phase == :title { <menus.Title/> }
       if play.phase is :playing | :paused { <Overlay/> }
     </section>
+    if play.phase == :title { <menus.Title/> }
     <ShellPanel/>
     if play.phase == :paused { <menus.Paused/> }
     if play.phase == :ended { <menus.Ending/> }

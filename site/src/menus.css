@@ -1,6 +1,6 @@
 .title {
-  position: absolute;
-  inset: 0;
+  grid-area: stage;
+  z-index: 1;
   display: grid;
   align-content: space-between;
   padding: 5vh 0.8rem 2.5vh;
@@ -48,12 +48,30 @@ header p { max-width: 40em; font-size: 1.15em }
 .choices button:not(.primary) { background: var(--track) }
 .choices button:hover, .mornings button:hover { filter: brightness(1.2) }
 
-@media (pointer: coarse), (max-width: 700px), (max-height: 520px) {
+@media (pointer: coarse), (max-width: 760px), (max-height: 540px) {
   .title { padding-block: 3vh 1.5vh }
   header, footer { gap: 0.5em }
-  .mornings button { padding: 0.4em 0; font-size: 0.92em }
+  .mornings button { padding: 0.4em 0 }
   .start { height: 2.5rem }
   .keys { display: none }
+}
+
+/* A small scene has no room for the choices, so they take the close-up's place. */
+@media (max-width: 760px), (max-height: 540px) {
+  .title { grid-area: 1 / 1 / -1 / -1; grid-template: subgrid / subgrid; padding: 0; background: none }
+  .title header { grid-area: stage; align-content: start; padding: 0.4rem 0.5rem; background: linear-gradient(var(--glass), transparent 60%) }
+  .title header p { font-size: 1em; line-height: 1.2 }
+  .title footer { grid-area: panel; align-content: safe center; padding: 0.5rem; background: var(--night) }
+  .mornings { grid-template-columns: repeat(3, minmax(0, 8.5em)) }
+
+  @media (orientation: landscape) {
+    .title header p { justify-self: end; max-width: 52% }
+    .mornings { grid-template-columns: repeat(2, minmax(0, 8.5em)) }
+  }
+
+  @media (orientation: portrait) {
+    .title footer { align-self: end; min-height: 100% }
+  }
 }
 
 @media (max-height: 400px) {

@@ -24,7 +24,7 @@ pub view Title() {
       <div class="mornings" role="group" aria-label="Mornings">
         for choice in Morning.all {
           <button aria-pressed={choice == @morning} on.click={play.show_title(choice)}>
-            {choice.title}
+            <span class="label">{choice.title}</span>
             <Stars count={play.records.stars(choice)}/>
           </button>
         }

@@ -72,7 +72,28 @@ test "the title fits a phone either way up, whichever morning is chosen" {
   tab.store(:local, "records", `{"drunk": {"first_fog": 1200, "gale": 510}}`)
   for morning in ["First fog", "Sea wind", "Thin crust", "Wisps", "Gale"] {
     tab.tap(css("button", text: morning))
-    expect_to_fit(tab, ".title h1, .title p, .title button", ".stage")
+    expect_title_to_fit(tab)
+  }
+}
+
+fn expect_title_to_fit(tab: BrowserTab) {
+  expect_to_fit(tab, ".title h1, .title header p", ".stage")
+  expect_to_fit(tab, ".title h1, .title p, .title button", ".title")
+}
+
+test "the title doesn't hide the beetle in any window" {
+  set_time_limit(240s)
+  tab = open_phone(390, 800)
+  expect_beetle_to_show(tab, highest_crest, parts: ".title h1, .title p, .title footer")
+}
+
+test "the title's buttons have room for their labels, and for a thumb, on the smallest phone" {
+  (width, height) = each((320, 568), (568, 320))
+  tab = open_phone(width, height)
+  labels = tab.bounding_boxes(css(".mornings .label"))
+  for i, button in tab.bounding_boxes(css(".mornings button")) {
+    expect button.height >= 44.0 and button.width >= labels[i].width + 16.0
+    expect labels[i].height < 24.0
   }
 }
 
@@ -109,15 +130,18 @@ fn beetles_room(tab: BrowserTab, ground: F64) -> BoundingBox {
 
 const highest_crest = 129.0
 
-fn expect_beetle_to_show(tab: BrowserTab, ground: F64) {
+const parts_in_play = ".gauges, .messages p, .overlay button"
+
+fn expect_beetle_to_show(tab: BrowserTab, ground: F64, parts: Str = parts_in_play) {
   var covered = List<(Int, Int)>()
   for long in [568, 640, 667, 740, 844, 1024, 1280] {
     for short in [320, 360, 400, 440, 480, 530] {
       for (width, height) in [(long, short), (short, long)] {
         tab.resize(width, height)
         room = beetles_room(tab, ground)
-        parts = tab.bounding_boxes(css(".gauges, .messages p, .overlay button"))
-        if parts.any(part => part.overlaps(room)) { covered.push((width, height)) }
+        if tab.bounding_boxes(css(parts)).any(part => part.overlaps(room)) {
+          covered.push((width, height))
+        }
       }
     }
   }

@@ -1,10 +1,10 @@
-aside { display: grid; grid-template-rows: minmax(0, 1fr) auto; min-height: 0; background: var(--night) }
+aside { grid-area: panel; display: grid; grid-template-rows: minmax(0, 1fr) auto; min-height: 0; background: var(--night) }
 
 .lens { position: relative }
 .lens::after { content: ""; position: absolute; inset: 0; box-shadow: inset 0 0 2.5rem 0.4rem var(--night) }
 
 .readings { position: relative; display: grid; gap: 1em; align-content: center; padding: 0.8em 1.3em 1.3em }
-.notices { position: absolute; inset: auto 0.4em 0.4em; max-height: calc(100% - 0.4em); overflow: auto }
+.notices { position: absolute; z-index: 2; inset: auto 0.4em 0.4em; max-height: calc(100% - 0.4em); overflow: auto }
 
 .notices :global([role]) {
   display: grid;
