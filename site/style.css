@@ -34,6 +34,15 @@ canvas { position: absolute; inset: 0; width: 100%; height: 100% }
 dialog { width: 26rem; border-radius: 1.2rem; background: var(--night) }
 dialog::backdrop { background: rgb(21 19 42 / 0.3); backdrop-filter: none }
 
+.sheet { display: grid; gap: 1rem; text-align: center }
+.sheet h2 { margin: 0; font: 2rem var(--font-heading) }
+.sheet p { margin: 0; color: var(--faint); text-wrap: balance }
+.sheet .alarm { color: var(--alarm) }
+.choices { display: flex; flex-wrap: wrap; gap: 0.5rem; margin-top: 0.5rem }
+.choices button { flex: auto }
+.choices button:not(.primary) { background: var(--track) }
+.choices button:hover { filter: brightness(1.2) }
+
 @media (orientation: portrait) {
   main { grid-template: "stage" minmax(0, 1fr) "panel" 30% / minmax(0, 1fr) }
 }
@@ -44,4 +53,7 @@ dialog::backdrop { background: rgb(21 19 42 / 0.3); backdrop-filter: none }
 
 @media (max-height: 400px) {
   dialog { padding-block: 0.7rem }
+  dialog.season { width: 34rem }
+  .sheet { gap: 0.4rem }
+  .sheet h2 { font-size: 1.5rem }
 }

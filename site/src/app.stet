@@ -1,12 +1,14 @@
 import browser
 import icons { Icon }
+import widgets/dialog
 import widgets/tooltips
 import ./controls
 import ./draw/scene
-import ./gauges { Gauges, Messages }
+import ./gauges { Gauges, Messages, Standing }
 import ./keys
 import ./menus
 import ./play
+import ./season_menus
 import ./shell_panel { ShellPanel }
 import ./sound
 import ./tap_button { TapButton }
@@ -35,10 +37,14 @@ view Page() {
       ></canvas>
       if play.phase is :playing | :paused { <Overlay/> }
     </section>
-    if play.phase == :title { <menus.Title/> }
+    if play.phase == :title {
+      <menus.Title/>
+      <season_menus.Dialogs/>
+    }
     <ShellPanel/>
     if play.phase == :paused { <menus.Paused/> }
     if play.phase == :ended { <menus.Ending/> }
+    <dialog.ConfirmDialog/>
     <tooltips.Tooltips/>
   </main>
 }
@@ -66,6 +72,7 @@ view Overlay() {
       >
         <Icon name={icons.pause}/>
       </TapButton>
+      if play.game.attempt() is some(attempt) { <Standing attempt={attempt}/> }
     </header>
     <Messages/>
     <controls.Pads on.press={play.stop_waiting_if_held()}/>

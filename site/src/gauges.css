@@ -20,6 +20,8 @@
 .track div { height: 0.4rem; background: var(--fill) }
 #water .track div { transition: width 0.25s }
 
+.standing { display: grid; margin: 0; padding: 0.3em 0.8em; border-radius: 0.7rem; background: var(--glass); text-align: center; white-space: nowrap }
+
 .stars { display: inline-flex; gap: 0.1em; color: rgb(255 255 255 / 0.4) }
 .stars span { display: flex }
 .stars :global(svg) { width: 1em; height: 1em }

@@ -2,6 +2,8 @@
 import icons { Icon }
 import ./play
 import ./rules/advice { advise }
+import ./rules/season { Attempt, morning_count }
+import ./season_menus { spare_tries }
 
 pub view Gauges() {
   live drunk = play.game.shell.drunk
@@ -11,7 +13,13 @@ pub view Gauges() {
   <div class="gauges">
     <Gauge id="water" reading="{@drunk} / {@goal}" share={F64(@drunk) / F64(@goal)}>
       <Icon name={icons.droplet}/>
-      if @stars == 0 { "Water" } else { <Stars count={@stars}/> }
+      if @stars > 0 {
+        <Stars count={@stars}/>
+      } else if play.game.is_quenched() {
+        "Reserve"
+      } else {
+        "Water"
+      }
     </Gauge>
     <Gauge
       id="burrow"
@@ -34,6 +42,13 @@ view Gauge(reading: Str, share: F64, children: view(), ...div) {
     <strong>{reading}</strong>
     <div class="track"><div style.width="{(100.0 * min(share, 1.0)).round_to(1)}%"></div></div>
   </div>
+}
+
+pub view Standing(attempt: Attempt) {
+  <p class="standing">
+    <span>"Morning {attempt.morning} of {morning_count}"</span>
+    <span>{spare_tries(attempt.spare_tries)}</span>
+  </p>
 }
 
 pub view Stars(count: Int) {

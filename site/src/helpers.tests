@@ -1,5 +1,7 @@
 // Steps that the page tests share.
+import json
 import test_tabs { BrowserTab, css, open_tab, wait }
+import ./rules/season { Season }
 
 // At four frames a second, a whole morning is quick to play.
 pub fn open_page() -> BrowserTab {
@@ -48,3 +50,25 @@ pub fn readings(tab: BrowserTab) -> List<Text> { tab.texts(css(".gauge strong"))
 pub fn figures(tab: BrowserTab) -> List<Int> {
   tab.texts(css("aside dd")).map(text => text.to_int() else panic("{text} isn't a number"))
 }
+
+pub fn open_season_menu(tab: BrowserTab) { tab.click(css("button", showing: "Dry season")) }
+
+pub fn begin_season(tab: BrowserTab, number: Str) {
+  open_season_menu(tab)
+  tab.type("Season number", number)
+  tab.click("Begin")
+}
+
+pub fn load_season(tab: BrowserTab, season: Season) {
+  tab.store(:local, "season", json.encode(season))
+  tab.reload()
+}
+
+// Goes from the title to the season's next morning.
+pub fn go_on_with_season(tab: BrowserTab) {
+  open_season_menu(tab)
+  tab.click(css("dialog .primary"))
+}
+
+// The morning's number and the spare tries.
+pub fn standing(tab: BrowserTab) -> List<Text> { tab.texts(css(".standing span")) }

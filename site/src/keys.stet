@@ -38,6 +38,9 @@ pub fn listen_for_escape() {
 fn catch_escape(event: KeyboardEvent) {
   is_modified = event.shift_key or event.ctrl_key or event.alt_key or event.meta_key
   if event.key != "Escape" or is_modified { return }
+
+  // A dialog over the title closes by itself.
+  if play.phase == :title and not event.repeat { return }
   event.prevent_default()
   if event.repeat { return }
   if play.phase == :ended { play.show_title(play.morning) } else { toggle_pause() }

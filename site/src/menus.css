@@ -15,7 +15,7 @@ p { margin: 0; text-wrap: balance }
 h1 { margin: 0; font-size: clamp(1.8rem, min(5vw, 9vh), 5rem); font-weight: 400; line-height: 1.05 }
 header p { max-width: 40em; font-size: 1.15em }
 
-.mornings { display: grid; grid-template-columns: repeat(5, minmax(0, 8.5em)); gap: 0.4em }
+.mornings { display: grid; grid-template-columns: repeat(6, minmax(0, 8.5em)); gap: 0.4em }
 
 .mornings button {
   display: grid;
@@ -29,6 +29,8 @@ header p { max-width: 40em; font-size: 1.15em }
   font-size: inherit;
 }
 
+.mornings button:hover { filter: brightness(1.2) }
+.mornings small { color: var(--sun); font-size: 0.85em; line-height: 1.15 }
 .mornings [aria-pressed="true"] { border-color: var(--water); box-shadow: 0 0 0 1px var(--water) }
 
 .start { height: 2.8rem; padding: 0 3.2rem; border-radius: 2rem; font-size: 1.1rem; font-weight: 600 }
@@ -38,15 +40,7 @@ header p { max-width: 40em; font-size: 1.15em }
 .keys kbd:nth-child(odd) { margin: 0 0.2em 0 1.2em }
 .keys kbd:first-child { margin-left: 0 }
 
-.sheet { display: grid; gap: 1rem; text-align: center }
-.sheet h2 { margin: 0; font: 2rem var(--font-heading) }
-.sheet p { color: var(--faint) }
-.sheet .unsaved { color: var(--alarm) }
 .award { font-size: 2.4rem; line-height: 0 }
-.choices { display: flex; flex-wrap: wrap; gap: 0.5rem; margin-top: 0.5rem }
-.choices button { flex: auto }
-.choices button:not(.primary) { background: var(--track) }
-.choices button:hover, .mornings button:hover { filter: brightness(1.2) }
 
 @media (pointer: coarse), (max-width: 760px), (max-height: 540px) {
   .title { padding-block: 3vh 1.5vh }
@@ -75,6 +69,5 @@ header p { max-width: 40em; font-size: 1.15em }
 }
 
 @media (max-height: 400px) {
-  .sheet { gap: 0.4rem }
-  .sheet h2, .award { font-size: 1.5rem }
+  .award { font-size: 1.5rem }
 }

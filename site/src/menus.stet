@@ -5,6 +5,9 @@ import ./keys
 import ./play
 import ./rules/game { Game }
 import ./rules/morning { Morning }
+import ./rules/season { morning_count }
+import ./saved_season
+import ./season_menus
 import ./shell_panel { Account }
 
 live morning = play.morning
@@ -28,6 +31,16 @@ pub view Title() {
             <Stars count={play.records.stars(choice)}/>
           </button>
         }
+        <button aria-haspopup="dialog" on.click={season_menus.open()}>
+          <span class="label">"Dry season"</span>
+          <small>
+            if saved_season.next_attempt is some(attempt) {
+              "Morning {attempt.morning} of {morning_count}"
+            } else {
+              "Seven mornings"
+            }
+          </small>
+        </button>
       </div>
       <p class="forecast">
         "{@morning.forecast()} Drink {@morning.thirst} units and be home in {@morning.seconds} seconds."
@@ -73,7 +86,7 @@ pub view Ending() {
       </h2>
       <p>{verdict(play.game)}</p>
       if @is_home and play.has_save_failed {
-        <p class="unsaved" role="alert">"This result couldn’t be saved on this device."</p>
+        <p class="alarm" role="alert">"This result couldn’t be saved on this device."</p>
       }
       <Account shell={play.game.shell}/>
       <div class="choices">

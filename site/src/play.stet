@@ -3,9 +3,10 @@ import storage
 import ./controls
 import ./draw/effects { Effects }
 import ./rules/advice { follow_advice }
-import ./rules/game { Event, Game, Outcome }
+import ./rules/game { Event, Game, Outcome, Outing }
 import ./rules/morning { Morning, ticks_per_second }
 import ./rules/records { Records, read_records }
+import ./saved_season
 import ./sound
 
 const tick_ms = 1000.0 / F64(ticks_per_second)
@@ -35,16 +36,20 @@ live saved = storage.slot("records", Records {}, from_text: read_records, shows_
 pub live records = @saved.value
 pub live has_save_failed = @saved.has_failed
 
-pub fn show_title(morning: Morning) { begin(morning, :title) }
+pub fn show_title(morning: Morning) { begin(:single(morning), :title) }
 
-pub fn start(morning: Morning) {
-  sound.wake()
-  begin(morning, :playing)
+pub fn start(morning: Morning) { begin(:single(morning), :playing) }
+
+// If the season is over, this goes to the title.
+pub fn start_season_morning() {
+  attempt = saved_season.next_attempt else return show_title(@morning)
+  begin(:in_season(attempt), :playing)
 }
 
-fn begin(morning: Morning, first_phase: Phase) {
-  @morning = morning
-  @game = Game(morning)
+fn begin(outing: Outing, first_phase: Phase) {
+  if first_phase == :playing { sound.wake() }
+  if outing is :single(morning) { @morning = morning }
+  @game = Game.of(outing)
   @effects = Effects()
   @ticks_since_end = 0
   @is_waiting = first_phase == :playing
@@ -53,7 +58,9 @@ fn begin(morning: Morning, first_phase: Phase) {
 
 // This is called at each press, since a quick tap can be over before the next frame.
 pub fn stop_waiting_if_held() {
-  if @phase == :playing and controls.is_any_held { @is_waiting = false }
+  if not (@is_waiting and @phase == :playing and controls.is_any_held) { return }
+  @is_waiting = false
+  if @game.attempt() is some(attempt) { saved_season.take_try(attempt) }
 }
 
 pub fn pause() {
@@ -119,7 +126,11 @@ fn make_sounds(events: [Event]) {
 fn wind_down(outcome: Outcome) {
   if @phase == :playing {
     finished = copy @game
-    @saved.change(it => it.add(finished))
+    match finished.outing {
+      :single(_) => @saved.change(it => it.add(finished))
+      :in_season(_) => saved_season.add(finished)
+    }
+
     sound.play_ending(outcome)
     enter(:closing)
   }

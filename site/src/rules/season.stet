@@ -11,6 +11,10 @@ pub type SeasonNumber = Int where 1 <= it <= season_count
 pub type MorningNumber = Int where 1 <= it <= morning_count
 pub type SpareTries = Int where 0 <= it <= first_spare_tries
 
+pub fn read_season_number(typed: Str) -> SeasonNumber? {
+  SeasonNumber.of(try typed.trim().parse_digits(10))
+}
+
 // One try at one morning. No two in a season are alike.
 pub data Attempt {
   season: SeasonNumber,

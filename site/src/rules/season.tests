@@ -14,6 +14,20 @@ pub fn season_after(number: SeasonNumber, amounts: [Int]) -> Season {
   season
 }
 
+test read_season_number {
+  "1"                       => 1
+  "999"                     => 999
+  " 042 "                   => 42
+  "0"                       => none
+  "1000"                    => none
+  "-5"                      => none
+  "4.5"                     => none
+  "1e2"                     => none
+  "99999999999999999999999" => none
+  "abc"                     => none
+  ""                        => none
+}
+
 test "seven wins carry the reserve from each morning to the next" {
   amounts = [650, 900, 200, 520, 610, 380, 700]
   thirsts = List.filled_by(7, i => next_of(season_after(42, amounts[..i])).thirst())

@@ -1,0 +1,141 @@
+// The dialogs that begin a dry season and go on with one.
+import widgets/dialog
+import ./keys
+import ./play
+import ./rules/dry_morning { DryMorning }
+import ./rules/season {
+  Attempt, MorningNumber, SeasonNumber, morning_count, read_season_number, season_count,
+}
+import ./saved_season
+
+type Menu = closed | progress | chooser
+
+var menu = Menu.closed
+
+pub fn open() {
+  @menu = if saved_season.next_attempt is none { :chooser } else { :progress }
+}
+
+fn go_on() {
+  @menu = :closed
+  play.start_season_morning()
+}
+
+// These are drawn over the title.
+pub view Dialogs() {
+  if @menu == :chooser {
+    <Chooser/>
+  } else if @menu == :progress and saved_season.next_attempt is some(attempt) {
+    <Progress attempt={attempt}/>
+  }
+}
+
+view Chooser() {
+  var typed = "{1 + Random.below(season_count)}"
+  var was_refused = false
+  live number = read_season_number(@typed)
+  live is_refused = @was_refused and @number is none
+
+  action begin() {
+    skip if running
+
+    @was_refused = @number is none
+    chosen = @number else return Window.focus("season-number")
+    if saved_season.next_attempt is some(attempt) and not await is_given_up(attempt) { return }
+    saved_season.begin(chosen)
+    go_on()
+  }
+
+  // This leads back to the season in progress, if there is one.
+  fn close() {
+    @menu = if saved_season.next_attempt is none { :closed } else { :progress }
+  }
+
+  <dialog.Dialog
+    class="season"
+    aria-label="Dry season"
+    on.close={close()}
+    on.keydown={keys.press(event)}
+  >
+    <form class="sheet" on.submit={begin()}>
+      <h2>"Dry season"</h2>
+      <p>
+        "Seven mornings, each leaner than the last. A day uses 500 units, and up to 300 more are "
+        "kept for the next. You have three spare tries."
+      </p>
+      <label class="season-number">
+        "Season number"
+        <input
+          id="season-number"
+          inputmode="numeric"
+          autocomplete="off"
+          aria-invalid={@is_refused}
+          value={edit @typed}
+        />
+      </label>
+      if @number is some(number) { <Forecasts season={number} morning={1}/> }
+      if @is_refused {
+        <p class="alarm" role="alert">
+          "A season’s number is a whole number from 1 to {season_count}."
+        </p>
+      }
+      <div class="choices">
+        <button class="primary" autofocus>"Begin"</button>
+        <button type="button" on.click={close()}>"Back"</button>
+      </div>
+    </form>
+  </dialog.Dialog>
+}
+
+fn is_given_up(attempt: Attempt) -> Bool {
+  await dialog.confirm(
+    "Give up season {attempt.season}?",
+    detail: "It’s at morning {attempt.morning} of {morning_count}, and beginning another ends it.",
+    accept: "Give it up",
+    decline: "Keep it",
+    is_destructive: true,
+  )
+}
+
+view Progress(attempt: Attempt) {
+  <dialog.Dialog
+    class="season"
+    aria-label="Dry season"
+    on.close={@menu = :closed}
+    on.keydown={keys.press(event)}
+  >
+    <div class="sheet">
+      <h2>"Season {attempt.season}"</h2>
+      <Outlook attempt={attempt}/>
+      <div class="choices">
+        <button class="primary" autofocus on.click={go_on()}>
+          "Start morning {attempt.morning}"
+        </button>
+        <button on.click={@menu = :chooser}>"New season"</button>
+        <button on.click={@menu = :closed}>"Back"</button>
+      </div>
+    </div>
+  </dialog.Dialog>
+}
+
+pub fn spare_tries(count: Int) -> Text {
+  if count == 0 { "No spare tries" } else { count.with_noun("spare try", "spare tries") }
+}
+
+// What the player is told before a morning.
+pub view Outlook(attempt: Attempt) {
+  <p class="outlook">
+    "Morning {attempt.morning} of {morning_count} has a thirst of {attempt.thirst()}, with "
+    "{attempt.reserve} in reserve. {spare_tries(attempt.spare_tries)} left."
+  </p>
+  <Forecasts season={attempt.season} morning={attempt.morning}/>
+}
+
+view Forecasts(season: SeasonNumber, morning: MorningNumber) {
+  <dl class="forecasts">
+    for number in morning..=min(morning + 1, morning_count) {
+      <dt>"Morning {number}"</dt>
+      <dd>{DryMorning(season, number).forecast()}</dd>
+    }
+  </dl>
+}
