@@ -9,6 +9,7 @@ import ./keys
 import ./menus
 import ./play
 import ./season_menus
+import ./season_results
 import ./shell_panel { ShellPanel }
 import ./sound
 import ./tap_button { TapButton }
@@ -43,7 +44,13 @@ view Page() {
     }
     <ShellPanel/>
     if play.phase == :paused { <menus.Paused/> }
-    if play.phase == :ended { <menus.Ending/> }
+    if play.phase == :ended {
+      if play.game.attempt() is some(attempt) {
+        <season_results.MorningResult attempt={attempt}/>
+      } else {
+        <menus.Ending/>
+      }
+    }
     <dialog.ConfirmDialog/>
     <tooltips.Tooltips/>
   </main>

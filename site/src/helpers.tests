@@ -1,6 +1,9 @@
 // Steps that the page tests share.
 import json
 import test_tabs { BrowserTab, css, open_tab, wait }
+import ./rules/advice { follow_advice }
+import ./rules/beetle { Input, flat_walk }
+import ./rules/game { Game }
 import ./rules/season { Season }
 
 // At four frames a second, a whole morning is quick to play.
@@ -72,3 +75,49 @@ pub fn go_on_with_season(tab: BrowserTab) {
 
 // The morning's number and the spare tries.
 pub fn standing(tab: BrowserTab) -> List<Text> { tab.texts(css(".standing span")) }
+
+// Plays a morning to its closing scene, with exactly so much drunk. The beetle follows the advice
+// until it has nearly that, and then goes home, or else crouches until the sun catches it.
+pub fn drink_exactly(tab: BrowserTab, game: Game, drunk: Int, goes_home: Bool = true) {
+  last_move = if goes_home { flat_walk } else { Input { lift: :lower } }
+  var keys = List<Text>()
+  for input in find_moves(game, drunk, last_move) + [Input {}] {
+    wanted = keys_for(input)
+    for key in keys.filter(key => not wanted.has(key)) { tab.key_up(key) }
+    for key in wanted.filter(key => not keys.has(key)) { tab.key_down(key) }
+    keys = wanted
+    wait(250ms)
+  }
+}
+
+fn keys_for(input: Input) -> List<Text> {
+  var keys = List<Text>()
+  if input.walk != :stay { keys.push(if input.walk == :back { "left" } else { "right" }) }
+  if input.lift != :hold { keys.push(if input.lift == :lower { "down" } else { "up" }) }
+  keys
+}
+
+// Each move lasts a frame.
+fn find_moves(start: Game, drunk: Int, last_move: Input) -> List<Input> {
+  for idle_frames in 0..80 {
+    var game = copy start, moves = List<Input>()
+    while game.outcome() is none and game.shell.drunk <= drunk {
+      if game.shell.drunk > drunk - 60 {
+        var ending = copy game, all_moves = copy moves
+        while ending.outcome() is none { make_move(edit ending, edit all_moves, last_move) }
+        is_as_planned = (ending.outcome() == :home) == (last_move == flat_walk)
+        if ending.shell.drunk == drunk and is_as_planned { return all_moves }
+      }
+
+      input = if moves.size < idle_frames { Input { lift: :lower } } else { follow_advice(game) }
+      make_move(edit game, edit moves, input)
+    }
+  }
+
+  panic("no moves drink exactly {drunk}")
+}
+
+fn make_move(edit game: Game, edit moves: List<Input>, input: Input) {
+  for _ in 0..15 { _ = game.advance(input) }
+  moves.push(input)
+}

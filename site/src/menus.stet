@@ -5,7 +5,7 @@ import ./keys
 import ./play
 import ./rules/game { Game }
 import ./rules/morning { Morning }
-import ./rules/season { morning_count }
+import ./rules/season { Attempt, morning_count }
 import ./saved_season
 import ./season_menus
 import ./shell_panel { Account }
@@ -59,13 +59,25 @@ pub view Paused() {
     <div class="sheet">
       <h2>"Paused"</h2>
       <p>"The sun will wait."</p>
+      if play.game.attempt() is some(attempt) { <p class="cost">{cost_of_giving_up(attempt)}</p> }
       <div class="choices">
         <button class="primary" autofocus on.click={play.resume()}>"Resume"</button>
-        <button on.click={play.start(@morning)}>"Start over"</button>
-        <button on.click={play.show_title(@morning)}>"All mornings"</button>
+        <button on.click={play.start_over()}>"Start over"</button>
+        <button on.click={play.show_title(@morning)}>
+          if play.game.attempt() is none { "All mornings" } else { "Quit" }
+        </button>
       </div>
     </div>
   </dialog.Dialog>
+}
+
+fn cost_of_giving_up(attempt: Attempt) -> Text {
+  if play.is_waiting { return "Starting over or quitting is free until your first move." }
+  match attempt.spare_tries {
+    0 => "You have no spare tries, so giving up ends the season, whether you start over or quit."
+    1 => "Starting over or quitting spends your last spare try."
+    else => "Starting over or quitting spends one of your {attempt.spare_tries} spare tries."
+  }
 }
 
 pub view Ending() {
@@ -100,7 +112,7 @@ pub view Ending() {
   </dialog.AlertDialog>
 }
 
-fn verdict(game: Game) -> Text {
+pub fn verdict(game: Game) -> Text {
   shortfall = game.goal() - game.shell.drunk
   more = shortfall.with_noun("more unit", "more units")
   if not game.is_quenched() { return "The beetle needed {more} to last the day." }

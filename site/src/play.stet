@@ -46,6 +46,10 @@ pub fn start_season_morning() {
   begin(:in_season(attempt), :playing)
 }
 
+pub fn start_over() {
+  if @game.outing is :single(_) { start(@morning) } else { start_season_morning() }
+}
+
 fn begin(outing: Outing, first_phase: Phase) {
   if first_phase == :playing { sound.wake() }
   if outing is :single(morning) { @morning = morning }
