@@ -51,9 +51,12 @@ dialog::backdrop { background: rgb(21 19 42 / 0.3); backdrop-filter: none }
   main { font-size: 0.8rem }
 }
 
+@media (max-height: 520px) {
+  dialog.season { width: 34rem }
+}
+
 @media (max-height: 400px) {
   dialog { padding-block: 0.7rem }
-  dialog.season { width: 34rem }
   .sheet { gap: 0.4rem }
   .sheet h2 { font-size: 1.5rem }
 }

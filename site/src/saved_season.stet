@@ -20,3 +20,9 @@ pub fn add(game: Game) {
     if edit it is some(season) { season.add(game) }
   })
 }
+
+pub fn see_end() {
+  @saved.change(it => {
+    if edit it is some(season) { season.see_end() }
+  })
+}

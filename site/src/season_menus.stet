@@ -7,6 +7,7 @@ import ./rules/season {
   Attempt, MorningNumber, SeasonNumber, morning_count, read_season_number, season_count,
 }
 import ./saved_season
+import ./season_results { SeasonEnd }
 
 type Menu = closed | progress | chooser
 
@@ -23,7 +24,9 @@ fn go_on() {
 
 // These are drawn over the title.
 pub view Dialogs() {
-  if @menu == :chooser {
+  if saved_season.season is some(season) and season.has_end_to_show() {
+    <SeasonEnd season={season} on.new={@menu = :chooser}/>
+  } else if @menu == :chooser {
     <Chooser/>
   } else if @menu == :progress and saved_season.next_attempt is some(attempt) {
     <Progress attempt={attempt}/>

@@ -4,6 +4,17 @@ dt { color: var(--faint); font: inherit; white-space: nowrap }
 dd { margin: 0; font-weight: 600; font-variant-numeric: tabular-nums; white-space: nowrap }
 .answer dt, .answer dd { color: var(--water) }
 
+.end { gap: 0.6rem }
+.end header { display: grid; gap: 0.2em }
+.end h2 { font-size: 1.6rem }
+.wins { min-width: 0 }
+.wins :global(:is(th, td)) { height: auto; padding: 0.2em 0.6em; background: none; font-size: inherit }
+
+@media (max-height: 520px) and (orientation: landscape) {
+  .end:has(.wins) { grid-template-columns: 1fr 1fr; column-gap: 1.2rem }
+  .wins { grid-area: 1 / 1 / span 3; align-self: center }
+}
+
 @media (max-height: 400px) {
   .sum { grid-auto-flow: column }
   .sum div { flex-direction: column; gap: 0 }

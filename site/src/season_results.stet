@@ -1,10 +1,12 @@
-// The dialog for the end of a season's morning.
+// The dialogs for the end of a season's morning, and of the season.
+import fields
+import extra/data_table
 import widgets/dialog
 import ./keys
 import ./menus { verdict }
 import ./play
 import ./rules/reserve { Win, daily_use }
-import ./rules/season { Attempt }
+import ./rules/season { Attempt, Season, morning_count }
 import ./saved_season
 import ./season_menus { Outlook }
 
@@ -60,4 +62,63 @@ view Sum(win: Win) {
     <div><dt>"Overflowed"</dt><dd>"− {win.overflow()}"</dd></div>
     <div class="answer"><dt>"New reserve"</dt><dd>"= {win.reserve()}"</dd></div>
   </dl>
+}
+
+pub data Row { morning: Int, drunk: Int, reserve: Int }
+pub Row is fields.Fields
+
+pub view SeasonEnd(season: Season, on.new) {
+  live totals = season.totals()
+  live rows = List.filled_by(season.wins.size, i => Row {
+    morning: i + 1,
+    drunk: season.wins[i].drunk,
+    reserve: season.wins[i].reserve(),
+  })
+
+  live columns = [
+    data_table.column("morning", "Morning", sortable: false),
+    data_table.column("drunk", "Drunk", sortable: false, numeric: true),
+    data_table.column("reserve", "Reserve", sortable: false, numeric: true),
+  ]
+  live table = data_table.table(@rows, row => "{row.morning}", @columns)
+
+  <dialog.AlertDialog
+    class="season"
+    aria-label="The season is over"
+    on.close={saved_season.see_end()}
+    on.keydown={keys.press(event)}
+  >
+    <div class="sheet end">
+      <header>
+        <h2>
+          if season.is_survived() { "Season survived" } else { "The season is over" }
+        </h2>
+        <p>"You won {season.wins.size} of {morning_count} mornings in season {season.number}."</p>
+      </header>
+      if not season.wins.is_empty() {
+        <div class="wins">
+          <data_table.Table table={@table} label="Mornings won" cards={false}/>
+        </div>
+      }
+      <dl class="totals">
+        <div><dt>"Drunk"</dt><dd>"{@totals.drunk}"</dd></div>
+        <div><dt>"Used"</dt><dd>"{@totals.used}"</dd></div>
+        <div><dt>"Overflowed"</dt><dd>"{@totals.overflowed}"</dd></div>
+        <div><dt>"In reserve"</dt><dd>"{@totals.reserve}"</dd></div>
+      </dl>
+      <div class="choices">
+        <button
+          class="primary"
+          autofocus
+          on.click={
+            on.new()
+            saved_season.see_end()
+          }
+        >
+          "New season"
+        </button>
+        <button on.click={saved_season.see_end()}>"Back to the title"</button>
+      </div>
+    </div>
+  </dialog.AlertDialog>
 }

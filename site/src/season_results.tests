@@ -4,7 +4,7 @@ import ./helpers {
   open_page, open_season_menu, readings, standing, start_clock,
 }
 import ./rules/game { season_game }
-import ./rules/season { season_after }
+import ./rules/season { Season, next_of, season_after }
 
 with test_tabs
 
@@ -62,6 +62,117 @@ test "a win outlasts a reload before its result shows, and a game of First fog" 
   expect tab.is_visible(outlook)
   for button in ["New season", "Begin", "Keep it", "Back"] { tab.click(button) }
   expect tab.is_visible(outlook)
+}
+
+fn rows(tab: BrowserTab) -> List<Text> {
+  tab.texts(css("dialog tbody td")).chunks(3).map(cells => cells.join(" "))
+}
+
+// The units drunk, used, overflowed and in reserve.
+fn totals(tab: BrowserTab) -> List<Text> { tab.texts(css(".totals dd")) }
+
+test "the seventh win leads to the season's end, which lists each morning and the totals" {
+  set_time_limit(240s)
+  tab = open_page()
+  load_season(tab, season_after(42, [650, 900, 200, 520, 610, 700]))
+  go_on_with_season(tab)
+  drink_exactly(tab, season_game(7, 300), 380)
+  wait(2s)
+  expect sum(tab) == ["300", "+ 380", "− 500", "− 0", "= 180"]
+  tab.click("See how the season went")
+  expect tab.is_visible("Season survived") and rows(tab)[5..] == ["6 700 300", "7 380 180"]
+  expect totals(tab) == ["3960", "3500", "280", "180"]
+  tab.click("New season")
+  tab.click("Begin")
+  expect standing(tab) == ["Morning 1 of 7", "3 spare tries"]
+}
+
+test "a season's end is shown at each visit until it's dismissed" {
+  tab = open_page()
+  load_season(tab, season_after(42, [650, 900, 200, 520, 610, 380, 700]))
+  tab.reload()
+  expect tab.is_visible("You won 7 of 7 mornings in season 42.")
+  expect rows(tab)
+    == ["1 650 150", "2 900 300", "3 200 0", "4 520 20", "5 610 130", "6 380 10", "7 700 210"]
+  expect tab.texts(css(".totals dt")) == ["Drunk", "Used", "Overflowed", "In reserve"]
+  expect totals(tab) == ["3960", "3500", "250", "210"]
+  if each(false, true) { tab.press("escape") } else { tab.click("Back to the title") }
+  expect tab.count(css("dialog")) == 0
+  tab.reload()
+  expect tab.count(css("dialog")) == 0
+}
+
+fn expect_end_after_two_mornings(tab: BrowserTab) {
+  expect tab.is_visible("You won 2 of 7 mornings in season 42.")
+  expect rows(tab) == ["1 650 150", "2 900 300"] and totals(tab) == ["1550", "1000", "250", "300"]
+}
+
+test "a reload, starting over and the sun each spend a try, and giving up the last ends the season" {
+  set_time_limit(240s)
+  tab = open_page()
+  load_season(tab, season_after(42, [650, 900]))
+  go_on_with_season(tab)
+  tab.reload()
+  go_on_with_season(tab)
+  start_clock(tab)
+  tab.hide()
+  tab.show()
+  tab.click("Resume")
+  expect standing(tab) == ["Morning 3 of 7", "3 spare tries"]
+  tab.reload()
+  go_on_with_season(tab)
+  expect standing(tab)[1] == "2 spare tries"
+  start_clock(tab)
+  tab.click("Pause")
+  tab.click("Start over")
+  expect standing(tab)[1] == "1 spare try"
+  drink_exactly(tab, season_game(3, 300), 600, goes_home: false)
+  wait(2s)
+  expect tab.is_visible("Caught by the sun") and figures(tab)[2] == 600
+  tab.click("Try again")
+  expect standing(tab) == ["Morning 3 of 7", "No spare tries"]
+  expect readings(tab) == ["0 / 200", "23 cm", "68 s"]
+  start_clock(tab)
+  tab.click("Pause")
+  expect tab.has_text(css(".cost"), "giving up ends the season")
+  tab.click("Quit")
+  expect_end_after_two_mornings(tab)
+}
+
+fn on_last_try(amounts: [Int]) -> Season {
+  var season = season_after(42, amounts)
+  for _ in 0..3 { expect season.take_try(next_of(season)) }
+  season
+}
+
+test "with no spare tries, a reload, starting over or the sun ends the season too" {
+  set_time_limit(240s)
+  tab = open_page()
+  load_season(tab, on_last_try([650, 900]))
+  go_on_with_season(tab)
+  start_clock(tab)
+  match each("reload", "start over", "sun") {
+    "reload" => tab.reload()
+    "start over" => for button in ["Pause", "Start over"] { tab.click(button) }
+    else => {
+      wait(70s)
+      expect tab.texts(css("dialog p"))
+        == ["The beetle needed 200 more units to last the day. That ends the season."]
+      tab.click("See how the season went")
+    }
+  }
+
+  expect_end_after_two_mornings(tab)
+}
+
+test "a season with no morning won ends with nothing in its totals" {
+  tab = open_page()
+  load_season(tab, on_last_try([]))
+  go_on_with_season(tab)
+  start_clock(tab)
+  tab.reload()
+  expect tab.is_visible("You won 0 of 7 mornings in season 42.")
+  expect rows(tab) == [] and totals(tab) == ["0", "0", "0", "0"]
 }
 
 type Leaving = start_over | quit | reload | close_page

@@ -33,6 +33,8 @@ pub type Season {
   // given back if it's won, so it stays spent however else it ends, even if the page is closed.
   tries: Int where 0 <= it <= first_spare_tries + 1,
   pub readonly wins: List<Win>,
+  // Whether the player has been shown how the season ended.
+  is_end_seen: Bool,
 }
   // Every unit drunk on a morning that was won is used, overflowed or in the reserve.
   claim @wins.sum(win => Int(win.drunk))
@@ -50,7 +52,7 @@ fn reserve_after(wins: [Win]) -> Int { wins.last()?.reserve() else 0 }
 pub fn Season.new(number: SeasonNumber) -> Season {
   claim result.next_attempt() == Attempt { season: number, morning: 1, reserve: 0, spare_tries: 3 }
 
-  Season { number, morning: 1, reserve: 0, tries: first_spare_tries + 1, wins: [] }
+  Season { number, morning: 1, reserve: 0, tries: first_spare_tries + 1, wins: [], is_end_seen: false }
 }
 
 pub fn Season.is_survived(self) -> Bool { @wins.size == morning_count }
@@ -60,6 +62,15 @@ pub fn Season.next_attempt(self) -> Attempt? {
   claim (result is none) == (@tries == 0 or @wins.size == 7)
 
   if @tries == 0 or @is_survived() { none } else { @attempt(@tries - 1) }
+}
+
+pub fn Season.has_end_to_show(self) -> Bool { @next_attempt() is none and not @is_end_seen }
+
+// The season is kept, since its last try may yet be won in another window.
+pub fn Season.see_end(edit self) {
+  claim identical(self, Season { ..old self, is_end_seen: @is_end_seen })
+
+  @is_end_seen = @next_attempt() is none
 }
 
 fn Season.attempt(self, spare_tries: SpareTries) -> Attempt {
@@ -113,6 +124,7 @@ fn Season.win(edit self, attempt: Attempt, drunk: Drunk) -> Bool {
   @wins.push(win)
   @morning = min(@morning + 1, morning_count)
   @tries += 1
+  @is_end_seen = false
   true
 }
 
