@@ -97,9 +97,10 @@ fn keys_for(input: Input) -> List<Text> {
   keys
 }
 
-// Each move lasts a frame.
+// Each move lasts a frame. Ducking for a while changes how the beads merge, and so the amount.
 fn find_moves(start: Game, drunk: Int, last_move: Input) -> List<Input> {
-  for idle_frames in 0..80 {
+  for variant in 0..400 {
+    (duck_at, duck_frames) = (variant % 80, 2 + 3 * (variant / 80))
     var game = copy start, moves = List<Input>()
     while game.outcome() is none and game.shell.drunk <= drunk {
       if game.shell.drunk > drunk - 60 {
@@ -109,7 +110,7 @@ fn find_moves(start: Game, drunk: Int, last_move: Input) -> List<Input> {
         if ending.shell.drunk == drunk and is_as_planned { return all_moves }
       }
 
-      input = if moves.size < idle_frames { Input { lift: :lower } } else { follow_advice(game) }
+      input = if 0 <= moves.size - duck_at < duck_frames { Input { lift: :lower } } else { follow_advice(game) }
       make_move(edit game, edit moves, input)
     }
   }

@@ -22,6 +22,7 @@ pub view Title() {
         "It hardly ever rains in the Namib, so this beetle drinks the fog. Raise its rear until the "
         "beads roll to its mouth, duck the gusts, and get home before the sun clears the dune."
       </p>
+      <season_menus.News/>
     </header>
     <footer>
       <div class="mornings" role="group" aria-label="Mornings">
@@ -59,7 +60,10 @@ pub view Paused() {
     <div class="sheet">
       <h2>"Paused"</h2>
       <p>"The sun will wait."</p>
-      if play.game.attempt() is some(attempt) { <p class="cost">{cost_of_giving_up(attempt)}</p> }
+      if play.game.attempt() is some(attempt) {
+        <p class="cost">{cost_of_giving_up(attempt)}</p>
+        <saved_season.Unsaved/>
+      }
       <div class="choices">
         <button class="primary" autofocus on.click={play.resume()}>"Resume"</button>
         <button on.click={play.start_over()}>"Start over"</button>

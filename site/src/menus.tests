@@ -159,7 +159,7 @@ test "records that are damaged don't stop the game" {
   expect readings(tab) == ["0 / 400", "23 cm", "60 s"]
 }
 
-fn stars_on_title(tab: BrowserTab) -> List<Text> {
+pub fn stars_on_title(tab: BrowserTab) -> List<Text> {
   List.filled_by(
     5,
     i => tab.name_of(css(".mornings button:nth-child({i + 1}) .stars")).first_bytes(1),

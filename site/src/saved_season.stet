@@ -1,11 +1,17 @@
-// The season in progress, as the browser keeps it.
+// The season in progress and the best season, as the browser keeps them.
 import storage
+import ./rules/best_season { Score, keep_best, score_of }
 import ./rules/game { Game }
 import ./rules/season { Attempt, Season, SeasonNumber }
 
 live saved = storage.slot<Season?>("season", none, shows_notice: false)
 pub live season = @saved.value
 pub live next_attempt = @season?.next_attempt()
+pub live is_damaged = @saved.is_unreadable
+
+// The best is kept apart, so that it outlasts a damaged season.
+live saved_best = storage.slot<Score?>("best_season", none, shows_notice: false)
+pub live best = @saved_best.value
 
 pub fn begin(number: SeasonNumber) { @saved.set(Season(number)) }
 
@@ -13,16 +19,36 @@ pub fn take_try(attempt: Attempt) {
   @saved.change(it => {
     if edit it is some(season) { _ = season.take_try(attempt) }
   })
+
+  // There may be room by now for a best that couldn't be saved.
+  if @saved_best.has_failed {
+    @saved_best.change(_ => {})
+  }
 }
 
 pub fn add(game: Game) {
   @saved.change(it => {
     if edit it is some(season) { season.add(game) }
   })
+
+  score = score_of(@season else return) else return
+  @saved_best.change(it => keep_best(edit it, score))
 }
 
 pub fn see_end() {
   @saved.change(it => {
     if edit it is some(season) { season.see_end() }
   })
+}
+
+pub fn drop_if_damaged() {
+  if @is_damaged { _ = Storage.set(:local, "season", none) }
+}
+
+pub view Unsaved() {
+  if @saved.has_failed {
+    <p class="alarm" role="alert">"This season isn’t saved on this device."</p>
+  } else if @saved_best.has_failed {
+    <p class="alarm" role="alert">"Your best season isn’t saved on this device."</p>
+  }
 }

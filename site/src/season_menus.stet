@@ -6,7 +6,7 @@ import ./rules/dry_morning { DryMorning }
 import ./rules/season {
   Attempt, MorningNumber, SeasonNumber, morning_count, read_season_number, season_count,
 }
-import ./saved_season
+import ./saved_season { Unsaved }
 import ./season_results { SeasonEnd }
 
 type Menu = closed | progress | chooser
@@ -20,6 +20,20 @@ pub fn open() {
 fn go_on() {
   @menu = :closed
   play.start_season_morning()
+}
+
+pub view News() {
+  <div class="news">
+    if saved_season.best is some(best) {
+      <p class="best">
+        "Your best season is number {best.season}: {best.mornings.with_noun("morning", "mornings")} won, "
+        "{best.drunk} drunk."
+      </p>
+    }
+    if saved_season.is_damaged {
+      <p class="alarm" role="alert">"Your saved season couldn’t be read. Choose Dry season for a new one."</p>
+    }
+  </div>
 }
 
 // These are drawn over the title.
@@ -51,6 +65,7 @@ view Chooser() {
 
   // This leads back to the season in progress, if there is one.
   fn close() {
+    saved_season.drop_if_damaged()
     @menu = if saved_season.next_attempt is none { :closed } else { :progress }
   }
 
@@ -110,6 +125,7 @@ view Progress(attempt: Attempt) {
     <div class="sheet">
       <h2>"Season {attempt.season}"</h2>
       <Outlook attempt={attempt}/>
+      <Unsaved/>
       <div class="choices">
         <button class="primary" autofocus on.click={go_on()}>
           "Start morning {attempt.morning}"

@@ -7,7 +7,7 @@ import ./menus { verdict }
 import ./play
 import ./rules/reserve { Win, daily_use }
 import ./rules/season { Attempt, Season, morning_count }
-import ./saved_season
+import ./saved_season { Unsaved }
 import ./season_menus { Outlook }
 
 pub view MorningResult(attempt: Attempt) {
@@ -34,6 +34,7 @@ pub view MorningResult(attempt: Attempt) {
           }
         </p>
       }
+      <Unsaved/>
       if saved_season.next_attempt is some(next) {
         <Outlook attempt={next}/>
         <div class="choices">
@@ -94,6 +95,7 @@ pub view SeasonEnd(season: Season, on.new) {
           if season.is_survived() { "Season survived" } else { "The season is over" }
         </h2>
         <p>"You won {season.wins.size} of {morning_count} mornings in season {season.number}."</p>
+        <Unsaved/>
       </header>
       if not season.wins.is_empty() {
         <div class="wins">

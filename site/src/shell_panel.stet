@@ -5,6 +5,7 @@ import ./draw/close_up
 import ./play
 import ./rules/drop { smallest_to_roll }
 import ./rules/shell { Shell }
+import ./saved_season { Unsaved }
 
 fn paint(canvas: HTMLCanvasElement) {
   pen = canvas.get_context("2d") else return
@@ -28,7 +29,13 @@ pub view ShellPanel() {
       <Slope degrees={play.game.shell.slope}/>
       <Account shell={play.game.shell}/>
       // The figures are all that a player can spare, so any notice goes over them.
-      <div class="notices"><Notices/><Notices status/></div>
+      <div class="notices">
+        if play.is_waiting and play.phase == :playing and play.game.attempt() is not none {
+          <Unsaved/>
+        }
+        <Notices/>
+        <Notices status/>
+      </div>
     </div>
   </aside>
 }

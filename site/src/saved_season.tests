@@ -1,0 +1,128 @@
+import json
+import test_tabs { BrowserTab, css, role, wait }
+import ./helpers {
+  begin_season, drink_exactly, go_on_with_season, load_season, open_page, open_season_menu,
+  readings, standing, start_clock,
+}
+import ./menus { stars_on_title }
+import ./rules/season { next_of, season_after }
+
+with test_tabs
+
+const old_records = `{"drunk":{"first_fog":900,"sea_wind":300,"gale":510}}`
+const old_stars: List<Text> = ["2", "1", "0", "0", "3"]
+const best_of_seven = "Your best season is number 7: 3 mornings won, 2400 drunk."
+
+fn open_with_bests() -> BrowserTab {
+  tab = open_page()
+  tab.store(:local, "records", old_records)
+  tab.store(:local, "best_season", `{"season":7,"mornings":3,"drunk":2400}`)
+  tab.reload()
+  tab
+}
+
+fn news(tab: BrowserTab) -> List<Text> { tab.texts(css(".news p")) }
+
+// Wins the fourth morning of a season that has drunk 1800 on its first three.
+fn win_fourth_morning(tab: BrowserTab, number: SeasonNumber, drunk: Int) {
+  so_far = season_after(number, [600, 600, 600])
+  load_season(tab, so_far)
+  go_on_with_season(tab)
+  drink_exactly(tab, Game.of(:in_season(next_of(so_far))), drunk)
+  tab.reload()
+}
+
+test "a win replaces the best season only if it's better, and leaves the five mornings' bests" {
+  set_time_limit(360s)
+  tab = open_with_bests()
+  expect news(tab) == [best_of_seven]
+  win_fourth_morning(tab, 8, 300)
+  open_season_menu(tab)
+  for button in ["New season", "Begin", "Give it up", "Pause", "Quit"] { tab.click(button) }
+  expect news(tab) == ["Your best season is number 8: 4 mornings won, 2100 drunk."]
+  win_fourth_morning(tab, 9, 300)
+  expect news(tab) == ["Your best season is number 8: 4 mornings won, 2100 drunk."]
+  win_fourth_morning(tab, 10, 301)
+  expect news(tab) == ["Your best season is number 10: 4 mornings won, 2101 drunk."]
+  expect stars_on_title(tab) == old_stars and tab.stored(:local, "records") == old_records
+}
+
+test "a damaged season is dropped, the player is told, and the bests are still shown" {
+  (sound, damaged) = each(
+    (`"reserve":300,"tries"`, `"reserve":900,"tries"`),
+    (`"morning":3`, `"morning":9`),
+    ("}]", ""),
+  )
+  tab = open_with_bests()
+  text = json.encode(season_after(42, [650, 900])).replace(sound, damaged)
+  tab.store(:local, "season", text)
+  tab.reload()
+  expect news(tab)
+    == [best_of_seven, "Your saved season couldn’t be read. Choose Dry season for a new one."]
+  expect stars_on_title(tab) == old_stars
+  if each(false, true) {
+    open_season_menu(tab)
+    tab.click("Back")
+  } else {
+    begin_season(tab, "43")
+    expect standing(tab) == ["Morning 1 of 7", "3 spare tries"]
+  }
+
+  tab.reload()
+  expect news(tab) == [best_of_seven] and tab.stored(:local, "season") != text
+}
+
+test "a damaged best season doesn't harm the season in progress" {
+  tab = open_page()
+  tab.store(:local, "best_season", each(`{"season":7,"mornings":9,"drunk":2400}`, `{"sea`))
+  load_season(tab, season_after(42, [650]))
+  expect news(tab) == []
+  go_on_with_season(tab)
+  expect readings(tab)[0] == "0 / 350"
+}
+
+fn is_told_of_no_save(tab: BrowserTab) -> Bool {
+  tab.texts(role(:alert)) == ["This season isn’t saved on this device."]
+}
+
+test "with storage full, a season is played to its end, and the player is told that it isn't saved" {
+  set_time_limit(240s)
+  tab = open_page()
+  tab.set_storage_full(true)
+  begin_season(tab, "42")
+  expect is_told_of_no_save(tab)
+  drink_exactly(tab, Game.of(:in_season(next_of(Season(42)))), 650)
+  wait(2s)
+  expect is_told_of_no_save(tab)
+  tab.click("Start morning 2")
+  for _ in 0..4 {
+    expect readings(tab)[0] == "0 / 350"
+    start_clock(tab)
+    tab.click("Pause")
+    expect is_told_of_no_save(tab)
+    tab.click("Start over")
+  }
+
+  expect tab.is_visible("You won 1 of 7 mornings in season 42.") and is_told_of_no_save(tab)
+  tab.click("Back to the title")
+  expect news(tab) == ["Your best season is number 42: 1 morning won, 650 drunk."]
+  expect tab.stored(:local, "season") is none
+}
+
+test "once there's room again, the next save has the season and the best that were missed" {
+  set_time_limit(240s)
+  tab = open_page()
+  begin_season(tab, "42")
+  tab.set_storage_full(true)
+  drink_exactly(tab, Game.of(:in_season(next_of(Season(42)))), 650)
+  wait(2s)
+  tab.set_storage_full(false)
+  tab.click("Start morning 2")
+  start_clock(tab)
+  tab.click("Pause")
+  expect tab.count(role(:alert)) == 0
+  tab.reload()
+  expect news(tab) == ["Your best season is number 42: 1 morning won, 650 drunk."]
+  go_on_with_season(tab)
+  expect standing(tab) == ["Morning 2 of 7", "2 spare tries"]
+}
