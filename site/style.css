@@ -31,6 +31,11 @@ canvas { position: absolute; inset: 0; width: 100%; height: 100% }
 .overlay > header { display: flex; align-items: center; gap: 0.5rem }
 .overlay .icon { border: 0; border-radius: 50%; background: var(--glass); color: inherit }
 
+/* In a narrow scene, a season's morning and tries go under the buttons. */
+@container (max-width: 560px) {
+  .overlay > header:has(.standing) { display: grid; grid-template-columns: 1fr auto auto; gap: 0.1rem 0.5rem }
+}
+
 dialog { width: 26rem; border-radius: 1.2rem; background: var(--night) }
 dialog::backdrop { background: rgb(21 19 42 / 0.3); backdrop-filter: none }
 
@@ -49,6 +54,11 @@ dialog::backdrop { background: rgb(21 19 42 / 0.3); backdrop-filter: none }
 
 @media (max-width: 1000px), (max-height: 520px) {
   main { font-size: 0.8rem }
+}
+
+@media (max-height: 640px) {
+  .season .sheet { gap: 0.5rem }
+  .season .sheet h2 { font-size: 1.5rem }
 }
 
 @media (max-height: 520px) {

@@ -47,6 +47,11 @@
   .messages p { font-size: 1em }
 }
 
+@container (max-width: 560px) {
+  .gauges { grid-row: span 2 }
+  .standing { grid-column: span 2; padding: 0 0.3em; font-size: 0.9em; line-height: 1.15 }
+}
+
 @container (max-width: 400px) {
   .gauges { gap: 0.5em; padding-inline: 0.6em }
   .name > :global(svg) { display: none }

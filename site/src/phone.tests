@@ -1,9 +1,13 @@
 import test_tabs { BoundingBox, BrowserTab, css, open_blank_tab, wait }
 import ./draw/camera { Camera }
-import ./helpers { has_tilt, hold, is_sun_waiting, readings, stand_on_first_crest }
+import ./helpers {
+  drink_exactly, has_tilt, hold, is_sun_waiting, load_season, readings, stand_on_first_crest,
+  standing,
+}
 import ./rules/advice { advise, follow_advice }
 import ./rules/beetle { Input }
-import ./rules/game { Game }
+import ./rules/game { Game, season_game }
+import ./rules/season { season_after }
 import ./rules/vector { Vector }
 
 with test_tabs
@@ -63,7 +67,7 @@ fn expect_to_fit(tab: BrowserTab, parts: Str, frame: Str) {
 }
 
 fn expect_game_to_fit(tab: BrowserTab) {
-  expect_to_fit(tab, ".gauge, .messages p, .overlay button", ".stage")
+  expect_to_fit(tab, ".gauge, .messages p, .overlay button, .standing", ".stage")
   expect_to_fit(tab, ".lens, .slope, aside dl div", "aside")
 }
 
@@ -81,9 +85,13 @@ fn expect_title_to_fit(tab: BrowserTab) {
   expect_to_fit(tab, ".title h1, .title p, .title button", ".title")
 }
 
-test "the title doesn't hide the beetle in any window" {
+test "even with news of a season, the title fits, and doesn't hide the beetle in any window" {
   set_time_limit(240s)
   tab = open_phone(390, 800)
+  tab.store(:local, "best_season", `{"season":888,"mornings":7,"drunk":10400}`)
+  tab.store(:local, "season", "damaged")
+  expect tab.count(css(".news p")) == 2
+  expect_title_to_fit(tab)
   expect_beetle_to_show(tab, highest_crest, parts: ".title h1, .title p, .title footer")
 }
 
@@ -130,7 +138,7 @@ fn beetles_room(tab: BrowserTab, ground: F64) -> BoundingBox {
 
 const highest_crest = 129.0
 
-const parts_in_play = ".gauges, .messages p, .overlay button"
+const parts_in_play = ".gauges, .messages p, .overlay button, .standing"
 
 fn expect_beetle_to_show(tab: BrowserTab, ground: F64, parts: Str = parts_in_play) {
   var covered = List<(Int, Int)>()
@@ -317,6 +325,89 @@ test "on whichever screen a save fails, the player is told, and no notice covers
     tab.press_in(if screen == "title" { "Start" } else { "Resume" }, "enter")
   }
 
+  for (width, height) in [(568, 320), (320, 568), (800, 360), (390, 800), (1280, 800)] {
+    tab.resize(width, height)
+    expect_game_in_the_clear(tab)
+  }
+}
+
+fn expect_dialog_to_fit(tab: BrowserTab) {
+  expect_to_fit(tab, "dialog :is(h2, p, label, dt, dd, th, td, button)", "dialog")
+}
+
+const dry_season = css("button", showing: "Dry season")
+
+test "a season can be begun, won and lost by touch alone, and each screen fits a phone" {
+  set_time_limit(480s)
+  tab = open_phone(320, 568)
+  tab.set_storage_full(true)
+  tab.tap(dry_season)
+  tab.type("Season number", "abc")
+  tab.tap("Begin")
+  expect_dialog_to_fit(tab)
+  tab.type("Season number", "42")
+  expect_dialog_to_fit(tab)
+  tab.tap("Begin")
+  expect_game_to_fit(tab)
+  var game = season_game(1, 0)
+  while game.outcome() is none and game.shell.drunk < 1000 { make_move(tab, edit game) }
+  expect game.shell.drunk >= 1000 and readings(tab)[0] == "{game.shell.drunk} / 800"
+  expect_game_to_fit(tab)
+  tab.tap("Pause")
+  expect_dialog_to_fit(tab)
+  tab.tap("Resume")
+  while game.outcome() is none { make_move(tab, edit game) }
+  wait(2s)
+  expect tab.is_visible("Home before the sun")
+  expect_dialog_to_fit(tab)
+  tab.tap("Back to the title")
+  tab.tap(dry_season)
+  expect_dialog_to_fit(tab)
+  tab.tap("Start morning 2")
+  tab.tap("Lower rear")
+  wait(76s)
+  expect tab.is_visible("Caught by the sun")
+  expect_dialog_to_fit(tab)
+  tab.tap("Try again")
+  expect standing(tab) == ["Morning 2 of 7", "2 spare tries"]
+}
+
+test "all of a season's end can be read on a phone either way up, and each button reached" {
+  set_time_limit(120s)
+  (width, height) = each((320, 568), (568, 320))
+  button = each("New season", "Back to the title")
+  tab = open_phone(width, height)
+  load_season(tab, season_after(42, [650, 900, 200, 520, 610, 380, 700]))
+  expect tab.count(css("dialog tbody td")) == 21
+  expect_dialog_to_fit(tab)
+  tab.resize(width, height)
+  tab.tap(button)
+  expect not tab.is_visible("Season survived")
+}
+
+test "in a season, nothing covers the beetle or its arc in any window" {
+  set_time_limit(240s)
+  tab = open_phone(390, 800)
+  load_season(tab, season_after(42, [650, 900]))
+  tab.tap(dry_season)
+  tab.tap("Start morning 3")
+  expect_beetle_to_show(tab, 0.0)
+  hold(tab, "right", 15s)
+  expect tab.has_text(css(".advice.urgent"), "too thirsty to go in. Get low and walk left")
+  expect_beetle_to_show(tab, highest_crest)
+}
+
+test "after a season's win that can't be saved, the next morning is in the clear" {
+  set_time_limit(240s)
+  tab = open_phone(568, 320)
+  tab.set_storage_full(true)
+  tab.tap(dry_season)
+  tab.type("Season number", "42")
+  tab.tap("Begin")
+  drink_exactly(tab, season_game(1, 0), 650)
+  wait(2s)
+  tab.tap("Start morning 2")
+  expect readings(tab)[0] == "0 / 350" and tab.is_visible("This season isn’t saved on this device.")
   for (width, height) in [(568, 320), (320, 568), (800, 360), (390, 800), (1280, 800)] {
     tab.resize(width, height)
     expect_game_in_the_clear(tab)

@@ -6,7 +6,6 @@ dd { margin: 0; font-weight: 600; font-variant-numeric: tabular-nums; white-spac
 
 .end { gap: 0.6rem }
 .end header { display: grid; gap: 0.2em }
-.end h2 { font-size: 1.6rem }
 .wins { min-width: 0 }
 .wins :global(:is(th, td)) { height: auto; padding: 0.2em 0.6em; background: none; font-size: inherit }
 
