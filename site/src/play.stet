@@ -31,6 +31,9 @@ pub var ticks_since_end = 0
 // The player's morning stands still until their first move, so that they can read the screen.
 pub var is_waiting = false
 
+// Whether the last game was stopped because its season had changed in another window.
+pub var was_overtaken = false
+
 // The result says if a save has failed, so that no notice is left over for the next morning.
 live saved = storage.slot("records", Records {}, from_text: read_records, shows_notice: false)
 pub live records = @saved.value
@@ -51,7 +54,11 @@ pub fn start_over() {
 }
 
 fn begin(outing: Outing, first_phase: Phase) {
-  if first_phase == :playing { sound.wake() }
+  if first_phase == :playing {
+    sound.wake()
+    @was_overtaken = false
+  }
+
   if outing is :single(morning) { @morning = morning }
   @game = Game.of(outing)
   @effects = Effects()
@@ -91,6 +98,20 @@ task pause_when_away {
     controls.release_all()
     pause()
   }
+}
+
+// Nobody is left playing a morning that can no longer count.
+task leave_when_overtaken {
+  run while @phase is :playing | :paused and is_overtaken()
+
+  @was_overtaken = true
+  show_title(@morning)
+}
+
+fn is_overtaken() -> Bool {
+  attempt = @game.attempt() else return false
+  if @is_waiting { return saved_season.next_attempt != attempt }
+  saved_season.season?.has_taken(attempt) != true
 }
 
 task keep_time {

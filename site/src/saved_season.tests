@@ -1,11 +1,12 @@
 import json
 import test_tabs { BrowserTab, css, role, wait }
 import ./helpers {
-  begin_season, drink_exactly, go_on_with_season, load_season, open_page, open_season_menu,
+  begin_season, drink_exactly, go_on_with_season, hold, load_season, open_page, open_season_menu,
   readings, standing, start_clock,
 }
 import ./menus { stars_on_title }
 import ./rules/season { next_of, season_after }
+import ./season_results { on_last_try }
 
 with test_tabs
 
@@ -125,4 +126,61 @@ test "once there's room again, the next save has the season and the best that we
   expect news(tab) == ["Your best season is number 42: 1 morning won, 650 drunk."]
   go_on_with_season(tab)
   expect standing(tab) == ["Morning 2 of 7", "2 spare tries"]
+}
+
+fn was_stopped(tab: BrowserTab) -> Bool {
+  tab.is_visible("That morning was stopped, since the season changed in another window.")
+}
+
+// Holding → and ↑ wins the third morning of season 42 with 611.
+test "opening the page in another window costs nothing, even on the last try" {
+  set_time_limit(240s)
+  is_last = each(false, true)
+  tab = open_page()
+  load_season(tab, if is_last { on_last_try([650, 900]) } else { season_after(42, [650, 900]) })
+  go_on_with_season(tab)
+  start_clock(tab)
+  tab.press("p")
+  other = open_page()
+  other.press("escape")
+  other.close()
+  for key in ["up", "right"] { tab.key_down(key) }
+  tab.press("p")
+  wait(60s)
+  for key in ["up", "right"] { tab.key_up(key) }
+  tab.click("Start morning 4")
+  expect standing(tab)
+    == ["Morning 4 of 7", if is_last { "No spare tries" } else { "3 spare tries" }]
+}
+
+test "when two windows play one morning, the one that's overtaken stops, and it counts once" {
+  set_time_limit(240s)
+  first = open_page()
+  load_season(first, season_after(42, [650, 900]))
+  second = open_page()
+  for tab in [first, second] { go_on_with_season(tab) }
+  start_clock(first)
+  wait(250ms)
+  expect was_stopped(second) and not was_stopped(first)
+  go_on_with_season(second)
+  expect standing(second) == ["Morning 3 of 7", "2 spare tries"] and not was_stopped(first)
+  second.key_down("up")
+  hold(second, "right", 60s)
+  expect was_stopped(first)
+  expect news(first)[0] == "Your best season is number 42: 3 mornings won, 2161 drunk."
+  go_on_with_season(first)
+  expect standing(first) == ["Morning 4 of 7", "2 spare tries"]
+}
+
+test "after random steps in a season, the page still works and the save can be read" {
+  set_time_limit(240s)
+  simulate(only: [], () => {
+    tab = open_with_bests()
+    load_season(tab, season_after(42, [650]))
+    go_on_with_season(tab)
+    tab.run_random_steps(20)
+    tab.reload()
+    expect news(tab) == [best_of_seven]
+    expect json.try_decode<Season>(tab.stored(:local, "season") else "") is not none
+  })
 }

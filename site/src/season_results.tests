@@ -139,7 +139,7 @@ test "a reload, starting over and the sun each spend a try, and giving up the la
   expect_end_after_two_mornings(tab)
 }
 
-fn on_last_try(amounts: [Int]) -> Season {
+pub fn on_last_try(amounts: [Int]) -> Season {
   var season = season_after(42, amounts)
   for _ in 0..3 { expect season.take_try(next_of(season)) }
   season
