@@ -92,8 +92,14 @@ pub fn drink_exactly(tab: BrowserTab, game: Game, drunk: Int, goes_home: Bool = 
 
 fn keys_for(input: Input) -> List<Text> {
   var keys = List<Text>()
-  if input.walk != :stay { keys.push(if input.walk == :back { "left" } else { "right" }) }
-  if input.lift != :hold { keys.push(if input.lift == :lower { "down" } else { "up" }) }
+  if input.walk != :stay {
+    keys.push(if input.walk == :back { "left" } else { "right" })
+  }
+
+  if input.lift != :hold {
+    keys.push(if input.lift == :lower { "down" } else { "up" })
+  }
+
   keys
 }
 
@@ -110,7 +116,12 @@ fn find_moves(start: Game, drunk: Int, last_move: Input) -> List<Input> {
         if ending.shell.drunk == drunk and is_as_planned { return all_moves }
       }
 
-      input = if 0 <= moves.size - duck_at < duck_frames { Input { lift: :lower } } else { follow_advice(game) }
+      input = if 0 <= moves.size - duck_at < duck_frames {
+        Input { lift: :lower }
+      } else {
+        follow_advice(game)
+      }
+
       make_move(edit game, edit moves, input)
     }
   }

@@ -76,7 +76,10 @@ pub view Paused() {
 }
 
 fn cost_of_giving_up(attempt: Attempt) -> Text {
-  if play.is_waiting { return "Starting over or quitting is free until your first move." }
+  if play.is_waiting {
+    return "Starting over or quitting is free until your first move."
+  }
+
   match attempt.spare_tries {
     0 => "You have no spare tries, so giving up ends the season, whether you start over or quit."
     1 => "Starting over or quitting spends your last spare try."

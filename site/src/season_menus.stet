@@ -31,9 +31,13 @@ pub view News() {
       </p>
     }
     if saved_season.is_damaged {
-      <p class="alarm" role="alert">"Your saved season couldn’t be read. Choose Dry season for a new one."</p>
+      <p class="alarm" role="alert">
+        "Your saved season couldn’t be read. Choose Dry season for a new one."
+      </p>
     } else if play.was_overtaken {
-      <p class="alarm" role="alert">"That morning was stopped, since the season changed in another window."</p>
+      <p class="alarm" role="alert">
+        "That morning was stopped, since the season changed in another window."
+      </p>
     }
   </div>
 }

@@ -1,6 +1,7 @@
 import ./advice { drink_while, play_while, walk_flat }
 import ./beetle { flat_pace }
 import ./game { Game }
+import ./reserve { Reserve }
 import ./season { Attempt }
 
 fn mornings_of(season: SeasonNumber) -> List<DryMorning> {
@@ -53,8 +54,8 @@ fn play_with_skill(edit game: Game) {
   play_while(edit game, walk_flat, now => not now.is_at_burrow())
 }
 
-fn drunk_with_skill(season: SeasonNumber, morning: MorningNumber) -> Int {
-  var game = Game.of(:in_season(Attempt { season, morning, reserve: 0, spare_tries: 0 }))
+fn drunk_with_skill(season: SeasonNumber, morning: MorningNumber, reserve: Reserve = 0) -> Int {
+  var game = Game.of(:in_season(Attempt { season, morning, reserve, spare_tries: 0 }))
   play_with_skill(edit game)
   expect game.outcome() == :home
   game.shell.drunk
@@ -65,4 +66,19 @@ test "skill wins every morning of every season with no reserve, and the last giv
   season = each(1..=999)
   drunk = List.filled_by(7, i => drunk_with_skill(season, i + 1))
   expect 3 * drunk[6] <= 2 * drunk[0]
+}
+
+test "a reserve changes what it takes to win, and not what the same play drinks" (
+  season: SeasonNumber,
+  morning: MorningNumber,
+  reserve: Reserve,
+) {
+  set_time_limit(120s)
+  expect drunk_with_skill(season, morning, reserve: reserve) == drunk_with_skill(season, morning)
+}
+
+test "a season's number gives the mornings that it always has" {
+  set_time_limit(120s)
+  expect List.filled_by(7, i => drunk_with_skill(42, i + 1))
+    == [1752, 1431, 1304, 1107, 895, 733, 626]
 }

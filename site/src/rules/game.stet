@@ -44,19 +44,33 @@ pub type Game {
 }
   // Every unit that's caught comes from a crest, and none gives more than the morning allows.
   claim @shell.caught == @ridge.crests.sum(crest => crest.given)
-  claim if @outing is :single(morning) {
-    @seconds == morning.seconds
-      and every crest in @ridge.crests { crest.water == morning.crest_water() }
-  }
+  claim every crest in @ridge.crests { crest.water == crest_water_of(@outing) }
+  claim @seconds == seconds_of(@outing)
   // The beetle stays on the ridge, and the fog never owes it a whole unit.
   claim @ridge.crests.size <= 6 and 0.0 <= @beetle.x <= @ridge.length() <= 5000.0
   claim 0 <= @mist < mist_per_unit
   // Nothing is spilled without a stumble.
   claim @stumbles > 0 or (@stumbles == 0 and @shell.spilled == 0 and are_on_course(@shell.drops))
 
+spec fn crest_water_of(outing: Outing) -> Int {
+  match outing {
+    :single(morning) => morning.crest_water()
+    :in_season(attempt) => DryMorning(attempt.season, attempt.morning).crest_water
+  }
+}
+
+spec fn seconds_of(outing: Outing) -> Int {
+  match outing {
+    :single(morning) => morning.seconds
+    :in_season(attempt) => DryMorning(attempt.season, attempt.morning).seconds
+  }
+}
+
 pub fn Game.new(morning: Morning) -> Game { Game.of(:single(morning)) }
 
 pub fn Game.of(outing: Outing) -> Game {
+  claim result.outing == outing
+
   match outing {
     :single(morning) => Game {
       outing,
@@ -105,7 +119,11 @@ pub fn Game.goal(self) -> Int {
 }
 
 // The stars for coming home with what has been drunk so far.
-pub fn Game.stars(self) -> Int { @morning()?.stars(@shell.drunk) else 0 }
+pub fn Game.stars(self) -> Int {
+  claim result == (if @outing is :single(morning) { morning.stars(@shell.drunk) } else { 0 })
+
+  @morning()?.stars(@shell.drunk) else 0
+}
 
 pub fn Game.is_quenched(self) -> Bool { @shell.drunk >= @thirst() }
 

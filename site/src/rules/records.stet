@@ -33,7 +33,7 @@ pub fn Records.add(edit self, game: Game) {
   // A record is never lowered, and a morning that wasn't won, or was a season's, sets none.
   claim every morning: Morning { @best(morning) >= (old self).best(morning) }
   claim every morning: Morning {
-    morning == game.morning() or @best(morning) == (old self).best(morning)
+    game.outing == :single(morning) or @best(morning) == (old self).best(morning)
   }
 
   claim if game.outing is :single(morning) and game.outcome() == :home {

@@ -52,7 +52,14 @@ fn reserve_after(wins: [Win]) -> Int { wins.last()?.reserve() else 0 }
 pub fn Season.new(number: SeasonNumber) -> Season {
   claim result.next_attempt() == Attempt { season: number, morning: 1, reserve: 0, spare_tries: 3 }
 
-  Season { number, morning: 1, reserve: 0, tries: first_spare_tries + 1, wins: [], is_end_seen: false }
+  Season {
+    number,
+    morning: 1,
+    reserve: 0,
+    tries: first_spare_tries + 1,
+    wins: [],
+    is_end_seen: false,
+  }
 }
 
 pub fn Season.is_survived(self) -> Bool { @wins.size == morning_count }
