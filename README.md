@@ -1,6 +1,6 @@
 # Headstand in the Fog
 
-A small game about a Namib beetle that drinks by standing on its head. Walk it along a crumbling ridge, and raise its rear until the fog beads on its back and rolls to its mouth. Drink enough and reach the burrow before the sun clears the dune. There are five mornings of a minute or so, and drinking more earns up to three stars on each.
+A small game about a Namib beetle that drinks by standing on its head. Walk it along a crumbling ridge, and raise its rear until the fog beads on its back and rolls to its mouth. Drink enough and reach the burrow before the sun clears the dune. There are five mornings of a minute or so, and drinking more earns up to three stars on each. There are also 999 dry seasons of seven new mornings, with water carried between them.
 
     stet run --watch    # serves it, and prints the address
     stet test           # the page tests need Chromium
@@ -25,13 +25,13 @@ Each crest, from the hollow before it to the hollow after it, has only so much w
 
 The first star takes 400 units on First fog, 300 on Sea wind, 450 on Thin crust, 400 on Wisps and 350 on Gale. A player who hurries to the burrow may lose the last three mornings. One who never ducks may win the first two. A steady walk through Gale may earn two stars, and so may standing past the crusts of two or more crests.
 
-The advice aims only for the first star, since the others are the player's own to find. It picks where to stand:
+On the five mornings the advice aims only for the first star, since the others are the player's own to find. It picks where to stand:
 
 - It leads to the next whole crust on the right. If there's none, it settles for the sand just past a worn crust, or for a broken crest.
 - It says to leave a crest that has fewer than 20 units left, and sends nobody from another crest to one with fewer than 80. The burrow counts as part of the last crest.
 - It says to get low for each walk to a crest, since a headstand is over three times as slow. A beetle that's low already isn't stopped for a gust on the way.
 - A thirsty beetle that has passed all such places is told to walk left until it's up on the nearest, if there's time to drink for 3 seconds and be home with 4 to spare. It's led onto the top if the crust has 7 seconds left, and otherwise to the sand just past it. It's led away from a broken crest if there's time to go back to a whole one.
-- A thirsty beetle at the burrow that isn't sent back is told to drink what it can. If the last crest has fewer than 20 units left, it's told instead that the fog there is gone, and that the morning can be started over.
+- A thirsty beetle at the burrow that isn't sent back is told to drink what it can. If the last crest has fewer than 20 units left, it's told instead that the fog there is gone, and that the morning can be started over, unless that would end a season.
 - It doesn't foresee fog, so a visit can pass without a drink.
 - The run for home is called nearly 2 seconds earlier for each worn crust on the way. If the beetle is still thirsty then, "Drink as you go!" takes the place of any warning of a gust or a crust.
 
@@ -41,9 +41,13 @@ Once it's there, a thirsty beetle is told to raise its rear, and to hold it when
 
 A season is seven new mornings, with water carried between them. Seasons are numbered 1 to 999, and a number always gives the same mornings. Each has its own ridge of three to six crests and its own weather, lasts 60 to 80 seconds, and plays by the rules above. They vary in kind and grow leaner. Each can be won with an empty reserve, and the advice is enough for the first two. Before each, the player is told its forecast and the next one's.
 
+There are five kinds: calm, gusty, brittle, patchy and stormy. A season has them all, never the same one twice running, and no storm on its first two mornings. The crests share 2200 units on the first morning and 860 on the seventh, and the fog thins too. A season's number is typed in digits, and spaces around it or zeros before it are ignored.
+
 A day uses 500 units. The beetle keeps a reserve of up to 300, which starts empty, and a morning's thirst is 500 less the reserve. After a win, the reserve is the old one plus what was drunk, less 500, and anything over 300 overflows. Beads left on the shell don't count. The water gauge runs to the thirst, and then to what fills the reserve. The advice aims for the thirst, speaks of the reserve and never of stars, and never suggests a try that the player hasn't got.
 
-A season has three spare tries. After a morning's first move, losing it, starting over, quitting to the title, or reloading or closing the page spends one, and the morning is played again with the reserve that it began with. With none left, any of these ends the season. Before the first move they're free, and pausing always is.
+A season has three spare tries. After a morning's first move, losing it, starting over, quitting to the title, or reloading or closing the page spends one, and the morning is played again with the reserve that it began with. With none left, any of these ends the season. Before the first move they're free, and pausing always is. A key that's held ready is a first move. A season's end is shown over the title, at each visit until it's dismissed.
+
+Opening the page in another window costs nothing, though that window shows a morning that's under way as given up until it's won. Making a move in the season there does spend the try, or beginning another ends it. The first window's morning is then stopped, and the player is told why.
 
 A season earns no stars, and never changes the five mornings' bests. The best season is the one with the most mornings won, and then the most drunk on them. The earlier keeps a tie. It's updated at each win.
 
@@ -51,13 +55,13 @@ A season earns no stars, and never changes the five mornings' bests. The best se
 
 The browser keeps each morning's best, and whether the sound is on. If some of the bests are damaged, the rest are still shown and kept. If the saved text isn't JSON, or has no best that can be read, the game starts with none, and the next save sets that text aside under "records.unread".
 
-It also keeps the season in progress and the best season, each apart from the rest. Beginning another season asks first. A season whose save is damaged is dropped, and the player is told. With storage full, a season can still be played through, and the player is told that it isn't saved.
+It also keeps the season in progress and the best season, each apart from the rest. Beginning another season asks first. A season whose save is damaged, or doesn't add up, is dropped, and the title says so until the player has looked at a new one. A best season that can't be read is set aside under "best_season.unread" at the next win. With storage full, a season can still be played through. The player is told that it isn't saved in its dialogs, and over the figures by the close-up while the sun waits.
 
-If a win can't be saved, its result says so. Any other notice, such as that the sound's setting couldn't be saved, lies over the figures by the close-up until it's dismissed. During play, none covers a pad, a gauge, the advice or the close-up.
+If a win can't be saved, its result says so. Any other notice, such as that the sound's setting couldn't be saved, lies over the figures by the close-up until it's dismissed. During play, none covers a pad, a gauge, the advice or the close-up. On a phone's title, the choices take the place of the close-up and its figures, and a notice lies over those.
 
 ## The rules
 
-These are proved, of the code in site/src/rules. That it never panics, and that the page passes it the right keys and shows its answers, are only tested.
+These are proved, of the code in site/src/rules. They cover a season's mornings too, wherever they aren't about stars or a morning's best. That it never panics, and that the page passes it the right keys and shows its answers, are only tested.
 
 - Water is counted in whole units, and every unit caught is on the shell, drunk, spilled or evaporated.
 - Merging drops keep their combined amount. The merged drop has the grip and the motion of one of its parts, and lies between them on the way to the mouth.
@@ -70,28 +74,35 @@ These are proved, of the code in site/src/rules. That it never panics, and that 
 - A morning is won exactly when the beetle has drunk enough and is at its burrow before sunrise. It's lost at sunrise, and the game doesn't change once it's over.
 - Every unit caught is counted against the crest underfoot, and no crest gives more than its water. So a second star takes at least 100 units from outside the crest that gave the most.
 - A beetle that walks flat to a crest, plays there in any way at all, and walks flat to the burrow catches fewer than 100 on the others, however thick the fog, and so earns one star at most. The proof leaves out a beetle that halts, turns back or stumbles on either walk, that leaves the crest dazed or with its rear up, or that waits at the burrow. Those can catch more. That such a walk does reach the burrow is only tested.
-- "Hold it there" never shows while the beetle could be more than 5° steeper without wobbling. "Hold it there", "Raise your rear", "Let go now" and "stay for more stars" never show while the wind is too strong for its stance, or its crest has fewer than 20 units left. A beetle that isn't rising yet is told to raise its rear only if it could be over 25° steeper, or all the way up, without wobbling. "Let go now" shows only if it couldn't. "Drink what you can here" never shows on a crest with fewer than 20 units left, and "The fog here is gone" shows only to a thirsty beetle at the burrow of such a crest. That they show when they should, and all the other advice, are only tested.
-- A morning's best is never lowered, and only a win on that morning raises it, to what was drunk. Keeping the bests in the browser is only tested.
+- "Hold it there" never shows while the beetle could be more than 5° steeper without wobbling. "Hold it there", "Raise your rear", "Let go now" and the lines that say it has drunk enough never show while the wind is too strong for its stance, or its crest has fewer than 20 units left. A beetle that isn't rising yet is told to raise its rear only if it could be over 25° steeper, or all the way up, without wobbling. "Let go now" shows only if it couldn't. "Drink what you can here" never shows on a crest with fewer than 20 units left, and "The fog here is gone" shows only to a thirsty beetle at the burrow of such a crest. That they show when they should, and all the other advice, are only tested.
+- A morning's best is never lowered, and only a win on that morning raises it, to what was drunk. A season's game changes none, and earns no stars. Keeping the bests in the browser is only tested.
+- Every unit drunk on a season's won mornings is used, overflowed or in the reserve, and the totals say so. A morning's thirst is 500 less its reserve, which is what the last win left. Nothing overflows unless the reserve is full.
+- A season counts a morning only in its turn and once, when its game is won, and for just what was drunk. A win costs no try. A try that's begun and not won leaves the same morning and reserve with one spare try fewer, or ends the season if there were none. That the page begins a try at the first move is only tested.
+- The best season is replaced just by one with more mornings won, or as many and more drunk, so it's never lost or lowered. That it's updated at each win, and kept in the browser, is only tested.
+- In a season, the advice never gives its line about stars, nor its line about starting over when there's no spare try. It says to stay and fill the reserve only between the thirst and a full reserve, and that the reserve is full only when it would be. That no other line speaks of stars or tries is only tested.
 
-It's checked on every call that a new bead lands within the rim.
+It's checked on every call that a new bead lands within the rim, and that a season's morning has three to six crests and lasts 60 to 80 seconds.
 
 These are only tested:
 
 - Which drops touch, that those always merge, which of two grips is kept, that a drop that's heavy enough does roll to the mouth, and that beads evaporate.
 - The ridge's shape, the wear of its crusts, the weather and the walking.
-- That a player who presses only the keys that the advice's words ask for wins every morning without a stumble, looking at it as seldom as every 0.4 seconds. The player may first spend a second trying any stance.
+- That a player who presses only the keys that the advice's words ask for wins each of the five mornings without a stumble, looking at it as seldom as every 0.4 seconds. The player may first spend a second trying any stance.
 - That a player who obeys each line up to 0.4 seconds late wins in the same way. One who's always late by the same time, from 0.1 to 0.4 seconds, is never told to tilt twice running in a steady wind, and sees five lines at most in a morning that last under 0.3 seconds.
 - That three stars can be won on each morning, that scripted players who stand or shuffle on one crest earn one star at most, and that hiding by the burrow loses.
 - That a player who hurries to the burrow and then does what the advice says wins First fog and Sea wind, looking at it as seldom as every 0.4 seconds.
 - That a beetle that's sent left is kept to it until it's up on a crest, and that once it's been sent right again, it drinks before it's next sent left. The player in these tests keeps the steepest steady stance.
+- That a scripted player wins all 6,993 mornings of the seasons with an empty reserve, and in every season drinks at most two thirds as much on the seventh as on the first. It averages about 1620 on the first and 670 on the seventh, and its least is 521.
+- That a player who obeys each line 0.2 seconds late wins the first two mornings of all 999 seasons. Other reserves, and lateness up to 0.4 seconds, are sampled.
+- Choosing a season, its forecasts, its results and its end, each way of spending a try, a damaged or unsaved season, and two windows that play the same one.
 - That a saved best keeps its stars, and is still read beside damaged ones, and that damaged records or full storage don't stop the game. That a failed save is reported, and where.
 - That a morning waits for the first move, that nothing else starts it, and that the wait changes nothing in it.
 - The controls, the menus, and the figures that the page shows, which match the rules' own through random keys and pauses. That random clicks, keys and reloads don't break the page.
-- That Pause and Sound answer each tap once, with or without a finger on a pad. That First fog can be won by touch alone, and that each screen fits five sizes of phone, down to 320 by 568 either way up. That nothing covers the beetle or its arc in 84 sizes of window. These are sizes in Chromium, and no real phone has been tried.
+- That Pause and Sound answer each tap once, with or without a finger on a pad. That First fog and a season's morning can be won by touch alone, and that each screen fits five sizes of phone, down to 320 by 568 either way up. That nothing covers the beetle or its arc in 84 sizes of window, in play or on the title. These are sizes in Chromium, and no real phone has been tried.
 - Some pixels of the beetle, the beads, the fog, a crust, a dry crest and the sun. The rest of the drawing was checked by eye. The sounds run in the tests, but nobody has listened to them.
 
 ## The code
 
-site/src/rules has the game, with no vars or views. Its one_crest.stet and shelter.stet are the proof about one crest, and the page runs neither. That proof allows for six crests at most, none higher than 105. site/src/draw paints the two canvases from it. The files beside app.stet have the state and the views.
+site/src/rules has the game, with no vars or views. Its one_crest.stet and shelter.stet are the proof about one crest, and the page runs neither. That proof allows for six crests at most, none higher than 105. Its dry_morning.stet draws the seasons, so a change there changes the seasons that people have shared. site/src/draw paints the two canvases from it. The files beside app.stet have the state and the views.
 
-The page uses Stet's look, icons, dialog, notices, tooltips and shortcuts. The four movement keys don't go through shortcuts, which reports presses but not releases. Nor does Escape, which a tooltip would take first. The advice isn't a toast, since it has to last exactly as long as it's true. Nor is a failed save, since a toast floats over the game.
+The page uses Stet's look, icons, dialog, data table, notices, tooltips and shortcuts. The four movement keys don't go through shortcuts, which reports presses but not releases. Nor does Escape, which a tooltip would take first. The advice isn't a toast, since it has to last exactly as long as it's true. Nor is a failed save, since a toast floats over the game.
