@@ -115,7 +115,7 @@ test "a saved season that doesn't add up can't be read" {
     (`"drunk":650`, `"drunk":600`),
     (`"drunk":900`, `"drunk":100`),
     (`"drunk":900`, `"drunk":9223372036854775807`),
-    ("]}", ""),
+    ("false}", ""),
   )
   text = json.encode(season_after(42, [650, 900]))
   expect text.contains(sound) and json.try_decode<Season>(text.replace(sound, damaged)) is none
