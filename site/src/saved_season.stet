@@ -7,7 +7,9 @@ import ./rules/season { Attempt, Season, SeasonNumber }
 live saved = storage.slot<Season?>("season", none, shows_notice: false)
 pub live season = @saved.value
 pub live next_attempt = @season?.next_attempt()
-pub live is_damaged = @saved.is_unreadable
+
+// The damaged text is still there if the season that replaced it couldn't be saved.
+pub live is_damaged = @saved.is_unreadable and @season is none
 
 // The best is kept apart, so that it outlasts a damaged season.
 live saved_best = storage.slot<Score?>("best_season", none, shows_notice: false)

@@ -110,6 +110,20 @@ test "with storage full, a season is played to its end, and the player is told t
   expect tab.stored(:local, "season") is none
 }
 
+test "a damaged season can be replaced while storage is full" {
+  tab = open_page()
+  tab.store(:local, "season", "damaged")
+  tab.reload()
+  tab.set_storage_full(true)
+  begin_season(tab, "42")
+  start_clock(tab)
+  for button in ["Pause", "Quit"] { tab.click(button) }
+  expect news(tab) == []
+  open_season_menu(tab)
+  for button in ["New season", "Back", "Start morning 1"] { tab.click(button) }
+  expect standing(tab) == ["Morning 1 of 7", "2 spare tries"] and is_told_of_no_save(tab)
+}
+
 test "once there's room again, the next save has the season and the best that were missed" {
   set_time_limit(240s)
   tab = open_page()
