@@ -5,7 +5,7 @@ dd { margin: 0; font-weight: 600; font-variant-numeric: tabular-nums; white-spac
 .answer dt, .answer dd { color: var(--water) }
 
 .end { gap: 0.6rem }
-.end header { display: grid; gap: 0.2em }
+.end header { display: grid; gap: 0.2em; outline: none }
 .wins { min-width: 0 }
 .wins :global(:is(th, td)) { height: auto; padding: 0.2em 0.6em; background: none; font-size: inherit }
 

@@ -90,7 +90,8 @@ pub view SeasonEnd(season: Season, on.new) {
     on.keydown={keys.press(event)}
   >
     <div class="sheet end">
-      <header>
+      // The end is shown only once, so a stray Enter mustn't find a button.
+      <header tabindex="-1" autofocus>
         <h2>
           if season.is_survived() { "Season survived" } else { "The season is over" }
         </h2>
@@ -111,7 +112,6 @@ pub view SeasonEnd(season: Season, on.new) {
       <div class="choices">
         <button
           class="primary"
-          autofocus
           on.click={
             on.new()
             saved_season.see_end()

@@ -165,6 +165,19 @@ test "with no spare tries, a reload, starting over or the sun ends the season to
   expect_end_after_two_mornings(tab)
 }
 
+test "an Enter too many after quitting doesn't dismiss the season's end" {
+  tab = open_page()
+  load_season(tab, on_last_try([650, 900]))
+  go_on_with_season(tab)
+  start_clock(tab)
+  tab.click("Pause")
+  tab.press_in("Quit", "enter")
+  tab.press("enter")
+  expect_end_after_two_mornings(tab)
+  tab.press_in("New season", "enter")
+  expect tab.is_focused("Begin")
+}
+
 test "a season with no morning won ends with nothing in its totals" {
   tab = open_page()
   load_season(tab, on_last_try([]))
