@@ -15,7 +15,7 @@ p { margin: 0; text-wrap: balance }
 h1 { margin: 0; font-size: clamp(1.8rem, min(5vw, 9vh), 5rem); font-weight: 400; line-height: 1.05 }
 header p { max-width: 40em; font-size: 1.15em }
 
-.mornings { display: grid; grid-template-columns: repeat(6, minmax(0, 8.5em)); gap: 0.4em }
+.mornings { display: grid; grid-template-columns: repeat(5, minmax(0, 8.5em)) 8.5em; gap: 0.4em }
 
 .mornings button {
   display: grid;

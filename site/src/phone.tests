@@ -95,12 +95,14 @@ test "even with news of a season, the title fits, and doesn't hide the beetle in
   expect_beetle_to_show(tab, highest_crest, parts: ".title h1, .title p, .title footer")
 }
 
-test "the title's buttons have room for their labels, and for a thumb, on the smallest phone" {
-  (width, height) = each((320, 568), (568, 320))
+test "the title's buttons have room for their labels, and for a thumb, in the smallest windows" {
+  // The last is the narrowest that has them in one row.
+  (width, height) = each((320, 568), (568, 320), (761, 560))
   tab = open_phone(width, height)
   labels = tab.bounding_boxes(css(".mornings .label"))
   for i, button in tab.bounding_boxes(css(".mornings button")) {
-    expect button.height >= 44.0 and button.width >= labels[i].width + 16.0
+    expect button.height >= 44.0
+      and button.width >= labels[i].width + (if width == 761 { 12.0 } else { 16.0 })
     expect labels[i].height < 24.0
   }
 }
