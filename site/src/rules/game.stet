@@ -235,6 +235,7 @@ spec fn fog_met(weather: Weather, ridge: Ridge, x: F64) -> Percent {
 spec fn Game.gathered(self) -> Int { mist_per_unit * @shell.caught + @mist }
 
 fn Game.catch_fog(edit self) {
+  claim gave_only_at(@beetle.x, old @ridge, @ridge)
   claim if (old @ridge).has_water_at(@beetle.x) {
     @gathered() == old @gathered() + intercepted(@beetle.tilt, old @fog())
   }
