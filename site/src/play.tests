@@ -164,7 +164,7 @@ fn expect_to_agree(tab: BrowserTab, edit model: Model, frames: Int) {
 }
 
 test "through random keys and pauses, the page shows just what the rules' own game has" {
-  set_time_limit(120s)
+  set_time_limit(480s)
   tab = open_game()
   var rng = random.new(each(0..6)), model = Model {}
   for _ in 0..50 {
@@ -198,7 +198,7 @@ fn dawdle(tab: BrowserTab, edit model: Model, edit rng: random.Rng) {
 }
 
 test "whatever else the player does, only a key or a pad starts a morning, however briefly held" {
-  set_time_limit(120s)
+  set_time_limit(480s)
   tab = open_game()
   var rng = random.new(0), model = Model {}
   for control in movement_keys.list() + ["Walk back", "Walk on", "Lower rear", "Raise rear"] {

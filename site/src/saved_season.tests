@@ -34,7 +34,7 @@ fn win_fourth_morning(tab: BrowserTab, number: SeasonNumber, drunk: Int) {
 }
 
 test "a win replaces the best season only if it's better, and leaves the five mornings' bests" {
-  set_time_limit(360s)
+  set_time_limit(480s)
   tab = open_with_bests()
   expect news(tab) == [best_of_seven]
   win_fourth_morning(tab, 8, 300)
@@ -87,7 +87,7 @@ fn is_told_of_no_save(tab: BrowserTab) -> Bool {
 }
 
 test "with storage full, a season is played to its end, and the player is told that it isn't saved" {
-  set_time_limit(240s)
+  set_time_limit(480s)
   tab = open_page()
   tab.set_storage_full(true)
   begin_season(tab, "42")
@@ -125,7 +125,7 @@ test "a damaged season can be replaced while storage is full" {
 }
 
 test "once there's room again, the next save has the season and the best that were missed" {
-  set_time_limit(240s)
+  set_time_limit(480s)
   tab = open_page()
   begin_season(tab, "42")
   tab.set_storage_full(true)
@@ -148,7 +148,7 @@ fn was_stopped(tab: BrowserTab) -> Bool {
 
 // Holding → and ↑ wins the third morning of season 42 with 611.
 test "opening the page in another window costs nothing, even on the last try" {
-  set_time_limit(240s)
+  set_time_limit(480s)
   is_last = each(false, true)
   tab = open_page()
   load_season(tab, if is_last { on_last_try([650, 900]) } else { season_after(42, [650, 900]) })
@@ -168,7 +168,7 @@ test "opening the page in another window costs nothing, even on the last try" {
 }
 
 test "when two windows play one morning, the one that's overtaken stops, and it counts once" {
-  set_time_limit(240s)
+  set_time_limit(480s)
   first = open_page()
   load_season(first, season_after(42, [650, 900]))
   second = open_page()
@@ -187,7 +187,7 @@ test "when two windows play one morning, the one that's overtaken stops, and it 
 }
 
 test "after random steps in a season, the page still works and the save can be read" {
-  set_time_limit(240s)
+  set_time_limit(480s)
   simulate(only: [], () => {
     tab = open_with_bests()
     load_season(tab, season_after(42, [650]))

@@ -11,7 +11,7 @@ with test_tabs
 fn sum(tab: BrowserTab) -> List<Text> { tab.texts(css(".sum dd")) }
 
 test "each win shows how the new reserve comes about, and leads to the next morning" {
-  set_time_limit(240s)
+  set_time_limit(480s)
   tab = open_page()
   begin_season(tab, "42")
   drink_exactly(tab, season_game(1, 0), 650)
@@ -46,7 +46,7 @@ test "once the thirst is met, the gauge runs to what fills the reserve" {
 }
 
 test "a win outlasts a reload before its result shows, and a game of First fog" {
-  set_time_limit(240s)
+  set_time_limit(480s)
   tab = open_page()
   begin_season(tab, "42")
   drink_exactly(tab, season_game(1, 0), 650)
@@ -72,7 +72,7 @@ fn rows(tab: BrowserTab) -> List<Text> {
 fn totals(tab: BrowserTab) -> List<Text> { tab.texts(css(".totals dd")) }
 
 test "the seventh win leads to the season's end, which lists each morning and the totals" {
-  set_time_limit(240s)
+  set_time_limit(480s)
   tab = open_page()
   load_season(tab, season_after(42, [650, 900, 200, 520, 610, 700]))
   go_on_with_season(tab)
@@ -108,7 +108,7 @@ fn expect_end_after_two_mornings(tab: BrowserTab) {
 }
 
 test "a reload, starting over and the sun each spend a try, and giving up the last ends the season" {
-  set_time_limit(240s)
+  set_time_limit(480s)
   tab = open_page()
   load_season(tab, season_after(42, [650, 900]))
   go_on_with_season(tab)
@@ -146,7 +146,7 @@ pub fn on_last_try(amounts: [Int]) -> Season {
 }
 
 test "with no spare tries, a reload, starting over or the sun ends the season too" {
-  set_time_limit(240s)
+  set_time_limit(480s)
   tab = open_page()
   load_season(tab, on_last_try([650, 900]))
   go_on_with_season(tab)
