@@ -8,6 +8,10 @@ A small game about a Namib beetle that drinks by standing on its head. Walk it a
 
 It's written in Stet, whose pages are experimental. It has only been tried in Chromium.
 
+## An open question
+
+Should a win that's given up by "Play it again" still count toward the best season? The ticket for that button strikes the old win off in everything that's shown and saved. But the best season is updated at each win, and no best may ever be lost or lowered. That rule is kept, so a best that the old win set stays until it's beaten. In a fresh browser, winning with 650 and then again with 520 leaves the season with 520, and the best season with 650.
+
 ## Playing
 
 | To | Press |
@@ -47,9 +51,11 @@ A day uses 500 units. The beetle keeps a reserve of up to 300, which starts empt
 
 A season has three spare tries. After a morning's first move, losing it, starting over, quitting to the title, or reloading or closing the page spends one, and the morning is played again with the reserve that it began with. With none left, any of these ends the season. Before the first move they're free, and pausing always is. A key that's held ready is a first move. A season's end is shown over the title, at each visit until it's dismissed.
 
-Opening the page in another window costs nothing, though that window shows a morning that's under way as given up until it's won. Making a move in the season there does spend the try, or beginning another ends it. The first window's morning is then stopped, and the player is told why.
+The result of a win on mornings 1 to 6 offers "Play it again" if there's a spare try. It asks first, and declining, by its button or by Escape, goes back to the result. Accepting spends one spare try at once and strikes the win off. The same morning then waits for its first move, with the same ridge, weather and thirst, like any that isn't won yet. The new win stands even if it's smaller. The offer ends when the player leaves the result or reloads. Enter on the result starts the next morning, and on the question it keeps the win.
 
-A season earns no stars, and never changes the five mornings' bests. The best season is the one with the most mornings won, and then the most drunk on them. The earlier keeps a tie. It's updated at each win.
+Opening the page in another window costs nothing, though that window shows a morning that's under way as given up until it's won. Making a move in the season there does spend the try, or beginning another ends it. The first window's morning is then stopped, and the player is told why. Either also ends the first window's offer to play a morning again. If its question is open, that goes to the title with the same reason.
+
+A season earns no stars, and never changes the five mornings' bests. The best season is the one with the most mornings won, and then the most drunk on them. The earlier keeps a tie. It's updated at each win, and isn't lowered when a win is struck off.
 
 ## What's saved
 
