@@ -9,7 +9,7 @@ import ./ridge {
   Band, Crest, Ridge, band_is_sheltered, crest_spacing, dampness_is_a_share, gave_only_at,
   has_same_crusts,
 }
-import ./season { Attempt }
+import ./season { Attempt, SpareTries }
 import ./shell { Shell, are_on_course }
 import ./spot { Spot, bumps }
 import ./weather { Percent, Weather, to_percent }
@@ -90,6 +90,13 @@ pub fn Game.of(outing: Outing) -> Game {
       }
     }
   }
+}
+
+// Another try at a season's morning begins with the same ridge, weather, thirst and all else.
+pub proof fn tries_begin_alike(attempt: Attempt, spare_tries: SpareTries) {
+  spec first = Game.of(:in_season(attempt))
+  spec again = Game.of(:in_season(Attempt { ..attempt, spare_tries }))
+  claim identical(again, Game { ..first, outing: again.outing }) and again.thirst() == first.thirst()
 }
 
 // This is none in a season.

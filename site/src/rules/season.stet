@@ -30,7 +30,8 @@ pub type Season {
   pub readonly morning: MorningNumber,
   pub readonly reserve: Reserve,
   // This counts the next try as well as the spare ones. A try is taken at its first move, and is
-  // given back if it's won, so it stays spent however else it ends, even if the page is closed.
+  // given back while its win stands, so it stays spent however else it ends, even if the page is
+  // closed.
   tries: Int where 0 <= it <= first_spare_tries + 1,
   pub readonly wins: List<Win>,
   // Whether the player has been shown how the season ended.
@@ -148,6 +149,54 @@ pub fn Season.add(edit self, game: Game) {
 
   attempt = game.attempt() else return
   if game.outcome() == :home { _ = @win(attempt, game.shell.drunk) }
+}
+
+// Whether a spare try can buy another go at the morning that this game won. It can't once the
+// season has moved on, as it may have in another window.
+pub fn Season.can_replay(self, game: Game) -> Bool {
+  claim result
+    == (game.outing is :in_season(won)
+      and game.outcome() == :home
+      and won.morning <= 6
+      and won.spare_tries >= 1
+      and @next_attempt() == Attempt { ..won, morning: won.morning + 1, reserve: @reserve }
+      and @wins[won.morning - 1] == Win { old_reserve: won.reserve, drunk: game.shell.drunk })
+
+  attempt = game.attempt() else return false
+  win = @wins.last() else return false
+  game.outcome() == :home
+    and not @is_survived()
+    and attempt.spare_tries > 0
+    and (@number, @wins.size) == (attempt.season, attempt.morning)
+    and @tries == attempt.spare_tries + 1
+    and win.old_reserve == attempt.reserve
+    and win.drunk == game.shell.drunk
+}
+
+// Strikes off this game's win, as though its try had been lost. Returns false if it can't.
+pub fn Season.replay(edit self, game: Game) -> Bool {
+  claim result == old @can_replay(game)
+  claim if result { @wins == (old @wins)[..old @wins.size - 1] } else { identical(self, old self) }
+
+  // The same morning comes next, with the reserve that it began with and one spare try fewer.
+  claim if result {
+    game.outing is :in_season(won)
+      and @next_attempt() == Attempt { ..won, spare_tries: won.spare_tries - 1 }
+  }
+
+  // Whichever game is passed, it costs just one of the season's spare tries, and never ends it.
+  claim if result {
+    old @next_attempt() is some(before)
+      and @next_attempt() is some(after)
+      and after.spare_tries == before.spare_tries - 1
+  }
+
+  if not @can_replay(game) { return false }
+  win = @wins.pop() else panic("there's no win to strike off")
+  @reserve = win.old_reserve
+  @morning -= 1
+  @tries -= 1
+  true
 }
 
 pub data Totals { drunk: Int, used: Int, overflowed: Int, reserve: Int }

@@ -75,7 +75,68 @@ test "a game counts for what was drunk once it's home, and sets none of the five
   expect season.morning == 3 and season.reserve == 250 and records == Records {}
 }
 
-type Ending = given_up | home(u8)
+// Takes the season's next try, and wins it with this much drunk.
+fn win_next(edit season: Season, drunk: Int) -> Game {
+  attempt = next_of(season)
+  var game = Game.of(:in_season(attempt))
+  expect season.take_try(attempt)
+  give(edit game, drunk)
+  carry_home(edit game)
+  season.add(game)
+  game
+}
+
+test "a morning that's played again begins as it did, and its new win stands even if it's smaller" {
+  var season = season_after(42, [650])
+  game = win_next(edit season, 900)
+  expect season.replay(game)
+  expect next_of(season) == Attempt { season: 42, morning: 2, reserve: 150, spare_tries: 2 }
+  expect season.totals() == Totals { drunk: 650, used: 500, overflowed: 0, reserve: 150 }
+  _ = win_next(edit season, 400)
+  expect next_of(season) == Attempt { season: 42, morning: 3, reserve: 50, spare_tries: 2 }
+  expect season.totals() == Totals { drunk: 1050, used: 1000, overflowed: 0, reserve: 50 }
+}
+
+test "each spare try buys one more go, and there's none after the last" {
+  var season = Season(42)
+  for (drunk, spare_tries) in [(520, 2), (560, 1), (600, 0)] {
+    game = win_next(edit season, drunk)
+    expect season.replay(game) and not season.replay(game)
+    expect next_of(season) == Attempt { season: 42, morning: 1, reserve: 0, spare_tries }
+  }
+
+  last = win_next(edit season, 650)
+  expect not season.replay(last)
+  expect next_of(season) == Attempt { season: 42, morning: 2, reserve: 150, spare_tries: 0 }
+}
+
+test "the first six mornings can be played again, and the seventh can't" {
+  morning = each(1..=7)
+  var season = season_after(42, List.filled(morning - 1, 600))
+  game = win_next(edit season, 500)
+  expect season.replay(game) == (morning < 7)
+}
+
+test "a win can't be struck off once the season has moved on, or by another game" {
+  var season = Season(42)
+  game = win_next(edit season, 520)
+  expect season.can_replay(game) and not season.can_replay(Game(:first_fog))
+  match each("next begun", "next won", "next played again", "other season", "other win") {
+    "next begun" => expect season.take_try(next_of(season))
+    "next won" => _ = win_next(edit season, 520)
+    "next played again" => {
+      next = win_next(edit season, 520)
+      expect season.replay(next)
+    }
+    "other season" => season = season_after(43, [520])
+    else => season = season_after(42, [521])
+  }
+
+  before = copy season
+  expect not season.replay(game) and season == before
+}
+
+type Ending = given_up | home(u8) | played_again(u8)
 
 test "however its tries end, a season agrees with a plain count, and reads back" (
   endings: List<Ending>,
@@ -84,15 +145,25 @@ test "however its tries end, a season agrees with a plain count, and reads back"
   for ending in endings {
     if won == 7 or spare < 0 { break }
     attempt = Attempt { season: 7, morning: won + 1, reserve, spare_tries: spare }
-    expect season.take_try(attempt)
-    if ending is :home(extra) {
-      expect not season.win(attempt, 499 - reserve)
-      expect season.win(attempt, 500 - reserve + 2 * Int(extra))
-      won += 1
-      reserve = min(2 * Int(extra), 300)
-      overflowed += 2 * Int(extra) - reserve
-    } else {
-      spare -= 1
+    expect next_of(season) == attempt
+    match ending {
+      :given_up => {
+        expect season.take_try(attempt)
+        spare -= 1
+      }
+      :home(extra) => {
+        expect season.take_try(attempt) and not season.win(attempt, 499 - reserve)
+        expect season.win(attempt, 500 - reserve + 2 * Int(extra))
+        won += 1
+        reserve = min(2 * Int(extra), 300)
+        overflowed += 2 * Int(extra) - reserve
+      }
+      :played_again(extra) => {
+        game = win_next(edit season, 500 - reserve + Int(extra))
+        is_allowed = spare > 0 and won < 6
+        expect season.replay(game) == is_allowed
+        if is_allowed { spare -= 1 } else { (won, reserve) = (won + 1, Int(extra)) }
+      }
     }
 
     expect json.try_decode<Season>(json.encode(season)) == season
