@@ -51,6 +51,9 @@ view Page() {
         <menus.Ending/>
       }
     }
+    if play.phase == :asking and play.game.attempt() is some(attempt) {
+      <season_results.ReplayQuestion attempt={attempt}/>
+    }
     <dialog.ConfirmDialog/>
     <tooltips.Tooltips/>
   </main>

@@ -54,6 +54,8 @@ pub fn figures(tab: BrowserTab) -> List<Int> {
   tab.texts(css("aside dd")).map(text => text.to_int() else panic("{text} isn't a number"))
 }
 
+pub fn buttons(tab: BrowserTab) -> List<Text> { tab.texts(css("dialog button")) }
+
 pub fn open_season_menu(tab: BrowserTab) { tab.click(css("button", showing: "Dry season")) }
 
 pub fn begin_season(tab: BrowserTab, number: Str) {

@@ -43,7 +43,11 @@ fn catch_escape(event: KeyboardEvent) {
   if play.phase == :title and not event.repeat { return }
   event.prevent_default()
   if event.repeat { return }
-  if play.phase == :ended { play.show_title(play.morning) } else { toggle_pause() }
+  match play.phase {
+    :ended => play.show_title(play.morning)
+    :asking => play.keep_win()
+    else => toggle_pause()
+  }
 }
 
 fn toggle_pause() {

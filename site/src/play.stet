@@ -17,8 +17,9 @@ const longest_frame_ms = 250.0
 const closing_ticks = 90
 
 // Behind the title, a beetle plays the chosen morning by itself. When a morning is over, its
-// closing scene plays out before the result is shown.
-pub type Phase = title | playing | paused | closing | ended
+// closing scene plays out before the result is shown. In a season, that can lead to asking whether
+// to play a won morning again.
+pub type Phase = title | playing | paused | closing | ended | asking
 
 pub var phase = Phase.title
 
@@ -51,6 +52,16 @@ pub fn start_season_morning() {
 
 pub fn start_over() {
   if @game.outing is :single(_) { start(@morning) } else { start_season_morning() }
+}
+
+pub fn can_replay() -> Bool { saved_season.season?.can_replay(@game) == true }
+
+pub fn ask_to_replay() { enter(:asking) }
+
+pub fn keep_win() { enter(:ended) }
+
+pub fn replay() {
+  if saved_season.replay(copy @game) { start_season_morning() }
 }
 
 fn begin(outing: Outing, first_phase: Phase) {

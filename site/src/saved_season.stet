@@ -37,6 +37,11 @@ pub fn add(game: Game) {
   @saved_best.change(it => keep_best(edit it, score))
 }
 
+// Returns false if the game's win still stands. The best is never lowered, so it's left alone.
+pub fn replay(game: Game) -> Bool {
+  @saved.change(it => if edit it is some(season) { season.replay(game) } else { false })
+}
+
 pub fn see_end() {
   @saved.change(it => {
     if edit it is some(season) { season.see_end() }

@@ -22,7 +22,7 @@ fn open_with_bests() -> BrowserTab {
   tab
 }
 
-fn news(tab: BrowserTab) -> List<Text> { tab.texts(css(".news p")) }
+pub fn news(tab: BrowserTab) -> List<Text> { tab.texts(css(".news p")) }
 
 // Wins the fourth morning of a season that has drunk 1800 on its first three.
 fn win_fourth_morning(tab: BrowserTab, number: SeasonNumber, drunk: Int) {

@@ -8,7 +8,7 @@ import ./play
 import ./rules/reserve { Win, daily_use }
 import ./rules/season { Attempt, Season, morning_count }
 import ./saved_season { Unsaved }
-import ./season_menus { Outlook }
+import ./season_menus { Outlook, spare_tries }
 
 pub view MorningResult(attempt: Attempt) {
   live is_home = play.game.outcome() == :home
@@ -41,6 +41,9 @@ pub view MorningResult(attempt: Attempt) {
           <button class="primary" on.click={play.start_season_morning()}>
             if @is_home { "Start morning {next.morning}" } else { "Try again" }
           </button>
+          if play.can_replay() {
+            <button aria-haspopup="dialog" on.click={play.ask_to_replay()}>"Play it again"</button>
+          }
           <button on.click={play.show_title(play.morning)}>"Back to the title"</button>
         </div>
       } else {
@@ -50,6 +53,40 @@ pub view MorningResult(attempt: Attempt) {
           </button>
         </div>
       }
+    </div>
+  </dialog.AlertDialog>
+}
+
+// This isn't dialog.confirm, which wouldn't hear M or a control that's held ready.
+pub view ReplayQuestion(attempt: Attempt) {
+  <dialog.AlertDialog
+    class="season"
+    aria-label="Play morning {attempt.morning} again?"
+    on.close={play.keep_win()}
+    on.keydown={
+      // The Enter that opened this mustn't answer it by being held.
+      if event.key == "Enter" and event.repeat { event.prevent_default() }
+      keys.press(event)
+    }
+  >
+    <div class="sheet">
+      <h2>"Play morning {attempt.morning} again?"</h2>
+      <p>
+        "This gives up the win and spends a spare try. The new win stands even if it’s less than "
+        "the {play.game.shell.drunk} that you drank."
+      </p>
+      <p class="cost">
+        if attempt.spare_tries > 1 {
+          "You’ll have {spare_tries(attempt.spare_tries - 1)} left."
+        } else {
+          "It’s your last, so losing or giving up would then end the season."
+        }
+      </p>
+      <Unsaved/>
+      <div class="choices">
+        <button class="primary" autofocus on.click={play.keep_win()}>"Keep the win"</button>
+        <button on.click={play.replay()}>"Spend a try"</button>
+      </div>
     </div>
   </dialog.AlertDialog>
 }

@@ -1,14 +1,14 @@
 import test_tabs { BrowserTab, css, wait }
 import ./helpers {
-  begin_season, drink_exactly, figures, go_on_with_season, hold, is_sun_waiting, load_season,
-  open_page, open_season_menu, readings, standing, start_clock,
+  begin_season, buttons, drink_exactly, figures, go_on_with_season, hold, is_sun_waiting,
+  load_season, open_page, open_season_menu, readings, standing, start_clock,
 }
 import ./rules/game { season_game }
 import ./rules/season { Season, next_of, season_after }
 
 with test_tabs
 
-fn sum(tab: BrowserTab) -> List<Text> { tab.texts(css(".sum dd")) }
+pub fn sum(tab: BrowserTab) -> List<Text> { tab.texts(css(".sum dd")) }
 
 test "each win shows how the new reserve comes about, and leads to the next morning" {
   set_time_limit(480s)
@@ -56,6 +56,7 @@ test "a win outlasts a reload before its result shows, and a game of First fog" 
   tab.key_down("up")
   hold(tab, "right", 50s)
   expect tab.is_visible("Home before the sun") and figures(tab)[2] == 731
+  expect buttons(tab) == ["Next: Sea wind", "Try again", "All mornings"]
   tab.click("All mornings")
   open_season_menu(tab)
   outlook = "Morning 2 of 7 has a thirst of 350, with 150 in reserve. 3 spare tries left."
@@ -64,12 +65,12 @@ test "a win outlasts a reload before its result shows, and a game of First fog" 
   expect tab.is_visible(outlook)
 }
 
-fn rows(tab: BrowserTab) -> List<Text> {
+pub fn rows(tab: BrowserTab) -> List<Text> {
   tab.texts(css("dialog tbody td")).chunks(3).map(cells => cells.join(" "))
 }
 
 // The units drunk, used, overflowed and in reserve.
-fn totals(tab: BrowserTab) -> List<Text> { tab.texts(css(".totals dd")) }
+pub fn totals(tab: BrowserTab) -> List<Text> { tab.texts(css(".totals dd")) }
 
 test "the seventh win leads to the season's end, which lists each morning and the totals" {
   set_time_limit(480s)
@@ -79,6 +80,7 @@ test "the seventh win leads to the season's end, which lists each morning and th
   drink_exactly(tab, season_game(7, 300), 380)
   wait(2s)
   expect sum(tab) == ["300", "+ 380", "− 500", "− 0", "= 180"]
+  expect buttons(tab) == ["See how the season went"]
   tab.click("See how the season went")
   expect tab.is_visible("Season survived") and rows(tab)[5..] == ["6 700 300", "7 380 180"]
   expect totals(tab) == ["3960", "3500", "280", "180"]
@@ -129,6 +131,7 @@ test "a reload, starting over and the sun each spend a try, and giving up the la
   drink_exactly(tab, season_game(3, 300), 600, goes_home: false)
   wait(2s)
   expect tab.is_visible("Caught by the sun") and figures(tab)[2] == 600
+  expect buttons(tab) == ["Try again", "Back to the title"]
   tab.click("Try again")
   expect standing(tab) == ["Morning 3 of 7", "No spare tries"]
   expect readings(tab) == ["0 / 200", "23 cm", "68 s"]
