@@ -2,7 +2,7 @@
 import test_tabs { BrowserTab, css, wait }
 import ./helpers {
   begin_season, buttons, drink_exactly, go_on_with_season, is_sun_waiting, load_season, open_page,
-  readings, standing, start_clock,
+  open_season_menu, readings, standing, start_clock,
 }
 import ./rules/game { season_game }
 import ./rules/season { MorningNumber, Season, next_of, season_after }
@@ -92,4 +92,98 @@ test "the keys alone can ask and answer, and one that's held acts once" {
   tab.key_down("down")
   for key in ["tab", "enter"] { tab.press(key) }
   expect standing(tab) == ["Morning 1 of 7", "2 spare tries"] and not is_sun_waiting(tab)
+}
+
+const best_of_seven = `{"season":7,"mornings":7,"drunk":4000}`
+
+// Begins this season's next morning, in a browser whose best season it can't beat.
+fn open_below_best(season: Season) -> BrowserTab {
+  tab = open_page()
+  tab.store(:local, "best_season", best_of_seven)
+  load_season(tab, season)
+  go_on_with_season(tab)
+  tab
+}
+
+fn be_caught(tab: BrowserTab) {
+  start_clock(tab)
+  wait(76s)
+  expect tab.is_visible("Caught by the sun")
+}
+
+test "a smaller win stands, and the season's end knows nothing of the one that was struck off" {
+  set_time_limit(480s)
+  tab = open_below_best(season_after(42, [650]))
+  win(tab, 900, morning: 2, reserve: 150)
+  play_again(tab)
+  expect readings(tab)[0] == "0 / 350"
+  win(tab, 400, morning: 2, reserve: 150)
+  tab.click("Start morning 3")
+  expect standing(tab) == ["Morning 3 of 7", "2 spare tries"] and readings(tab)[0] == "0 / 450"
+  for _ in 0..3 {
+    start_clock(tab)
+    for button in ["Pause", "Start over"] { tab.click(button) }
+  }
+
+  expect rows(tab) == ["1 650 150", "2 400 50"] and totals(tab) == ["1050", "1000", "0", "50"]
+  expect tab.stored(:local, "best_season") == best_of_seven
+}
+
+test "the try is spent at once, and losing the morning then costs another" {
+  set_time_limit(480s)
+  tab = open_below_best(Season(42))
+  win(tab, 650)
+  play_again(tab)
+  tab.reload()
+  open_season_menu(tab)
+  expect tab.is_visible(
+    "Morning 1 of 7 has a thirst of 500, with 0 in reserve. 2 spare tries left."
+  )
+  tab.click("Start morning 1")
+  be_caught(tab)
+  expect tab.is_visible("Morning 1 of 7 has a thirst of 500, with 0 in reserve. 1 spare try left.")
+  expect buttons(tab) == ["Try again", "Back to the title"]
+}
+
+test "losing a morning that the last spare try bought ends the season, as the question warns" {
+  set_time_limit(480s)
+  var season = season_after(42, [650])
+  for _ in 0..2 { expect season.take_try(next_of(season)) }
+  tab = open_below_best(season)
+  win(tab, 400, morning: 2, reserve: 150)
+  tab.click("Play it again")
+  expect tab.is_visible("It’s your last, so losing or giving up would then end the season.")
+  tab.click("Spend a try")
+  be_caught(tab)
+  tab.click("See how the season went")
+  expect tab.is_visible("You won 1 of 7 mornings in season 42.")
+  expect rows(tab) == ["1 650 150"] and totals(tab) == ["650", "500", "0", "150"]
+}
+
+test "three spare tries buy three more goes, and the fourth win has no offer" {
+  set_time_limit(960s)
+  tab = open_on_first_win(520)
+  for drunk in [560, 600, 650] {
+    play_again(tab)
+    win(tab, drunk)
+  }
+
+  expect buttons(tab) == ["Start morning 2", "Back to the title"]
+  tab.click("Start morning 2")
+  expect standing(tab) == ["Morning 2 of 7", "No spare tries"] and readings(tab)[0] == "0 / 350"
+}
+
+test "a best season that the old win set isn't lost by striking that off, or lowered by the new one" {
+  set_time_limit(480s)
+  best = "Your best season is number 42: 1 morning won, 650 drunk."
+  tab = open_on_first_win(650)
+  play_again(tab)
+  tab.reload()
+  expect news(tab) == [best]
+  go_on_with_season(tab)
+  win(tab, 520)
+  tab.reload()
+  expect news(tab) == [best]
+  go_on_with_season(tab)
+  expect standing(tab) == ["Morning 2 of 7", "2 spare tries"] and readings(tab)[0] == "0 / 480"
 }
