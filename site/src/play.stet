@@ -111,9 +111,9 @@ task pause_when_away {
   }
 }
 
-// Nobody is left playing a morning that can no longer count.
+// Nobody is left playing a morning that can no longer count, or being asked about one.
 task leave_when_overtaken {
-  run while @phase is :playing | :paused and is_overtaken()
+  run while @phase is :playing | :paused | :asking and is_overtaken()
 
   @was_overtaken = true
   show_title(@morning)
@@ -121,6 +121,7 @@ task leave_when_overtaken {
 
 fn is_overtaken() -> Bool {
   attempt = @game.attempt() else return false
+  if @phase == :asking { return not can_replay() }
   if @is_waiting { return saved_season.next_attempt != attempt }
   saved_season.season?.has_taken(attempt) != true
 }

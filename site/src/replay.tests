@@ -7,7 +7,7 @@ import ./helpers {
 import ./rules/game { season_game }
 import ./rules/season { MorningNumber, Season, next_of, season_after }
 import ./rules/reserve { Reserve }
-import ./saved_season { news }
+import ./saved_season { news, was_stopped }
 import ./season_results { rows, sum, totals }
 
 with test_tabs
@@ -186,4 +186,35 @@ test "a best season that the old win set isn't lost by striking that off, or low
   expect news(tab) == [best]
   go_on_with_season(tab)
   expect standing(tab) == ["Morning 2 of 7", "2 spare tries"] and readings(tab)[0] == "0 / 480"
+}
+
+test "a move in the next morning in another window ends the offer, even once it's been asked" {
+  set_time_limit(480s)
+  is_asking = each(false, true)
+  first = open_on_first_win(520)
+  second = open_page()
+  go_on_with_season(second)
+  expect buttons(first).has("Play it again")
+  if is_asking { first.click("Play it again") }
+  start_clock(second)
+  wait(250ms)
+  if is_asking {
+    expect was_stopped(first) and buttons(first) == []
+  } else {
+    expect buttons(first) == ["Start morning 2", "Back to the title"]
+  }
+
+  expect standing(second) == ["Morning 2 of 7", "3 spare tries"]
+}
+
+test "playing again stops the next morning where it's waiting in another window" {
+  set_time_limit(480s)
+  first = open_on_first_win(520)
+  second = open_page()
+  go_on_with_season(second)
+  play_again(first)
+  wait(250ms)
+  expect was_stopped(second) and standing(first) == ["Morning 1 of 7", "2 spare tries"]
+  go_on_with_season(second)
+  expect standing(second) == standing(first)
 }

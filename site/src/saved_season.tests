@@ -142,7 +142,7 @@ test "once there's room again, the next save has the season and the best that we
   expect standing(tab) == ["Morning 2 of 7", "2 spare tries"]
 }
 
-fn was_stopped(tab: BrowserTab) -> Bool {
+pub fn was_stopped(tab: BrowserTab) -> Bool {
   tab.is_visible("That morning was stopped, since the season changed in another window.")
 }
 
