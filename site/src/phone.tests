@@ -1,8 +1,8 @@
 import test_tabs { BoundingBox, BrowserTab, css, open_blank_tab, wait }
 import ./draw/camera { Camera }
 import ./helpers {
-  drink_exactly, has_tilt, hold, is_sun_waiting, load_season, readings, stand_on_first_crest,
-  standing,
+  buttons, drink_exactly, has_tilt, hold, is_sun_waiting, load_season, readings,
+  stand_on_first_crest, standing,
 }
 import ./rules/advice { advise, follow_advice }
 import ./rules/beetle { Input }
@@ -414,4 +414,27 @@ test "after a season's win that can't be saved, the next morning is in the clear
     tab.resize(width, height)
     expect_game_in_the_clear(tab)
   }
+}
+
+test "with storage full, a won morning can be played again by touch, on a phone either way up" {
+  set_time_limit(480s)
+  (width, height) = each((320, 568), (568, 320))
+  tab = open_phone(width, height)
+  tab.set_storage_full(true)
+  tab.tap(dry_season)
+  tab.type("Season number", "42")
+  tab.tap("Begin")
+  drink_exactly(tab, season_game(1, 0), 520)
+  wait(2s)
+  expect buttons(tab) == ["Start morning 2", "Play it again", "Back to the title"]
+  for button in ["Play it again", "Keep the win", "Play it again", "Spend a try"] {
+    expect tab.is_visible("This season isn’t saved on this device.")
+    expect_dialog_to_fit(tab)
+    tab.resize(width, height)
+    tab.tap(button)
+  }
+
+  expect standing(tab) == ["Morning 1 of 7", "2 spare tries"] and is_sun_waiting(tab)
+  expect tab.is_visible("This season isn’t saved on this device.")
+  expect_game_in_the_clear(tab)
 }

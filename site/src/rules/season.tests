@@ -191,3 +191,10 @@ test "a saved season that doesn't add up can't be read" {
   text = json.encode(season_after(42, [650, 900]))
   expect text.contains(sound) and json.try_decode<Season>(text.replace(sound, damaged)) is none
 }
+
+test "a season that was saved before mornings could be played again goes on from where it was" {
+  text = `{"number":42,"morning":2,"reserve":150,"tries":3,"wins":[{"old_reserve":0,"drunk":650}],"is_end_seen":false}`
+  season = json.decode<Season>(text)
+  expect next_of(season) == Attempt { season: 42, morning: 2, reserve: 150, spare_tries: 2 }
+  expect json.encode(season) == text
+}
