@@ -96,7 +96,8 @@ pub fn Game.of(outing: Outing) -> Game {
 pub proof fn tries_begin_alike(attempt: Attempt, spare_tries: SpareTries) {
   spec first = Game.of(:in_season(attempt))
   spec again = Game.of(:in_season(Attempt { ..attempt, spare_tries }))
-  claim identical(again, Game { ..first, outing: again.outing }) and again.thirst() == first.thirst()
+  claim identical(again, Game { ..first, outing: again.outing })
+    and again.thirst() == first.thirst()
 }
 
 // This is none in a season.

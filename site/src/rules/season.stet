@@ -160,7 +160,8 @@ pub fn Season.can_replay(self, game: Game) -> Bool {
       and won.morning <= 6
       and won.spare_tries >= 1
       and @next_attempt() == Attempt { ..won, morning: won.morning + 1, reserve: @reserve }
-      and @wins[won.morning - 1] == Win { old_reserve: won.reserve, drunk: game.shell.drunk })
+      and @wins[won.morning - 1].old_reserve == won.reserve
+      and @wins[won.morning - 1].drunk == game.shell.drunk)
 
   attempt = game.attempt() else return false
   win = @wins.last() else return false
