@@ -84,7 +84,8 @@ These are proved, of the code in site/src/rules. They cover a season's mornings 
 - A morning's best is never lowered, and only a win on that morning raises it, to what was drunk. A season's game changes none, and earns no stars. Keeping the bests in the browser is only tested.
 - Every unit drunk on a season's won mornings is used, overflowed or in the reserve, and the totals say so. A morning's thirst is 500 less its reserve, which is what the last win left. Nothing overflows unless the reserve is full.
 - A season counts a morning only in its turn and once, when its game is won, and for just what was drunk. A win costs no try. A try that's begun and not won leaves the same morning and reserve with one spare try fewer, or ends the season if there were none. That the page begins a try at the first move is only tested.
-- The best season is replaced just by one with more mornings won, or as many and more drunk, so it's never lost or lowered. That it's updated at each win, and kept in the browser, is only tested.
+- A win can be struck off exactly when it's on mornings 1 to 6, there's a spare try, and the season is still as that win left it. That takes away just that win, costs exactly one spare try, and leads to the same morning with the reserve that it began with. It then starts with the same ridge, weather and thirst. A refusal changes nothing. That the page offers it only on that result, and does it only when the player accepts, is only tested.
+- The best season is replaced just by one with more mornings won, or as many and more drunk, so it's never lost or lowered. That it's updated at each win, left alone when one is struck off, and kept in the browser, is only tested.
 - In a season, the advice never gives its line about stars, nor its line about starting over when there's no spare try. It says to stay and fill the reserve only between the thirst and a full reserve, and that the reserve is full only when it would be. That no other line speaks of stars or tries is only tested.
 
 It's checked on every call that a new bead lands within the rim, and that a season's morning has three to six crests and lasts 60 to 80 seconds.
@@ -100,7 +101,7 @@ These are only tested:
 - That a beetle that's sent left is kept to it until it's up on a crest, and that once it's been sent right again, it drinks before it's next sent left. The player in these tests keeps the steepest steady stance.
 - That a scripted player wins all 6,993 mornings of the seasons with an empty reserve, and in every season drinks at most two thirds as much on the seventh as on the first. It averages about 1620 on the first and 670 on the seventh, and its least is 521.
 - That a player who obeys each line 0.2 seconds late wins the first two mornings of all 999 seasons. Other reserves, and lateness up to 0.4 seconds, are sampled.
-- Choosing a season, its forecasts, its results and its end, each way of spending a try, a damaged or unsaved season, and two windows that play the same one.
+- Choosing a season, its forecasts, its results and its end, each way of spending a try, playing a won morning again by keys and by touch, a damaged or unsaved season, and two windows that play the same one.
 - That a saved best keeps its stars, and is still read beside damaged ones, and that damaged records or full storage don't stop the game. That a failed save is reported, and where.
 - That a morning waits for the first move, that nothing else starts it, and that the wait changes nothing in it.
 - The controls, the menus, and the figures that the page shows, which match the rules' own through random keys and pauses. That random clicks, keys and reloads don't break the page.
@@ -111,4 +112,4 @@ These are only tested:
 
 site/src/rules has the game, with no vars or views. Its one_crest.stet and shelter.stet are the proof about one crest, and the page runs neither. That proof allows for six crests at most, none higher than 105. Its dry_morning.stet draws the seasons, so a change there changes the seasons that people have shared. site/src/draw paints the two canvases from it. The files beside app.stet have the state and the views.
 
-The page uses Stet's look, icons, dialog, data table, notices, tooltips and shortcuts. The four movement keys don't go through shortcuts, which reports presses but not releases. Nor does Escape, which a tooltip would take first. The advice isn't a toast, since it has to last exactly as long as it's true. Nor is a failed save, since a toast floats over the game.
+The page uses Stet's look, icons, dialog, data table, notices, tooltips and shortcuts. The four movement keys don't go through shortcuts, which reports presses but not releases. Nor does Escape, which a tooltip would take first. The question about playing again is a dialog of its own, since the ready-made one wouldn't pass on M or a key that's held ready. The advice isn't a toast, since it has to last exactly as long as it's true. Nor is a failed save, since a toast floats over the game.
