@@ -67,30 +67,63 @@ If a win can't be saved, its result says so. Any other notice, such as that the 
 
 ## The rules
 
-These are proved, of the code in site/src/rules. They cover a season's mornings too, wherever they aren't about stars or a morning's best. That it never panics, and that the page passes it the right keys and shows its answers, are only tested.
+### Proved
+
+The proofs are about the code in site/src/rules, and hold on a season's mornings as well as the five. They all share these gaps:
+
+- The page is only tested: that it passes on the right keys, shows the rules' answers and never panics.
+- Saving is only tested. What's said below of bests, wins and tries isn't proved to outlast a reload or a second window.
+- A morning's length, its crests' water, and the five mornings' thirsts and star goals come from the game's own tables. It isn't proved that those match the figures above.
+
+**Water**
 
 - Water is counted in whole units, and every unit caught is on the shell, drunk, spilled or evaporated.
 - Merging drops keep their combined amount. The merged drop has the grip and the motion of one of its parts, and lies between them on the way to the mouth.
-- No drop rolls unless its amount times the slope in degrees is more than its grip. The slope is within 30° of the beetle's tilt, and the ground's share of it is only tested.
-- What's drunk in a tick is just the drops that reach the mouth, and what's spilled is just those that cross the rim. Nothing else drinks or spills, and what's drunk is never taken back.
-- Nothing goes over the rim unless a drop was sliding sideways, and none slides until the beetle has stumbled.
-- Every fall sets every bead sliding sideways, and is counted as one stumble. A shake leaves each bead's amount, place and grip alone.
+- No drop rolls unless its amount times the slope in degrees is more than its grip. The slope is within 30° of the beetle's tilt. How much the ground adds to it is only tested.
+- A drop is drunk just when it reaches the mouth, and spilled just when it crosses the rim. What's drunk is never taken back.
+- Only a drop that's sliding sideways can cross the rim, and none slides until the beetle has stumbled.
+
+**The beetle and the ridge**
+
+- Every fall counts as one stumble, and sets every bead sliding sideways. The jolt itself changes no bead's amount, place or grip.
 - A crust that breaks always fells the beetle. Nothing else fells one that's tilted by 15° or less.
-- A steeper stance meets more of the same fog or wind. In every tick, all the fog that it meets goes to make water, while the crest has any. That the wind makes it wobble and fall is only tested.
-- A morning is won exactly when the beetle has drunk enough and is at its burrow before sunrise. It's lost at sunrise, and the game doesn't change once it's over.
-- Every unit caught is counted against the crest underfoot, and no crest gives more than its water. So a second star takes at least 100 units from outside the crest that gave the most.
-- A beetle that walks flat to a crest, plays there in any way at all, and walks flat to the burrow catches fewer than 100 on the others, however thick the fog, and so earns one star at most. The proof leaves out a beetle that halts, turns back or stumbles on either walk, that leaves the crest dazed or with its rear up, or that waits at the burrow. Those can catch more. That such a walk does reach the burrow is only tested.
-- "Hold it there" never shows while the beetle could be more than 5° steeper without wobbling. "Hold it there", "Raise your rear", "Let go now" and the lines that say it has drunk enough never show while the wind is too strong for its stance, or its crest has fewer than 20 units left. A beetle that isn't rising yet is told to raise its rear only if it could be over 25° steeper, or all the way up, without wobbling. "Let go now" shows only if it couldn't. "Drink what you can here" never shows on a crest with fewer than 20 units left, and "The fog here is gone" shows only to a thirsty beetle at the burrow of such a crest. That they show when they should, and all the other advice, are only tested.
-- A morning's best is never lowered, and only a win on that morning raises it, to what was drunk. A season's game changes none, and earns no stars. Keeping the bests in the browser is only tested.
-- Every unit drunk on a season's won mornings is used, overflowed or in the reserve, and the totals say so. A morning's thirst is 500 less its reserve, which is what the last win left. Nothing overflows unless the reserve is full.
-- A season counts a morning only in its turn and once, when its game is won, and for just what was drunk. A win costs no try. A try that's begun and not won leaves the same morning and reserve with one spare try fewer, or ends the season if there were none. That the page begins a try at the first move is only tested.
-- A win can be struck off exactly when it's on mornings 1 to 6, there's a spare try, and the season is still as that win left it. That takes away just that win, costs exactly one spare try, and leads to the same morning with the reserve that it began with. It then starts with the same ridge, weather and thirst. A refusal changes nothing. That the page offers it only on that result, and does it only when the player accepts, is only tested.
-- The best season is replaced just by one with more mornings won, or as many and more drunk, so it's never lost or lowered. That it's updated at each win, left alone when one is struck off, and kept in the browser, is only tested.
-- In a season, the advice never gives its line about stars, nor its line about starting over when there's no spare try. It says to stay and fill the reserve only between the thirst and a full reserve, and that the reserve is full only when it would be. That no other line speaks of stars or tries is only tested.
+- A steeper stance meets more of the same fog or wind. All the fog that it meets goes to make water, while the crest has any. That the wind makes it wobble and fall is only tested.
+- A morning is won exactly when the beetle has drunk enough and is at its burrow before sunrise. It's lost at sunrise, and nothing changes once it's over.
+- Every unit caught is counted against the crest underfoot, and no crest gives more than its water.
 
-It's checked on every call that a new bead lands within the rim, and that a season's morning has three to six crests and lasts 60 to 80 seconds.
+**Stars and bests**
 
-These are only tested:
+- A second star takes at least 100 units caught away from the crest that gave the most.
+- A beetle that plays on just one crest, and walks flat there and home, catches fewer than 100 on the others. So it earns one star at most, however thick the fog. It can catch more if it halts, turns back or stumbles on either walk, leaves the crest dazed or with its rear up, or waits at the burrow. That a flat walk does reach the burrow is only tested.
+- A morning's best is never lowered. Only a win on that morning raises it, to what was drunk.
+- A season earns no stars, and changes none of the five mornings' bests.
+
+**Seasons**
+
+- Every unit drunk on a season's won mornings is used, overflowed or in the reserve, and the totals say so. Nothing overflows unless the reserve is full.
+- A morning's thirst is 500 less the reserve that the last win left.
+- A morning counts only in its turn, only once and only if it's won, for just what was drunk. Counting it costs no try.
+- A try that's begun and not won leaves the same morning and reserve, with one spare try fewer. If there were none, it ends the season. That a try begins at the first move is only tested.
+- A won morning can be played again exactly when it's one of mornings 1 to 6, there's a spare try, and the season hasn't moved on. Otherwise the season is left as it was.
+- Playing it again costs exactly one spare try, and takes just that win out of the season. The morning begins with the same ridge, weather, reserve and thirst. That it's offered only on the win's result, and done only when the player accepts, is only tested.
+- The best season is replaced just by one with more mornings won, or as many and more drunk, so it's never lowered. A win that's later struck off can be what replaced it, as the open question says. That it's updated at each win, and left alone when one is struck off, is only tested.
+
+**The advice**
+
+These say when a line can't show. That each shows when it should, and all the other advice, are only tested. A crest is dry here if it has fewer than 20 units left.
+
+- "Hold it there" never shows while the beetle could be more than 5° steeper without wobbling.
+- A beetle that isn't rising yet is told "Raise your rear" only if there's room: it could be over 25° steeper, or all the way up, without wobbling. "Let go now" shows only if there isn't.
+- Those three lines, and the ones that say it has drunk enough, never show on a dry crest, or while the wind is too strong for its stance.
+- "Drink what you can here" never shows on a dry crest. "The fog here is gone" shows only to a thirsty beetle at the burrow, when the last crest is dry.
+- In a season, the line about stars never shows, and the one about starting over shows only if there's a spare try.
+- It says to stay and fill the reserve only when the thirst is met and the reserve wouldn't be full. It says that the reserve is full only when it would be.
+
+### Checked on every call
+
+A new bead lands within the rim, and a season's morning has three to six crests and lasts 60 to 80 seconds.
+
+### Only tested
 
 - Which drops touch, that those always merge, which of two grips is kept, that a drop that's heavy enough does roll to the mouth, and that beads evaporate.
 - The ridge's shape, the wear of its crusts, the weather and the walking.
