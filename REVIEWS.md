@@ -1,5 +1,51 @@
 # Reviews
 
+## 2027-01-09, second review, at a104b44
+
+One bug was found.
+
+### Bug: obeying the advice within 0.4 seconds can lose Thin crust and Gale
+
+**Input.** Start the morning, and hold just the keys that the advice's words ask for. Answer the first line at once, and the others in order, as late as the table says. At 60 frames a second, 0.4 seconds is 24 frames.
+
+**The right answer** is a win. README.md says that a player who obeys each line up to 0.4 seconds late wins each of the five mornings. The ticket at b51ec0d lists that under "Must hold".
+
+**What it did.** In the built page, each of these ended "Caught by the sun", with nothing spilled.
+
+| Morning | Late for | By | Other lines, late by | Drunk |
+|-|-|-|-|-|
+| Thin crust | "Raise your rear" | 0.4 s | 0 | 392 of 450 |
+| Thin crust | "Raise your rear" | 0.3 s | 0 | 438 of 450 |
+| Thin crust | "Raise your rear" and "Gust!" | 0.4 s | 0.1 s | 439 of 450 |
+| Gale | "Raise your rear" and "The crust is giving way" | 0.4 s | 0 | 304 of 350 |
+
+A player who's 0.4 seconds late for every line wins Thin crust with 535, so answering some lines sooner is what loses it. It takes uneven lateness. With each line's drawn evenly from 0 to 0.4 seconds, none of 3,000 games of each morning was lost. With each either 0 or 0.4, Thin crust was lost in 34 of 3,000. No mix that was tried lost the other three mornings, or caused a stumble.
+
+### For the owner to decide
+
+Each of these was seen in the built page. They're in order of harm.
+
+1. **Hurrying to the burrow loses the first two mornings if the player is slow to turn back.** On Sea wind, hold → for 23 seconds, which is 5 at the burrow, and then obey each line 0.4 seconds late. It's lost with 266 of 300. So it is with 274, after 25 seconds and 0.2 seconds late. First fog is lost with 385 of 400, after 22 seconds and 0.4 seconds late. README.md says that a player who hurries and then obeys wins both, and doesn't say how soon. One who turned back within 3.5 seconds always won.
+2. **"See how the season went" can show nothing.** Make a move on the last try, and pause. Open a second window, and dismiss its "The season is over". Resume in the first, lose, and press that button. It goes to the bare title, since the end counts as seen.
+3. **P and M do nothing on a Russian keyboard layout,** where those keys type з and ь. Escape still pauses, but no key turns the sound off.
+4. **"Give up season 42?" doesn't hear M, or a key that's first held while it's open.** After "Give it up", the sun waits though → is down, where README.md says that such a key starts the game at once. The key wasn't repeating.
+5. **On a small laptop, the title's buttons cover part of the beetle in a hollow.** At 1366 by 650 they hide its legs and belly as the page opens. None of README.md's 84 sizes is over 530 both ways.
+
+### What was tried
+
+This review left "Play it again", full storage and double taps to the one below. The built page was played in Chromium, mostly a frame at a time.
+
+- The same keys gave the same morning at ten frame rates, from 24 to 240 a second. On 42 season mornings, the page caught, drank, spilled and evaporated just what the rules do in a native build.
+- A morning that came back from a frozen tab, or by Back, was stopped if its season had moved on. No key stuck after clicks on the canvas, a pad or a dialog's backdrop. Escape closed three stacked menus one at a time.
+- Eleven odd texts of the saved bests, with huge numbers, repeated names and a cut end, were read or set aside as README.md says. Memory was level through 30 minutes of the title, without drawing.
+- Light mode, forced colors, 667 by 280 and a 24-pixel font were looked at. With that font at 390 by 664, Pause is partly off the screen.
+
+The rules were also run without the page.
+
+- The advice was obeyed in about 140,000 games of the five mornings, with lateness that varied at random or by the kind of line.
+- On 7,000 season mornings played 0.4 seconds late, no beetle that had drunk enough was caught outside. After random first moves, 12 of 15,000 on the five mornings were. Each of the ten that were read had kept its rear up for "Drink as you go!", which README.md allows.
+- Leaving one crest with the rear up, and then waiting at the burrow, came nowhere near a second star.
+
 ## 2027-01-09, at 562ff58
 
 No bug was found.
