@@ -103,11 +103,25 @@ fn read_late(morning: Morning, lateness: fn(Int) -> Int) -> Reading {
 }
 
 fn read_game_late(take game: Game, lateness: fn(Int) -> Int) -> Reading {
+  read_lines(game, :skips, (line, _) => lateness(line))
+}
+
+// What a player does who's due to answer one line before the line that came ahead of it.
+type Overlap = skips | keeps_order
+
+fn read_lines(take game: Game, overlap: Overlap, lateness: fn(Int, Advice) -> Int) -> Reading {
   var lines = List<Line>()
   while game.outcome() is none {
     advice = advise(game)
     if lines.last()?.advice != advice {
-      lines.push(Line { advice, wind: game.wind(), obeyed_at: game.tick + lateness(lines.size) })
+      earliest = if overlap == :keeps_order and lines.last() is some(last) {
+        last.obeyed_at
+      } else {
+        0
+      }
+
+      obeyed_at = max(game.tick + lateness(lines.size, advice), earliest)
+      lines.push(Line { advice, wind: game.wind(), obeyed_at })
     }
 
     lines[lines.size - 1].ticks += 1
@@ -162,6 +176,21 @@ test "the words win for a player whose lateness varies from line to line" (seed:
   for morning in Morning.all {
     expect read_late(morning, _ => rng.between(0, 24)).is_clean_win()
   }
+}
+
+test "being late for \"Raise your rear\" and quicker for the rest still wins" {
+  (morning, slow_lines, slow, quick) = each(
+    (Morning.thin_crust, [Advice.rise].list(), 24, 0),
+    (Morning.thin_crust, [Advice.rise].list(), 18, 0),
+    (Morning.thin_crust, [Advice.rise, :duck].list(), 24, 6),
+    (Morning.gale, [Advice.rise, :move_on].list(), 24, 0),
+  )
+  reading = read_lines(Game(morning), :keeps_order, (line, advice) => {
+    if line == 0 { 0 } else if slow_lines.has(advice) { slow } else { quick }
+  })
+
+  expect reading.game.shell.drunk >= morning.thirst
+  expect reading.is_clean_win()
 }
 
 // The quickest player stops lowest, and so has the least water to spare.
