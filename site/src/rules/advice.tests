@@ -193,6 +193,50 @@ test "being late for \"Raise your rear\" and quicker for the rest still wins" {
   expect reading.is_clean_win()
 }
 
+type Kind = raising | ducking | leaving | climbing | stopping | easing | other
+
+table kind_of(advice: Advice) -> Kind {
+  :rise                                  => :raising
+  :duck                                  => :ducking
+  :move_on or :dry_go_on or :dry_go_back => :leaving
+  :climb                                 => :climbing
+  :let_go or :hold                       => :stopping
+  :ease                                  => :easing
+  else                                   => :other
+}
+
+test "the words win, whichever kinds of line are answered at once and whichever 0.4 seconds late" {
+  set_time_limit(120s)
+  overlap = each(Overlap.keeps_order, Overlap.skips)
+
+  // This has a bit for each kind.
+  slow_kinds = each(0..128)
+  for morning in Morning.all {
+    reading = read_lines(Game(morning), overlap, (line, advice) => {
+      if line > 0 and (slow_kinds >> Int(kind_of(advice))) & 1 == 1 { 24 } else { 0 }
+    })
+
+    expect reading.is_clean_win()
+  }
+}
+
+// Lateness that's drawn evenly averages out, so this draws a habit for each kind, and then lapses.
+test "the words win for a player who has a lateness for each kind, but doesn't keep to it" (
+  seed: Int,
+  overlap: Overlap,
+) {
+  set_time_limit(120s)
+  var rng = random.new(seed)
+  habits = List.filled_by(Kind.all.size, _ => [0, 24, rng.between(0, 24)][rng.below(3)])
+  for morning in Morning.all {
+    reading = read_lines(Game(morning), overlap, (_, advice) => {
+      if rng.chance(0.8) { habits[Int(kind_of(advice))] } else { 24 * rng.below(2) }
+    })
+
+    expect reading.is_clean_win()
+  }
+}
+
 // The quickest player stops lowest, and so has the least water to spare.
 test "the words win Gale for a player who's a tick late at most" {
   var rng = random.new(each(0..20))
