@@ -32,6 +32,7 @@ The first star takes 400 units on First fog, 300 on Sea wind, 450 on Thin crust,
 On the five mornings the advice aims only for the first star, since the others are the player's own to find. It picks where to stand:
 
 - It leads to the next whole crust on the right. If there's none, it settles for the sand just past a worn crust, or for a broken crest.
+- It says to leave a crust that has a second more left than a flat walk off it takes.
 - It says to leave a crest that has fewer than 20 units left, and sends nobody from another crest to one with fewer than 80. The burrow counts as part of the last crest.
 - It says to get low for each walk to a crest, since a headstand is over three times as slow. A beetle that's low already isn't stopped for a gust on the way.
 - A thirsty beetle that has passed all such places is told to walk left until it's up on the nearest, if there's time to drink for 3 seconds and be home with 4 to spare. It's led onto the top if the crust has 7 seconds left, and otherwise to the sand just past it. It's led away from a broken crest if there's time to go back to a whole one.
@@ -39,7 +40,7 @@ On the five mornings the advice aims only for the first star, since the others a
 - It doesn't foresee fog, so a visit can pass without a drink.
 - The run for home is called nearly 2 seconds earlier for each worn crust on the way. If the beetle is still thirsty then, "Drink as you go!" takes the place of any warning of a gust or a crust.
 
-Once it's there, a thirsty beetle is told to raise its rear, and to hold it when it's within 5° of the steepest stance that the wind allows. If the wind won't allow a full headstand, it's told to let go 25° short of that stance, which is how far the rear goes while a slow screen shows the line and a player takes 0.4 seconds to react. A quicker player ends up lower. That line is skipped if a warning is about to end the rise anyway. A beetle that's steep enough to wobble is told to lower its rear a little.
+Once it's there, a thirsty beetle is told to raise its rear, and to hold it when it's within 5° of the steepest stance that the wind allows. If the wind won't allow a full headstand, it's told to let go 25° short of that stance, which is how far the rear goes while a slow screen shows the line and a player takes 0.4 seconds to react. A quicker player ends up lower. That line is skipped if a warning is about to end the rise anyway. A beetle that's steep enough to wobble is told to lower its rear a little. "Gust!" is kept for a wind that's well above the morning's breeze, so a gust that's weakened by shelter may bring only that line.
 
 ## A dry season
 
@@ -128,7 +129,10 @@ A new bead lands within the rim, and a season's morning has three to six crests 
 - Which drops touch, that those always merge, which of two grips is kept, that a drop that's heavy enough does roll to the mouth, and that beads evaporate.
 - The ridge's shape, the wear of its crusts, the weather and the walking.
 - That a player who presses only the keys that the advice's words ask for wins each of the five mornings without a stumble, looking at it as seldom as every 0.4 seconds. The player may first spend a second trying any stance.
-- That a player who obeys each line up to 0.4 seconds late wins in the same way. One who's always late by the same time, from 0.1 to 0.4 seconds, is never told to tilt twice running in a steady wind, and sees five lines at most in a morning that last under 0.3 seconds.
+- That a player who obeys each line up to 0.4 seconds late wins in the same way. These mixes of lateness are tested on each of the five mornings:
+  - The same lateness for every line, at each sixtieth of a second. From 0.1 seconds, this player is never told to tilt twice running in a steady wind, and sees five lines at most in a morning that last under 0.3 seconds.
+  - All 128 ways of answering seven kinds of line either at once or 0.4 seconds late. The kinds are "Raise your rear", "Gust!", the lines that send the beetle on from a failing crust or a dry crest, "walk right to the top of a crest", "Let go now" with "Hold it there", "Too steep", and the rest. Each way is played with the lines answered in order, and again with a line skipped if the next is due first.
+  - Samples of a lateness that's drawn for each line, and of one that's drawn for each kind, with lapses.
 - That three stars can be won on each morning, that scripted players who stand or shuffle on one crest earn one star at most, and that hiding by the burrow loses.
 - That a player who hurries to the burrow and then does what the advice says wins First fog and Sea wind, looking at it as seldom as every 0.4 seconds.
 - That a beetle that's sent left is kept to it until it's up on a crest, and that once it's been sent right again, it drinks before it's next sent left. The player in these tests keeps the steepest steady stance.

@@ -32,9 +32,9 @@ test "the advice leads a new player to a drink, and through the first gust" {
   hold(tab, "down", 3s)
   expect tab.has_text(css(".advice"), "Raise your rear")
   expect figures(tab)[2] > 0 and figures(tab)[3] == 0
-  wait(3s)
+  wait(3250ms)
   expect tab.has_text(css(".advice.urgent"), "The crust is giving way")
-  wait(2s)
+  wait(1750ms)
   expect tab.has_text(css(".advice.urgent"), "A stumble!")
 }
 

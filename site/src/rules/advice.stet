@@ -7,6 +7,13 @@ import ./weather { Percent }
 // A gust is called this long before it's dangerous, which leaves time to read and to duck.
 const warning_ticks = 50
 
+// A gust has to add more than this to the breeze. A stiff breeze keeps a beetle lower anyway, and
+// ducking each gust from its very edge would leave too little time to drink.
+const gust_margin = 35
+
+// In more wind than this, a flat beetle would have to let go almost as soon as it began to rise.
+const wind_to_rise = 65
+
 // A stance is good enough to hold if it's within this many degrees of the steepest steady one.
 const leeway = 5
 
@@ -127,13 +134,13 @@ fn steepest_steady(wind: Percent) -> Int {
   if wind == 0 { max_tilt } else { min(footing / wind - 10, max_tilt) }
 }
 
-// Whether the wind is about to be well beyond what a full headstand can take.
 fn is_gust_near(game: Game, after_ticks: Int = 0) -> Bool {
-  intercepted(max_tilt, game.wind_ahead(warning_ticks + after_ticks)) > footing * 5 / 4
+  game.wind_ahead(warning_ticks + after_ticks) > game.breeze() + gust_margin
+    or game.wind() > wind_to_rise
 }
 
 fn is_crust_going(game: Game, after_ticks: Int = 0) -> Bool {
-  game.ridge.crust_at(game.beetle.x) is some(crest) and is_giving_way(crest, after_ticks)
+  game.ridge.crests.any(crest => is_giving_way(crest, game.beetle.x, after_ticks))
 }
 
 // Whether this stance can take any wind at all.

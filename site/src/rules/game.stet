@@ -168,6 +168,9 @@ pub fn Game.fog(self) -> Percent { @felt(@fog_over(@beetle.x) * @ridge.exposure(
 
 pub fn Game.wind(self) -> Percent { @felt(@weather.wind(@beetle.x)) }
 
+// The wind that's left between gusts.
+pub fn Game.breeze(self) -> Percent { @felt(@weather.breeze()) }
+
 pub fn Game.wind_ahead(self, ticks: Int) -> Percent { @felt(@weather.wind_ahead(@beetle.x, ticks)) }
 
 fn Game.felt(self, strength: F64) -> Percent { to_percent(strength * @ridge.exposure(@beetle.x)) }

@@ -8,15 +8,19 @@ import ./ridge { Crest, crust_reach, dregs }
 // still for each crust on the way that may not hold.
 const spare_ticks = 4 * ticks_per_second
 const stumble_ticks = 110
+const crust_to_cross = 2 * ticks_per_second
 
 // It takes more crust, water and time to be sent to a crest than to be kept there or on the way.
 // Getting there uses up some of each, and that mustn't change the advice.
 const crust_to_go = 7 * ticks_per_second / 2
-const crust_to_stay = 2 * ticks_per_second
 const water_to_go = 2 * dregs
 const water_to_stay = dregs / 2
 const visit_to_go = 3 * ticks_per_second
 const visit_to_keep_going = ticks_per_second
+
+// A beetle is sent off a crust with this much more left than a flat walk off it takes. That's for
+// reading the line, getting low and gathering speed.
+const crust_to_spare = ticks_per_second
 
 // With less crust than this, a beetle that came back to a top would be sent off it before it drank.
 const crust_to_go_back = 7 * ticks_per_second
@@ -34,9 +38,15 @@ data Perch { center: F64, stretch: Stretch }
 
 fn Perch.is_behind(self, x: F64) -> Bool { x - @center > @stretch.to }
 
-// Whether it's time to leave this crust, or will be once it has borne the beetle for so many ticks.
-pub fn is_giving_way(crest: Crest, after_ticks: Int = 0) -> Bool {
-  not crest.is_broken() and crest.ticks_left() - after_ticks < crust_to_stay
+// Whether this crust may not last a walk across it.
+fn is_worn(crest: Crest) -> Bool {
+  not crest.is_broken() and crest.ticks_left() < crust_to_cross
+}
+
+// Whether it's time for a beetle at x to leave this crust, or will be after so many more ticks.
+pub fn is_giving_way(crest: Crest, x: F64, after_ticks: Int = 0) -> Bool {
+  ticks_to_edge = (crest.center + crust_reach - x) / flat_pace
+  crest.bears(x) and F64(crest.ticks_left() - after_ticks - crust_to_spare) < ticks_to_edge
 }
 
 pub fn is_on_dry_crest(game: Game) -> Bool {
@@ -49,8 +59,7 @@ pub fn is_time_to_leave(game: Game) -> Bool {
 
 // How long a beetle at this place could wait before it ran for home.
 fn ticks_to_linger(game: Game, x: F64) -> F64 {
-  stumbles =
-    game.ridge.crests.count(crest => crest.center - crust_reach > x and is_giving_way(crest))
+  stumbles = game.ridge.crests.count(crest => crest.center - crust_reach > x and is_worn(crest))
   ticks_to_home = (game.ridge.length() - x) / flat_pace
   F64(game.ticks_left() - spare_ticks - stumbles * stumble_ticks) - ticks_to_home
 }
@@ -87,13 +96,15 @@ fn perch_on(crest: Crest, x: F64) -> Perch? {
 
 fn stretch_on(crest: Crest, x: F64) -> Stretch {
   if crest.is_broken() { return :rubble }
-
-  // A worn crust that has yet to be crossed is as good as broken.
-  if is_giving_way(crest) {
-    return if x < crest.center - crust_reach { :rubble } else { :past_worn_crust }
+  if crest.bears(x) {
+    return if is_giving_way(crest, x) { :past_worn_crust } else { :top }
   }
 
-  if crest.bears(x) { return :top }
+  // A worn crust that has yet to be crossed is as good as broken.
+  if is_worn(crest) {
+    return if x < crest.center { :rubble } else { :past_worn_crust }
+  }
+
   crust = if x < crest.center { crust_to_go } else { crust_to_go_back }
   if crest.ticks_left() < crust { :past_thin_crust } else { :top }
 }

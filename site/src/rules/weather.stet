@@ -47,6 +47,8 @@ pub fn Weather.advance(edit self) {
 // The fog and the wind go from 0 to 1, and are as they'd be on the highest crest.
 pub fn Weather.fog(self, x: F64) -> F64 { min(@climate.haze + @banks.sum(bank => bank.at(x)), 1.0) }
 
+pub fn Weather.breeze(self) -> F64 { @climate.breeze }
+
 pub fn Weather.wind(self, x: F64) -> F64 {
   min(@climate.breeze + @gusts.sum(gust => gust.at(x)), 1.0)
 }
