@@ -56,13 +56,15 @@ The result of a win on mornings 1 to 6 offers "Play it again" if there's a spare
 
 Opening the page in another window costs nothing, though that window shows a morning that's under way as given up until it's won. Making a move in the season there does spend the try, or beginning another ends it. The first window's morning is then stopped, and the player is told why. Either also ends the first window's offer to play a morning again. If its question is open, that goes to the title with the same reason.
 
+Beginning another season asks first if one may still be in play. That includes one whose last try was begun, and hasn't been won, lost, quit or started over. It's shown as over, but the question says that its morning may still be open elsewhere. Declining leaves that morning playable, and winning it counts. A closed window looks the same as a paused one, so a reload on the last try brings this question too. A season that an older version of the game saved as over doesn't.
+
 A season earns no stars, and never changes the five mornings' bests. The best season is the one with the most mornings won, and then the most drunk on them. The earlier keeps a tie. It's updated at each win, and isn't lowered when a win is struck off.
 
 ## What's saved
 
 The browser keeps each morning's best, and whether the sound is on. If some of the bests are damaged, the rest are still shown and kept. If the saved text isn't JSON, or has no best that can be read, the game starts with none, and the next save sets that text aside under "records.unread".
 
-It also keeps the season in progress and the best season, each apart from the rest. Beginning another season asks first. A season whose save is damaged, or doesn't add up, is dropped, and the title says so until the player has looked at a new one. A best season that can't be read is set aside under "best_season.unread" at the next win. With storage full, a season can still be played through. The player is told that it isn't saved in its dialogs, and over the figures by the close-up while the sun waits.
+It also keeps the season in progress and the best season, each apart from the rest. A season whose save is damaged, or doesn't add up, is dropped, and the title says so until the player has looked at a new one. A best season that can't be read is set aside under "best_season.unread" at the next win. With storage full, a season can still be played through. The player is told that it isn't saved in its dialogs, and over the figures by the close-up while the sun waits.
 
 If a win can't be saved, its result says so. Any other notice, such as that the sound's setting couldn't be saved, lies over the figures by the close-up until it's dismissed. During play, none covers a pad, a gauge, the advice or the close-up. On a phone's title, the choices take the place of the close-up and its figures, and a notice lies over those.
 
@@ -105,6 +107,7 @@ The proofs are about the code in site/src/rules, and hold on a season's mornings
 - A morning's thirst is 500 less the reserve that the last win left.
 - A morning counts only in its turn, only once and only if it's won, for just what was drunk. Counting it costs no try.
 - A try that's begun and not won leaves the same morning and reserve, with one spare try fewer. If there were none, it ends the season. That a try begins at the first move is only tested.
+- A season counts as in play while it has a try to come, and from the first move of its last try until that try is won or ended. That the page ends a try just when it's lost, quit or started over, and asks before it replaces a season in play, is only tested.
 - A won morning can be played again exactly when it's one of mornings 1 to 6, there's a spare try, and the season hasn't moved on. Otherwise the season is left as it was.
 - Playing it again costs exactly one spare try, and takes just that win out of the season. The morning begins with the same ridge, weather, reserve and thirst. That it's offered only on the win's result, and done only when the player accepts, is only tested.
 - The best season is replaced just by one with more mornings won, or as many and more drunk, so it's never lowered. A win that's later struck off can be what replaced it, as the open question says. That it's updated at each win, and left alone when one is struck off, is only tested.
@@ -138,7 +141,7 @@ A new bead lands within the rim, and a season's morning has three to six crests 
 - That a beetle that's sent left is kept to it until it's up on a crest, and that once it's been sent right again, it drinks before it's next sent left. The player in these tests keeps the steepest steady stance.
 - That a scripted player wins all 6,993 mornings of the seasons with an empty reserve, and in every season drinks at most two thirds as much on the seventh as on the first. It averages about 1620 on the first and 670 on the seventh, and its least is 521.
 - That a player who obeys each line 0.2 seconds late wins the first two mornings of all 999 seasons. Other reserves, and lateness up to 0.4 seconds, are sampled.
-- Choosing a season, its forecasts, its results and its end, each way of spending a try, playing a won morning again by keys and by touch, a damaged or unsaved season, and two windows that play the same one.
+- Choosing a season, its forecasts, its results and its end, each way of spending a try, playing a won morning again by keys and by touch, a damaged or unsaved season, two windows that play the same one, and the question before another is begun.
 - That a saved best keeps its stars, and is still read beside damaged ones, and that damaged records or full storage don't stop the game. That a failed save is reported, and where.
 - That a morning waits for the first move, that nothing else starts it, and that the wait changes nothing in it.
 - The controls, the menus, and the figures that the page shows, which match the rules' own through random keys and pauses. That random clicks, keys and reloads don't break the page.

@@ -6,6 +6,7 @@ import ./rules/advice { follow_advice }
 import ./rules/game { Event, Game, Outcome, Outing }
 import ./rules/morning { Morning, ticks_per_second }
 import ./rules/records { Records, read_records }
+import ./rules/season { Attempt }
 import ./saved_season
 import ./sound
 
@@ -31,6 +32,10 @@ pub var ticks_since_end = 0
 
 // The player's morning stands still until their first move, so that they can read the screen.
 pub var is_waiting = false
+
+// The season's try that this window took, until it's over. Another window's isn't this one's to
+// end.
+var own_try: Attempt? = none
 
 // Whether the last game was stopped because its season had changed in another window.
 pub var was_overtaken = false
@@ -65,6 +70,7 @@ pub fn replay() {
 }
 
 fn begin(outing: Outing, first_phase: Phase) {
+  end_own_try()
   if first_phase == :playing {
     sound.wake()
     @was_overtaken = false
@@ -82,7 +88,12 @@ fn begin(outing: Outing, first_phase: Phase) {
 pub fn stop_waiting_if_held() {
   if not (@is_waiting and @phase == :playing and controls.is_any_held) { return }
   @is_waiting = false
-  if @game.attempt() is some(attempt) { saved_season.take_try(attempt) }
+  attempt = @game.attempt() else return
+  if saved_season.take_try(attempt) { @own_try = attempt }
+}
+
+fn end_own_try() {
+  if @own_try.take() is some(attempt) { saved_season.end_try(attempt) }
 }
 
 pub fn pause() {
@@ -168,6 +179,7 @@ fn wind_down(outcome: Outcome) {
       :in_season(_) => saved_season.add(finished)
     }
 
+    end_own_try()
     sound.play_ending(outcome)
     enter(:closing)
   }

@@ -1,10 +1,13 @@
 // The season in progress and the best season, as the browser keeps them.
+import json
 import storage
 import ./rules/best_season { Score, keep_best, score_of }
 import ./rules/game { Game }
 import ./rules/season { Attempt, Season, SeasonNumber }
 
-live saved = storage.slot<Season?>("season", none, shows_notice: false)
+const season_key = "season"
+
+live saved = storage.slot<Season?>(season_key, none, shows_notice: false)
 pub live season = @saved.value
 pub live next_attempt = @season?.next_attempt()
 
@@ -15,17 +18,35 @@ pub live is_damaged = @saved.is_unreadable and @season is none
 live saved_best = storage.slot<Score?>("best_season", none, shows_notice: false)
 pub live best = @saved_best.value
 
+// The seasons that beginning another would end. After a failed save this window keeps to its own,
+// so the one on the device may be another window's.
+pub fn seasons_in_play() -> List<Season> {
+  @saved.read_again()
+  on_device = json.try_decode<Season>(Storage.get(:local, season_key) else "")
+  [@season, on_device].filter_map(season => season).filter(season => season.may_be_in_play())
+}
+
 pub fn begin(number: SeasonNumber) { @saved.set(Season(number)) }
 
-pub fn take_try(attempt: Attempt) {
-  @saved.change(it => {
-    if edit it is some(season) { _ = season.take_try(attempt) }
-  })
+// Returns false if the try isn't the season's next, as when another window has taken it.
+pub fn take_try(attempt: Attempt) -> Bool {
+  is_taken =
+    @saved.change(it => if edit it is some(season) { season.take_try(attempt) } else { false })
 
   // There may be room by now for a best that couldn't be saved.
   if @saved_best.has_failed {
     @saved_best.change(_ => {})
   }
+
+  is_taken
+}
+
+pub fn end_try(attempt: Attempt) {
+  // A window that has been overtaken writes nothing, since the other may be saving just now.
+  if @season?.has_taken(attempt) != true { return }
+  @saved.change(it => {
+    if edit it is some(season) { season.end_try(attempt) }
+  })
 }
 
 pub fn add(game: Game) {
@@ -49,7 +70,8 @@ pub fn see_end() {
 }
 
 pub fn drop_if_damaged() {
-  if @is_damaged { _ = Storage.set(:local, "season", none) }
+  @saved.read_again()
+  if @is_damaged { _ = Storage.set(:local, season_key, none) }
 }
 
 pub view Unsaved() {

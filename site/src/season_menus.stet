@@ -4,7 +4,7 @@ import ./keys
 import ./play
 import ./rules/dry_morning { DryMorning }
 import ./rules/season {
-  Attempt, MorningNumber, SeasonNumber, morning_count, read_season_number, season_count,
+  Attempt, MorningNumber, Season, SeasonNumber, morning_count, read_season_number, season_count,
 }
 import ./saved_season { Unsaved }
 import ./season_results { SeasonEnd }
@@ -64,7 +64,15 @@ view Chooser() {
 
     @was_refused = @number is none
     chosen = @number else return Window.focus("season-number")
-    if saved_season.next_attempt is some(attempt) and not await is_given_up(attempt) { return }
+
+    // Another window may begin a season while a question is open, so this looks again after each.
+    var given_up = List<SeasonNumber>()
+    while saved_season.seasons_in_play().first_where(it => not given_up.has(it.number))
+        is some(season) {
+      if not await is_given_up(season) { return }
+      given_up.push(season.number)
+    }
+
     saved_season.begin(chosen)
     go_on()
   }
@@ -111,10 +119,16 @@ view Chooser() {
   </dialog.Dialog>
 }
 
-fn is_given_up(attempt: Attempt) -> Bool {
+fn is_given_up(season: Season) -> Bool {
+  detail = if season.next_attempt() is none {
+    "Its morning may still be open elsewhere, and beginning another season ends it."
+  } else {
+    "It’s at morning {season.morning} of {morning_count}, and beginning another ends it."
+  }
+
   await dialog.confirm(
-    "Give up season {attempt.season}?",
-    detail: "It’s at morning {attempt.morning} of {morning_count}, and beginning another ends it.",
+    "Give up season {season.number}?",
+    detail: detail,
     accept: "Give it up",
     decline: "Keep it",
     is_destructive: true,

@@ -33,6 +33,9 @@ pub type Season {
   // given back while its win stands, so it stays spent however else it ends, even if the page is
   // closed.
   tries: Int where 0 <= it <= first_spare_tries + 1,
+  // Whether the last try was taken, and hasn't been won, lost or given up. Its window may have been
+  // closed since, but that looks the same as one that's paused.
+  is_last_try_open: Bool = false,
   pub readonly wins: List<Win>,
   // Whether the player has been shown how the season ended.
   is_end_seen: Bool,
@@ -72,6 +75,13 @@ pub fn Season.next_attempt(self) -> Attempt? {
   if @tries == 0 or @is_survived() { none } else { @attempt(@tries - 1) }
 }
 
+// Whether replacing this season could take a morning away from the player.
+pub fn Season.may_be_in_play(self) -> Bool {
+  claim if @next_attempt() is not none { result }
+
+  @next_attempt() is not none or @is_last_try_open
+}
+
 pub fn Season.has_end_to_show(self) -> Bool { @next_attempt() is none and not @is_end_seen }
 
 // The season is kept, since its last try may yet be won in another window.
@@ -96,6 +106,9 @@ pub fn Season.take_try(edit self, attempt: Attempt) -> Bool {
   claim if result { @has_taken(attempt) } else { identical(self, old self) }
   claim @wins == old @wins
 
+  // A season is in play during any try, even its last.
+  claim if result { @may_be_in_play() }
+
   // Unless it's won, the same morning comes next with one spare try fewer, or the season is over.
   claim if result and attempt.spare_tries == 0 { @next_attempt() is none }
   claim if result and attempt.spare_tries > 0 {
@@ -104,7 +117,22 @@ pub fn Season.take_try(edit self, attempt: Attempt) -> Bool {
 
   if @next_attempt() != attempt { return false }
   @tries -= 1
+  @is_last_try_open = @tries == 0
   true
+}
+
+// Notes that this try was lost, quit or started over. It does nothing once the try has been won.
+pub fn Season.end_try(edit self, attempt: Attempt) {
+  claim identical(self, Season { ..old self, is_last_try_open: @is_last_try_open })
+
+  // Only the end of the last try takes a season out of play, and it always does.
+  claim if old @has_taken(attempt) and attempt.spare_tries == 0 {
+    not @may_be_in_play()
+  } else {
+    @may_be_in_play() == old @may_be_in_play()
+  }
+
+  if @has_taken(attempt) { @is_last_try_open = false }
 }
 
 // Counts the morning, and returns false if this try isn't under way or didn't drink enough.
@@ -122,6 +150,7 @@ fn Season.win(edit self, attempt: Attempt, drunk: Drunk) -> Bool {
 
   // A win costs no try, and leads to the next morning of the same season.
   claim @number == old @number
+  claim if result { @may_be_in_play() == (attempt.morning < 7) }
   claim if result and attempt.morning < 7 {
     @next_attempt() == Attempt { ..attempt, morning: attempt.morning + 1, reserve: @reserve }
   }
@@ -132,6 +161,7 @@ fn Season.win(edit self, attempt: Attempt, drunk: Drunk) -> Bool {
   @wins.push(win)
   @morning = min(@morning + 1, morning_count)
   @tries += 1
+  @is_last_try_open = false
   @is_end_seen = false
   true
 }

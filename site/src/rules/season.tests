@@ -148,7 +148,8 @@ test "however its tries end, a season agrees with a plain count, and reads back"
     expect next_of(season) == attempt
     match ending {
       :given_up => {
-        expect season.take_try(attempt)
+        expect season.take_try(attempt) and season.may_be_in_play()
+        season.end_try(attempt)
         spare -= 1
       }
       :home(extra) => {
@@ -166,6 +167,7 @@ test "however its tries end, a season agrees with a plain count, and reads back"
       }
     }
 
+    expect season.may_be_in_play() == (won < 7 and spare >= 0)
     expect json.try_decode<Season>(json.encode(season)) == season
   }
 
@@ -196,5 +198,11 @@ test "a season that was saved before mornings could be played again goes on from
   text = `{"number":42,"morning":2,"reserve":150,"tries":3,"wins":[{"old_reserve":0,"drunk":650}],"is_end_seen":false}`
   season = json.decode<Season>(text)
   expect next_of(season) == Attempt { season: 42, morning: 2, reserve: 150, spare_tries: 2 }
-  expect json.encode(season) == text
+  expect json.encode(season) == text.replace(`"wins"`, `"is_last_try_open":false,"wins"`)
+}
+
+test "a season that was saved as over before open tries were noted stays over" {
+  text = `{"number":42,"morning":2,"reserve":150,"tries":0,"wins":[{"old_reserve":0,"drunk":650}],"is_end_seen":false}`
+  season = json.decode<Season>(text)
+  expect season.has_end_to_show() and not season.may_be_in_play()
 }
