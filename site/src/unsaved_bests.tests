@@ -1,0 +1,86 @@
+// Saving the bests again after a save has failed, when another window has saved meanwhile.
+import test_tabs { BrowserTab, css, role, wait }
+import ./helpers { begin_season, drink_exactly, open_page, open_season_menu }
+import ./rules/game { Game, season_game }
+import ./rules/morning { Morning }
+import ./rules/season { Season, next_of }
+import ./saved_season { news }
+
+with test_tabs
+
+const season_unsaved = "This season isn’t saved on this device."
+const best_unsaved = "Your best season isn’t saved on this device."
+const result_unsaved = "This result couldn’t be saved on this device."
+
+fn alerts(tab: BrowserTab) -> List<Text> { tab.texts(role(:alert)) }
+
+// Plays a game that's waiting for its first move, as far as its result.
+fn win(tab: BrowserTab, game: Game, drunk: Int) {
+  drink_exactly(tab, game, drunk)
+  wait(2s)
+  expect tab.is_visible("Home before the sun")
+}
+
+fn win_morning(tab: BrowserTab, morning: Morning, drunk: Int) {
+  tab.click(css("button", text: morning.title))
+  tab.click("Start")
+  win(tab, Game(morning), drunk)
+}
+
+fn shows_best(tab: BrowserTab, morning: Morning, drunk: Int) -> Bool {
+  tab.click(css("button", text: morning.title))
+  tab.has_text(css(".forecast"), "Your best is {drunk}.")
+}
+
+// Wins First fog with 450 while storage is full, goes to the title, and makes room.
+fn open_with_unsaved_record() -> BrowserTab {
+  tab = open_page()
+  tab.set_storage_full(true)
+  win_morning(tab, :first_fog, 450)
+  expect alerts(tab) == [result_unsaved]
+  tab.click("All mornings")
+  tab.set_storage_full(false)
+  tab
+}
+
+// Wins season 42's first morning with 650 while storage is full, and makes room.
+fn open_with_unsaved_season() -> BrowserTab {
+  tab = open_page()
+  tab.set_storage_full(true)
+  begin_season(tab, "42")
+  win(tab, season_game(1, 0), 650)
+  expect alerts(tab) == [season_unsaved, best_unsaved]
+  tab.set_storage_full(false)
+  tab
+}
+
+test "with room again, a win saves the best season, and leaves another window's season" {
+  set_time_limit(480s)
+  first = open_with_unsaved_season()
+  second = open_page()
+  begin_season(second, "7")
+  win(second, Game.of(:in_season(next_of(Season(7)))), 582)
+  second.close()
+  first.click("Start morning 2")
+  win(first, season_game(2, 150), 400)
+  expect alerts(first) == [season_unsaved]
+  first.reload()
+  expect news(first) == ["Your best season is number 42: 2 mornings won, 1050 drunk."]
+  open_season_menu(first)
+  expect first.is_visible("Season 7")
+  expect first.is_visible(
+    "Morning 2 of 7 has a thirst of 418, with 82 in reserve. 3 spare tries left."
+  )
+}
+
+test "with room again, a win saves a morning's best beside another window's" {
+  set_time_limit(480s)
+  first = open_with_unsaved_record()
+  second = open_page()
+  win_morning(second, :sea_wind, 320)
+  second.close()
+  win_morning(first, :first_fog, 500)
+  expect alerts(first) == []
+  first.reload()
+  expect shows_best(first, :first_fog, 500) and shows_best(first, :sea_wind, 320)
+}
