@@ -1,8 +1,11 @@
 // Saving the bests again after a save has failed, when another window has saved meanwhile.
+import json
 import test_tabs { BrowserTab, css, role, wait }
-import ./helpers { begin_season, drink_exactly, open_page, open_season_menu }
+import ./helpers { begin_season, drink_exactly, open_page, open_season_menu, start_clock }
+import ./rules/best_season { Score }
 import ./rules/game { Game, season_game }
 import ./rules/morning { Morning }
+import ./rules/records { read_records }
 import ./rules/season { Season, next_of }
 import ./saved_season { news }
 
@@ -83,4 +86,44 @@ test "with room again, a win saves a morning's best beside another window's" {
   expect alerts(first) == []
   first.reload()
   expect shows_best(first, :first_fog, 500) and shows_best(first, :sea_wind, 320)
+}
+
+test "whatever another window has saved, the next win saves the better best of each morning" {
+  set_time_limit(480s)
+
+  // This window has 450 on First fog that it couldn't save, and then wins Sea wind with 320.
+  (theirs, bests) = each(
+    (`{"drunk":{"first_fog":449,"sea_wind":321,"gale":510}}`, [450, 321, 0, 0, 510]),
+    (`{"drunk":{"first_fog":451,"sea_wind":319}}`, [451, 320, 0, 0, 0]),
+    (`{"drunk":{"gale":"lots","wisps":560}}`, [450, 320, 0, 560, 0]),
+  )
+  tab = open_with_unsaved_record()
+  tab.store(:local, "records", theirs)
+  win_morning(tab, :sea_wind, 320)
+  expect alerts(tab) == []
+  saved = read_records(tab.stored(:local, "records") else "") else panic("nothing is saved")
+  expect Morning.all.map(morning => saved.best(morning)) == bests
+}
+
+fn saved_best(tab: BrowserTab) -> Score? {
+  json.try_decode<Score>(tab.stored(:local, "best_season") else "")
+}
+
+test "whatever another window has saved, the better best season is saved, or the earlier of a tie" {
+  set_time_limit(480s)
+  (mornings, drunk, holder) = each((1, 649, 42), (1, 650, 42), (1, 651, 7), (2, 1050, 7))
+  theirs = Score { season: 7, mornings, drunk }
+  tab = open_with_unsaved_season()
+  tab.store(:local, "best_season", json.encode(theirs))
+  tab.click("Start morning 2")
+  if mornings == 1 {
+    start_clock(tab)
+    tab.click("Pause")
+  } else {
+    win(tab, season_game(2, 150), 400)
+  }
+
+  expect alerts(tab) == []
+  expect saved_best(tab)
+    == (if holder == 7 { theirs } else { Score { season: 42, mornings: 1, drunk: 650 } })
 }
