@@ -64,7 +64,9 @@ A season earns no stars, and never changes the five mornings' bests. The best se
 
 The browser keeps each morning's best, and whether the sound is on. If some of the bests are damaged, the rest are still shown and kept. If the saved text isn't JSON, or has no best that can be read, the game starts with none, and the next save sets that text aside under "records.unread".
 
-It also keeps the season in progress and the best season, each apart from the rest. A season whose save is damaged, or doesn't add up, is dropped, and the title says so until the player has looked at a new one. A best season that can't be read is set aside under "best_season.unread" at the next win. With storage full, a season can still be played through. The player is told that it isn't saved in its dialogs, and over the figures by the close-up while the sun waits.
+It also keeps the season in progress and the best season, each apart from the rest. A season whose save is damaged, or doesn't add up, is dropped, and the title says so until the player has looked at a new one. A best season that can't be read is set aside under "best_season.unread" at the next win. With storage full, a season can still be played through. The player is told that it isn't saved in its dialogs, and over the figures by the close-up while the sun waits. Whenever the best season isn't saved, those places say that too.
+
+Once there's room again, the next win saves that kind of best: a season's win saves the best season, and a win on one of the five mornings saves theirs. If another window has saved meanwhile, the better of the two is kept for each morning and for the season. If that window saved a season, this one's goes on unsaved, and doesn't replace it. A reload then brings back the other window's season.
 
 If a win can't be saved, its result says so. Any other notice, such as that the sound's setting couldn't be saved, lies over the figures by the close-up until it's dismissed. During play, none covers a pad, a gauge, the advice or the close-up. On a phone's title, the choices take the place of the close-up and its figures, and a notice lies over those.
 
@@ -98,7 +100,7 @@ The proofs are about the code in site/src/rules, and hold on a season's mornings
 
 - A second star takes at least 100 units caught away from the crest that gave the most.
 - A beetle that plays on just one crest, and walks flat there and home, catches fewer than 100 on the others. So it earns one star at most, however thick the fog. It can catch more if it halts, turns back or stumbles on either walk, leaves the crest dazed or with its rear up, or waits at the burrow. That a flat walk does reach the burrow is only tested.
-- A morning's best is never lowered. Only a win on that morning raises it, to what was drunk.
+- A morning's best is never lowered. Only a win on that morning raises it, to what was drunk. When two windows' bests are put together, each morning has the higher.
 - A season earns no stars, and changes none of the five mornings' bests.
 
 **Seasons**
@@ -142,7 +144,7 @@ A new bead lands within the rim, and a season's morning has three to six crests 
 - That a scripted player wins all 6,993 mornings of the seasons with an empty reserve, and in every season drinks at most two thirds as much on the seventh as on the first. It averages about 1620 on the first and 670 on the seventh, and its least is 521.
 - That a player who obeys each line 0.2 seconds late wins the first two mornings of all 999 seasons. Other reserves, and lateness up to 0.4 seconds, are sampled.
 - Choosing a season, its forecasts, its results and its end, each way of spending a try, playing a won morning again by keys and by touch, a damaged or unsaved season, two windows that play the same one, and the question before another is begun.
-- That a saved best keeps its stars, and is still read beside damaged ones, and that damaged records or full storage don't stop the game. That a failed save is reported, and where.
+- That a saved best keeps its stars, and is still read beside damaged ones, and that damaged records or full storage don't stop the game. That a failed save is reported, and where, and that the bests are saved later beside another window's.
 - That a morning waits for the first move, that nothing else starts it, and that the wait changes nothing in it.
 - The controls, the menus, and the figures that the page shows, which match the rules' own through random keys and pauses. That random clicks, keys and reloads don't break the page.
 - That Pause and Sound answer each tap once, with or without a finger on a pad. That First fog and a season's morning can be won by touch alone, and that each screen fits five sizes of phone, down to 320 by 568 either way up. That nothing covers the beetle or its arc in 84 sizes of window, in play or on the title. These are sizes in Chromium, and no real phone has been tried.

@@ -9,6 +9,7 @@ import ./rules/beetle { Input }
 import ./rules/game { Game, season_game }
 import ./rules/season { season_after }
 import ./rules/vector { Vector }
+import ./saved_season { neither_saved }
 
 with test_tabs
 
@@ -409,7 +410,7 @@ test "after a season's win that can't be saved, the next morning is in the clear
   drink_exactly(tab, season_game(1, 0), 650)
   wait(2s)
   tab.tap("Start morning 2")
-  expect readings(tab)[0] == "0 / 350" and tab.is_visible("This season isn’t saved on this device.")
+  expect readings(tab)[0] == "0 / 350" and tab.is_visible(neither_saved)
   for (width, height) in [(568, 320), (320, 568), (800, 360), (390, 800), (1280, 800)] {
     tab.resize(width, height)
     expect_game_in_the_clear(tab)
@@ -428,13 +429,13 @@ test "with storage full, a won morning can be played again by touch, on a phone 
   wait(2s)
   expect buttons(tab) == ["Start morning 2", "Play it again", "Back to the title"]
   for button in ["Play it again", "Keep the win", "Play it again", "Spend a try"] {
-    expect tab.is_visible("This season isn’t saved on this device.")
+    expect tab.is_visible(neither_saved)
     expect_dialog_to_fit(tab)
     tab.resize(width, height)
     tab.tap(button)
   }
 
   expect standing(tab) == ["Morning 1 of 7", "2 spare tries"] and is_sun_waiting(tab)
-  expect tab.is_visible("This season isn’t saved on this device.")
+  expect tab.is_visible(neither_saved)
   expect_game_in_the_clear(tab)
 }

@@ -17,6 +17,8 @@ const longest_frame_ms = 250.0
 
 const closing_ticks = 90
 
+const records_key = "records"
+
 // Behind the title, a beetle plays the chosen morning by itself. When a morning is over, its
 // closing scene plays out before the result is shown. In a season, that can lead to asking whether
 // to play a won morning again.
@@ -41,7 +43,7 @@ var own_try: Attempt? = none
 pub var was_overtaken = false
 
 // The result says if a save has failed, so that no notice is left over for the next morning.
-live saved = storage.slot("records", Records {}, from_text: read_records, shows_notice: false)
+live saved = storage.slot(records_key, Records {}, from_text: read_records, shows_notice: false)
 pub live records = @saved.value
 pub live has_save_failed = @saved.has_failed
 
@@ -171,11 +173,22 @@ fn make_sounds(events: [Event]) {
   }
 }
 
+// After a failed save, a slot can't change what another window has saved since. It can only be set.
+fn retry_records() {
+  if not @has_save_failed { return }
+  var merged = read_records(Storage.get(:local, records_key) else "") else Records {}
+  merged.merge(@records)
+  @saved.set(merged)
+}
+
 fn wind_down(outcome: Outcome) {
   if @phase == :playing {
     finished = copy @game
     match finished.outing {
-      :single(_) => @saved.change(it => it.add(finished))
+      :single(_) => {
+        retry_records()
+        @saved.change(it => it.add(finished))
+      }
       :in_season(_) => saved_season.add(finished)
     }
 

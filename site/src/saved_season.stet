@@ -6,6 +6,7 @@ import ./rules/game { Game }
 import ./rules/season { Attempt, Season, SeasonNumber }
 
 const season_key = "season"
+const best_key = "best_season"
 
 live saved = storage.slot<Season?>(season_key, none, shows_notice: false)
 pub live season = @saved.value
@@ -15,7 +16,7 @@ pub live next_attempt = @season?.next_attempt()
 pub live is_damaged = @saved.is_unreadable and @season is none
 
 // The best is kept apart, so that it outlasts a damaged season.
-live saved_best = storage.slot<Score?>("best_season", none, shows_notice: false)
+live saved_best = storage.slot<Score?>(best_key, none, shows_notice: false)
 pub live best = @saved_best.value
 
 // The seasons that beginning another would end. After a failed save this window keeps to its own,
@@ -33,11 +34,7 @@ pub fn take_try(attempt: Attempt) -> Bool {
   is_taken =
     @saved.change(it => if edit it is some(season) { season.take_try(attempt) } else { false })
 
-  // There may be room by now for a best that couldn't be saved.
-  if @saved_best.has_failed {
-    @saved_best.change(_ => {})
-  }
-
+  retry_best()
   is_taken
 }
 
@@ -54,8 +51,22 @@ pub fn add(game: Game) {
     if edit it is some(season) { season.add(game) }
   })
 
+  retry_best()
   score = score_of(@season else return) else return
   @saved_best.change(it => keep_best(edit it, score))
+}
+
+// There may be room by now for a best that couldn't be saved. Its slot can't change what another
+// window has saved since, so it's set to the better of the two. This one came first, and keeps a
+// tie.
+fn retry_best() {
+  if not @saved_best.has_failed { return }
+  var better = copy @best
+  if json.try_decode<Score>(Storage.get(:local, best_key) else "") is some(on_device) {
+    keep_best(edit better, on_device)
+  }
+
+  @saved_best.set(better)
 }
 
 // Returns false if the game's win still stands. The best is never lowered, so it's left alone.
@@ -75,7 +86,12 @@ pub fn drop_if_damaged() {
 }
 
 pub view Unsaved() {
-  if @saved.has_failed {
+  // One line is all that a result has room for on the smallest phone.
+  if @saved.has_failed and @saved_best.has_failed {
+    <p class="alarm" role="alert">
+      "Neither this season nor your best season is saved on this device."
+    </p>
+  } else if @saved.has_failed {
     <p class="alarm" role="alert">"This season isn’t saved on this device."</p>
   } else if @saved_best.has_failed {
     <p class="alarm" role="alert">"Your best season isn’t saved on this device."</p>

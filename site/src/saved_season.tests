@@ -82,9 +82,12 @@ test "a damaged best season doesn't harm the season in progress" {
   expect readings(tab)[0] == "0 / 350"
 }
 
-fn is_told_of_no_save(tab: BrowserTab) -> Bool {
-  tab.texts(role(:alert)) == ["This season isn’t saved on this device."]
-}
+pub const season_unsaved = "This season isn’t saved on this device."
+pub const neither_saved = "Neither this season nor your best season is saved on this device."
+
+fn is_told_of_no_save(tab: BrowserTab) -> Bool { tab.texts(role(:alert)) == [season_unsaved] }
+
+fn is_told_of_neither(tab: BrowserTab) -> Bool { tab.texts(role(:alert)) == [neither_saved] }
 
 test "with storage full, a season is played to its end, and the player is told that it isn't saved" {
   set_time_limit(480s)
@@ -94,17 +97,17 @@ test "with storage full, a season is played to its end, and the player is told t
   expect is_told_of_no_save(tab)
   drink_exactly(tab, Game.of(:in_season(next_of(Season(42)))), 650)
   wait(2s)
-  expect is_told_of_no_save(tab)
+  expect is_told_of_neither(tab)
   tab.click("Start morning 2")
   for _ in 0..4 {
     expect readings(tab)[0] == "0 / 350"
     start_clock(tab)
     tab.click("Pause")
-    expect is_told_of_no_save(tab)
+    expect is_told_of_neither(tab)
     tab.click("Start over")
   }
 
-  expect tab.is_visible("You won 1 of 7 mornings in season 42.") and is_told_of_no_save(tab)
+  expect tab.is_visible("You won 1 of 7 mornings in season 42.") and is_told_of_neither(tab)
   tab.click("Back to the title")
   expect news(tab) == ["Your best season is number 42: 1 morning won, 650 drunk."]
   expect tab.stored(:local, "season") is none

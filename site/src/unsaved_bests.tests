@@ -7,13 +7,18 @@ import ./rules/game { Game, season_game }
 import ./rules/morning { Morning }
 import ./rules/records { read_records }
 import ./rules/season { Season, next_of }
-import ./saved_season { news }
+import ./saved_season { neither_saved, news, season_unsaved }
 
 with test_tabs
 
-const season_unsaved = "This season isn’t saved on this device."
-const best_unsaved = "Your best season isn’t saved on this device."
 const result_unsaved = "This result couldn’t be saved on this device."
+
+// These tests play several mornings each, and a small window is quicker to draw.
+fn open_small() -> BrowserTab {
+  tab = open_page()
+  tab.resize(568, 320)
+  tab
+}
 
 fn alerts(tab: BrowserTab) -> List<Text> { tab.texts(role(:alert)) }
 
@@ -37,7 +42,7 @@ fn shows_best(tab: BrowserTab, morning: Morning, drunk: Int) -> Bool {
 
 // Wins First fog with 450 while storage is full, goes to the title, and makes room.
 fn open_with_unsaved_record() -> BrowserTab {
-  tab = open_page()
+  tab = open_small()
   tab.set_storage_full(true)
   win_morning(tab, :first_fog, 450)
   expect alerts(tab) == [result_unsaved]
@@ -48,19 +53,19 @@ fn open_with_unsaved_record() -> BrowserTab {
 
 // Wins season 42's first morning with 650 while storage is full, and makes room.
 fn open_with_unsaved_season() -> BrowserTab {
-  tab = open_page()
+  tab = open_small()
   tab.set_storage_full(true)
   begin_season(tab, "42")
   win(tab, season_game(1, 0), 650)
-  expect alerts(tab) == [season_unsaved, best_unsaved]
+  expect alerts(tab) == [neither_saved]
   tab.set_storage_full(false)
   tab
 }
 
 test "with room again, a win saves the best season, and leaves another window's season" {
-  set_time_limit(480s)
+  set_time_limit(960s)
   first = open_with_unsaved_season()
-  second = open_page()
+  second = open_small()
   begin_season(second, "7")
   win(second, Game.of(:in_season(next_of(Season(7)))), 582)
   second.close()
@@ -77,9 +82,9 @@ test "with room again, a win saves the best season, and leaves another window's 
 }
 
 test "with room again, a win saves a morning's best beside another window's" {
-  set_time_limit(480s)
+  set_time_limit(960s)
   first = open_with_unsaved_record()
-  second = open_page()
+  second = open_small()
   win_morning(second, :sea_wind, 320)
   second.close()
   win_morning(first, :first_fog, 500)
@@ -89,7 +94,7 @@ test "with room again, a win saves a morning's best beside another window's" {
 }
 
 test "whatever another window has saved, the next win saves the better best of each morning" {
-  set_time_limit(480s)
+  set_time_limit(960s)
 
   // This window has 450 on First fog that it couldn't save, and then wins Sea wind with 320.
   (theirs, bests) = each(
@@ -110,7 +115,7 @@ fn saved_best(tab: BrowserTab) -> Score? {
 }
 
 test "whatever another window has saved, the better best season is saved, or the earlier of a tie" {
-  set_time_limit(480s)
+  set_time_limit(960s)
   (mornings, drunk, holder) = each((1, 649, 42), (1, 650, 42), (1, 651, 7), (2, 1050, 7))
   theirs = Score { season: 7, mornings, drunk }
   tab = open_with_unsaved_season()

@@ -29,6 +29,17 @@ pub fn Records.best(self, morning: Morning) -> Int { @drunk.get(morning.name) el
 
 pub fn Records.stars(self, morning: Morning) -> Int { morning.stars(@best(morning)) }
 
+// Keeps the better of the two for each morning.
+pub fn Records.merge(edit self, other: Records) {
+  claim every morning: Morning {
+    @best(morning) == max((old self).best(morning), other.best(morning))
+  }
+
+  for morning in Morning.all {
+    if other.best(morning) > @best(morning) { @drunk[morning.name] = other.best(morning) }
+  }
+}
+
 pub fn Records.add(edit self, game: Game) {
   // A record is never lowered, and a morning that wasn't won, or was a season's, sets none.
   claim every morning: Morning { @best(morning) >= (old self).best(morning) }
