@@ -439,3 +439,47 @@ test "with storage full, a won morning can be played again by touch, on a phone 
   expect tab.is_visible(neither_saved)
   expect_game_in_the_clear(tab)
 }
+
+// Wins season 42's first morning with 520, and waits for its result.
+fn open_on_first_win(is_storage_full: Bool = false) -> BrowserTab {
+  tab = open_phone(568, 320)
+  tab.set_storage_full(is_storage_full)
+  tab.tap(dry_season)
+  tab.type("Season number", "42")
+  tab.tap("Begin")
+  drink_exactly(tab, season_game(1, 0), 520)
+  wait(2s)
+  tab
+}
+
+// Taps this point of the screen. Outside the dialog, that would do nothing.
+fn tap_at(tab: BrowserTab, x: F64, y: F64) {
+  box = tab.bounding_box(css("dialog"))
+  if not box.overlaps(BoundingBox { x, y, width: 1.0, height: 1.0 }) { return }
+  tab.finger_down(css("dialog"), x - box.x, y - box.y)
+  tab.finger_up()
+}
+
+test "two slow taps on Play it again keep the win, and Spend a try can still be tapped" {
+  set_time_limit(480s)
+  tab = open_on_first_win()
+  saved = tab.stored(:local, "season")
+  for (width, height) in [(844, 390), (740, 360), (667, 375), (568, 320), (320, 568)] {
+    tab.resize(width, height)
+    box = tab.bounding_box("Play it again")
+    for (across, down) in [(0.03, 0.1), (0.97, 0.1), (0.5, 0.5), (0.03, 0.9), (0.97, 0.9)] {
+      (x, y) = (box.x + across * box.width, box.y + down * box.height)
+      tap_at(tab, x, y)
+      wait(500ms)
+      expect tab.is_visible("Play morning 1 again?")
+      tap_at(tab, x, y)
+      wait(500ms)
+      expect tab.stored(:local, "season") == saved
+      if tab.is_visible("Keep the win") { tab.tap("Keep the win") }
+      wait(500ms)
+    }
+  }
+
+  for button in ["Play it again", "Spend a try"] { tab.tap(button) }
+  expect standing(tab) == ["Morning 1 of 7", "2 spare tries"]
+}
