@@ -483,3 +483,27 @@ test "two slow taps on Play it again keep the win, and Spend a try can still be 
   for button in ["Play it again", "Spend a try"] { tab.tap(button) }
   expect standing(tab) == ["Morning 1 of 7", "2 spare tries"]
 }
+
+// Where this button is in windows of all shapes, from a watch's to a desktop's.
+fn places_of(tab: BrowserTab, button: Str) -> List<BoundingBox> {
+  var places = List<BoundingBox>()
+  for width in [240, 320, 390, 460, 519, 520, 568, 667, 844, 1000, 1366, 1920] {
+    for height in [240, 320, 390, 401, 520, 521, 568, 641, 950] {
+      tab.resize(width, height)
+      places.push(tab.bounding_box(button))
+    }
+  }
+
+  places
+}
+
+// A line more or less, or scrolling, moves a button up or down, so they have to be apart sideways.
+test "in any window, Spend a try is wholly to the right of where Play it again was" {
+  set_time_limit(480s)
+  tab = open_on_first_win(is_storage_full: each(false, true))
+  offers = places_of(tab, "Play it again")
+  tab.tap("Play it again")
+  for i, accept in places_of(tab, "Spend a try") {
+    expect accept.x >= offers[i].x + offers[i].width + 4.0
+  }
+}
