@@ -52,7 +52,7 @@ A day uses 500 units. The beetle keeps a reserve of up to 300, which starts empt
 
 A season has three spare tries. After a morning's first move, losing it, starting over, quitting to the title, or reloading or closing the page spends one, and the morning is played again with the reserve that it began with. With none left, any of these ends the season. Before the first move they're free, and pausing always is. A key that's held ready is a first move. A season's end is shown over the title, at each visit until it's dismissed.
 
-The result of a win on mornings 1 to 6 offers "Play it again" if there's a spare try. It asks first, and declining, by its button or by Escape, goes back to the result. Accepting spends one spare try at once and strikes the win off. The same morning then waits for its first move, with the same ridge, weather and thirst, like any that isn't won yet. The new win stands even if it's smaller. The offer ends when the player leaves the result or reloads. Enter on the result starts the next morning, and on the question it keeps the win.
+The result of a win on mornings 1 to 6 offers "Play it again" if there's a spare try. It asks first, and declining, by its button or by Escape, goes back to the result. Accepting spends one spare try at once and strikes the win off. The same morning then waits for its first move, with the same ridge, weather and thirst, like any that isn't won yet. The new win stands even if it's smaller. The offer ends when the player leaves the result or reloads. Enter on the result starts the next morning, and on the question it keeps the win. "Spend a try" never appears where "Play it again" was, so a second tap there can't accept.
 
 Opening the page in another window costs nothing, though that window shows a morning that's under way as given up until it's won. Making a move in the season there does spend the try, or beginning another ends it. The first window's morning is then stopped, and the player is told why. Either also ends the first window's offer to play a morning again. If its question is open, that goes to the title with the same reason.
 
@@ -147,7 +147,7 @@ A new bead lands within the rim, and a season's morning has three to six crests 
 - That a saved best keeps its stars, and is still read beside damaged ones, and that damaged records or full storage don't stop the game. That a failed save is reported, and where, and that the bests are saved later beside another window's.
 - That a morning waits for the first move, that nothing else starts it, and that the wait changes nothing in it.
 - The controls, the menus, and the figures that the page shows, which match the rules' own through random keys and pauses. That random clicks, keys and reloads don't break the page.
-- That Pause and Sound answer each tap once, with or without a finger on a pad. That First fog and a season's morning can be won by touch alone, and that each screen fits five sizes of phone, down to 320 by 568 either way up. That nothing covers the beetle or its arc in 84 sizes of window, in play or on the title. These are sizes in Chromium, and no real phone has been tried.
+- That Pause and Sound answer each tap once, with or without a finger on a pad. That "Spend a try" is clear of "Play it again" in 108 sizes of window. That First fog and a season's morning can be won by touch alone, and that each screen fits five sizes of phone, down to 320 by 568 either way up. That nothing covers the beetle or its arc in 84 sizes of window, in play or on the title. These are sizes in Chromium, and no real phone has been tried.
 - Some pixels of the beetle, the beads, the fog, a crust, a dry crest and the sun. The rest of the drawing was checked by eye. The sounds run in the tests, but nobody has listened to them.
 
 ## The code

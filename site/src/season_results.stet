@@ -37,7 +37,7 @@ pub view MorningResult(attempt: Attempt) {
       <Unsaved/>
       if saved_season.next_attempt is some(next) {
         <Outlook attempt={next}/>
-        <div class="choices">
+        <div class="choices" class.offer={play.can_replay()}>
           <button class="primary" on.click={play.start_season_morning()}>
             if @is_home { "Start morning {next.morning}" } else { "Try again" }
           </button>
@@ -83,7 +83,7 @@ pub view ReplayQuestion(attempt: Attempt) {
         }
       </p>
       <Unsaved/>
-      <div class="choices">
+      <div class="choices answers">
         <button class="primary" autofocus on.click={play.keep_win()}>"Keep the win"</button>
         <button on.click={play.replay()}>"Spend a try"</button>
       </div>
