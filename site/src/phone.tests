@@ -13,7 +13,7 @@ import ./saved_season { neither_saved }
 
 with test_tabs
 
-fn open_phone(width: Int, height: Int) -> BrowserTab {
+pub fn open_phone(width: Int, height: Int) -> BrowserTab {
   tab = open_blank_tab()
   tab.add_touch_screen()
   tab.resize(width, height)
@@ -45,7 +45,7 @@ fn make_move(tab: BrowserTab, edit game: Game) {
   for i in 0..pads.size { tab.finger_up(finger: i + 1) }
 }
 
-fn is_inside(box: BoundingBox, frame: BoundingBox) -> Bool {
+pub fn is_inside(box: BoundingBox, frame: BoundingBox) -> Bool {
   box.x >= frame.x - 0.5
     and box.y >= frame.y - 0.5
     and box.x + box.width <= frame.x + frame.width + 0.5
@@ -127,7 +127,7 @@ test "the warning of a gust doesn't hide the wobble's arc on the smallest phone"
 }
 
 // The part of the screen that the beetle and its arc can be in, from a hollow up to this height.
-fn beetles_room(tab: BrowserTab, ground: F64) -> BoundingBox {
+pub fn beetles_room(tab: BrowserTab, ground: F64) -> BoundingBox {
   height = ground + 187.0
   scene = tab.bounding_box(css("#scene"))
   camera = Camera(Vector(scene.width, scene.height), 0.0)
@@ -139,9 +139,9 @@ fn beetles_room(tab: BrowserTab, ground: F64) -> BoundingBox {
   }
 }
 
-const highest_crest = 129.0
+pub const highest_crest = 129.0
 
-const parts_in_play = ".gauges, .messages p, .overlay button, .standing"
+pub const parts_in_play = ".gauges, .messages p, .overlay button, .standing"
 
 fn expect_beetle_to_show(tab: BrowserTab, ground: F64, parts: Str = parts_in_play) {
   var covered = List<(Int, Int)>()
