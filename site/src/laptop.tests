@@ -1,7 +1,8 @@
 // Keeping the beetle in the clear in laptop and desktop windows.
 import test_tabs { BoundingBox, BrowserTab, css }
-import ./helpers { open_page }
-import ./phone { beetles_room, highest_crest, is_inside }
+import ./helpers { go_on_with_season, hold, is_sun_waiting, load_season, open_page }
+import ./phone { beetles_room, highest_crest, is_inside, open_phone, parts_in_play }
+import ./rules/season { season_after }
 
 with test_tabs
 
@@ -29,4 +30,45 @@ test "on a laptop, the title has all of its choices and keys in view, and doesn'
     expect not is_covered(tab, highest_crest, parts_of_title)
     expect is_title_readable(tab, width, height) and tab.is_visible(css(".keys"))
   }
+}
+
+// The windows in which something is wrong, of those that are too tall for a phone on its side.
+// They include both sides of each change of layout.
+fn windows_where(tab: BrowserTab, is_wrong: fn(Int, Int) -> Bool) -> List<(Int, Int)> {
+  var wrong = List<(Int, Int)>()
+  for width in [600, 760, 761, 900, 1000, 1001, 1024, 1280, 1366, 1536, 1920, 2560] {
+    for height in [541, 600, 650, 730, 800, 940, 941, 1300] {
+      tab.resize(width, height)
+      if is_wrong(width, height) { wrong.push((width, height)) }
+    }
+  }
+
+  wrong
+}
+
+test "with its longest text, the title fits and doesn't hide the beetle in any larger window" {
+  set_time_limit(480s)
+  has_touch = each(false, true)
+  tab = if has_touch { open_phone(390, 800) } else { open_page() }
+  tab.store(:local, "records", `{"drunk": {"gale": 1010}}`)
+  tab.store(:local, "best_season", `{"season":888,"mornings":7,"drunk":10400}`)
+  tab.store(:local, "season", "damaged")
+  tab.click(css("button", text: "Gale"))
+  expect tab.count(css(".news p")) == 2
+  expect windows_where(tab, (width, height) => {
+    is_covered(tab, highest_crest, parts_of_title) or not is_title_readable(tab, width, height)
+  }) == []
+}
+
+test "in play, nothing covers the beetle or its arc in any larger window" {
+  set_time_limit(480s)
+  tab = open_page()
+  load_season(tab, season_after(42, [650, 900]))
+  go_on_with_season(tab)
+  expect is_sun_waiting(tab)
+  expect windows_where(tab, (_, _) => is_covered(tab, 0.0, parts_in_play)) == []
+  tab.resize(1024, 600)
+  hold(tab, "right", 15s)
+  expect tab.has_text(css(".advice.urgent"), "too thirsty to go in. Get low and walk left")
+  expect windows_where(tab, (_, _) => is_covered(tab, highest_crest, parts_in_play)) == []
 }
