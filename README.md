@@ -147,7 +147,7 @@ A new bead lands within the rim, and a season's morning has three to six crests 
 - That a saved best keeps its stars, and is still read beside damaged ones, and that damaged records or full storage don't stop the game. That a failed save is reported, and where, and that the bests are saved later beside another window's.
 - That a morning waits for the first move, that nothing else starts it, and that the wait changes nothing in it.
 - The controls, the menus, and the figures that the page shows, which match the rules' own through random keys and pauses. That random clicks, keys and reloads don't break the page.
-- That Pause and Sound answer each tap once, with or without a finger on a pad. That "Spend a try" is clear of "Play it again" in 108 sizes of window. That First fog and a season's morning can be won by touch alone, and that each screen fits five sizes of phone, down to 320 by 568 either way up. That nothing covers the beetle or its arc in 84 sizes of window, in play or on the title. These are sizes in Chromium, and no real phone has been tried.
+- That Pause and Sound answer each tap once, with or without a finger on a pad. That "Spend a try" is clear of "Play it again" in 108 sizes of window. That First fog and a season's morning can be won by touch alone, and that each screen fits five sizes of phone, down to 320 by 568 either way up. That nothing covers the beetle or its arc in 84 sizes of phone and 96 of larger windows, up to 2560 by 1300, in play or on the title, and that the title needs no scrolling in the larger ones. These are sizes in Chromium, and no real phone has been tried.
 - Some pixels of the beetle, the beads, the fog, a crust, a dry crest and the sun. The rest of the drawing was checked by eye. The sounds run in the tests, but nobody has listened to them.
 
 ## The code

@@ -50,6 +50,21 @@ header p { max-width: 40em; font-size: 1.15em }
   .keys { display: none }
 }
 
+/* The choices have to stay below the beetle, in the last 24% of the scene. Unless that's tall, Start
+   goes beside the forecast. */
+@media (min-width: 761px) and (min-height: 541px) and ((max-height: 940px) or (orientation: portrait)) {
+  .title { --gap: clamp(0.25rem, 4vh - 1.1rem, 0.8rem); padding-block: 3vh calc(1.5 * var(--gap)) }
+  .title footer { grid-template-columns: 1fr auto; justify-self: center; align-items: center; gap: var(--gap) 1em }
+  .mornings { grid-column: span 2 }
+  .mornings button { gap: 0.15em; padding: 0.35em 0 }
+  .forecast, .keys { justify-self: stretch; contain: inline-size; line-height: 1.25 }
+  .start { grid-area: 2 / 2 / span 2; height: 2.75rem; padding-inline: 2.4rem }
+
+  @media (orientation: portrait) {
+    .title { --gap: 0.3rem }
+  }
+}
+
 /* A small scene has no room for the choices, so they take the close-up's place. */
 @media (max-width: 760px), (max-height: 540px) {
   .title { grid-area: 1 / 1 / -1 / -1; grid-template: subgrid / subgrid; padding: 0; background: none }

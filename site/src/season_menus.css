@@ -5,11 +5,7 @@
 .forecasts dt { color: var(--water); font: inherit; white-space: nowrap }
 .forecasts dd { margin: 0 }
 
-.news { display: grid; justify-items: center; gap: 0.4em }
+/* This can be level with the beetle, so it keeps to the right of it. */
+.news { display: grid; justify-self: end; justify-items: end; gap: 0.4em; max-width: 52%; line-height: 1.2 }
 .news p { margin: 0; padding: 0.35em 0.9em; border-radius: 1em; background: var(--glass); color: var(--sun); text-wrap: balance }
 .news .alarm { background: var(--alarm); color: var(--night) }
-
-/* In a small scene this is level with the beetle, so it keeps to the right of it. */
-@media (max-width: 760px), (max-height: 540px) {
-  .news { justify-self: end; justify-items: end; max-width: 52%; line-height: 1.2 }
-}
