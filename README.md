@@ -8,10 +8,6 @@ A small game about a Namib beetle that drinks by standing on its head. Walk it a
 
 It's written in Stet, whose pages are experimental. It has only been tried in Chromium.
 
-## An open question
-
-Should a win that's given up by "Play it again" still count toward the best season? The ticket for that button strikes the old win off in everything that's shown and saved. But the best season is updated at each win, and no best may ever be lost or lowered. That rule is kept, so a best that the old win set stays until it's beaten. In a fresh browser, winning with 650 and then again with 520 leaves the season with 520, and the best season with 650.
-
 ## Playing
 
 | To | Press |
@@ -58,7 +54,7 @@ Opening the page in another window costs nothing, though that window shows a mor
 
 Beginning another season asks first if one may still be in play. That includes one whose last try was begun, and hasn't been won, lost, quit or started over. It's shown as over, but the question says that its morning may still be open elsewhere. Declining leaves that morning playable, and winning it counts. A closed window looks the same as a paused one, so a reload on the last try brings this question too. A season that an older version of the game saved as over doesn't.
 
-A season earns no stars, and never changes the five mornings' bests. The best season is the one with the most mornings won, and then the most drunk on them. The earlier keeps a tie. It's updated at each win, and isn't lowered when a win is struck off.
+A season earns no stars, and never changes the five mornings' bests. The best season is the one with the most mornings won, and then the most drunk on them. The earlier keeps a tie. It's updated at each win. A best season that a struck-off win set stays until it's beaten, even if it replaced another.
 
 ## What's saved
 
@@ -69,6 +65,14 @@ It also keeps the season in progress and the best season, each apart from the re
 Once there's room again, the next win saves that kind of best: a season's win saves the best season, and a win on one of the five mornings saves theirs. If another window has saved meanwhile, the better of the two is kept for each morning and for the season. If that window saved a season, this one's goes on unsaved, and doesn't replace it. A reload then brings back the other window's season.
 
 If a win can't be saved, its result says so. Any other notice, such as that the sound's setting couldn't be saved, lies over the figures by the close-up until it's dismissed. During play, none covers a pad, a gauge, the advice or the close-up. On a phone's title, the choices take the place of the close-up and its figures, and a notice lies over those.
+
+## Limits
+
+- Hurrying to the burrow is only sure to win the first two mornings if the player turns back within 3 seconds.
+- P and M go by the letter that's typed, so they do nothing on a Russian layout.
+- The question about giving up a season hears neither M nor a key that's first held then.
+- A season's end that's dismissed in one window is dismissed in all.
+- If accepting "Play it again" can't be saved, a reload brings back the win and the try.
 
 ## The rules
 
@@ -112,7 +116,7 @@ The proofs are about the code in site/src/rules, and hold on a season's mornings
 - A season counts as in play while it has a try to come, and from the first move of its last try until that try is won or ended. That the page ends a try just when it's lost, quit or started over, and asks before it replaces a season in play, is only tested.
 - A won morning can be played again exactly when it's one of mornings 1 to 6, there's a spare try, and the season hasn't moved on. Otherwise the season is left as it was.
 - Playing it again costs exactly one spare try, and takes just that win out of the season. The morning begins with the same ridge, weather, reserve and thirst. That it's offered only on the win's result, and done only when the player accepts, is only tested.
-- The best season is replaced just by one with more mornings won, or as many and more drunk, so it's never lowered. A win that's later struck off can be what replaced it, as the open question says. That it's updated at each win, and left alone when one is struck off, is only tested.
+- The best season is replaced just by one with more mornings won, or as many and more drunk, so it's never lowered. A win that's later struck off can be what replaced it. That it's updated at each win, and left alone when one is struck off, is only tested.
 
 **The advice**
 
@@ -139,7 +143,7 @@ A new bead lands within the rim, and a season's morning has three to six crests 
   - All 128 ways of answering seven kinds of line either at once or 0.4 seconds late. The kinds are "Raise your rear", "Gust!", the lines that send the beetle on from a failing crust or a dry crest, "walk right to the top of a crest", "Let go now" with "Hold it there", "Too steep", and the rest. Each way is played with the lines answered in order, and again with a line skipped if the next is due first.
   - Samples of a lateness that's drawn for each line, and of one that's drawn for each kind, with lapses.
 - That three stars can be won on each morning, that scripted players who stand or shuffle on one crest earn one star at most, and that hiding by the burrow loses.
-- That a player who hurries to the burrow and then does what the advice says wins First fog and Sea wind, looking at it as seldom as every 0.4 seconds.
+- That a player who hurries to the burrow, and within 3 seconds starts doing what the advice says, wins First fog and Sea wind. It may look at the advice as seldom as every 0.4 seconds, or be that late for some kinds of line.
 - That a beetle that's sent left is kept to it until it's up on a crest, and that once it's been sent right again, it drinks before it's next sent left. The player in these tests keeps the steepest steady stance.
 - That a scripted player wins all 6,993 mornings of the seasons with an empty reserve, and in every season drinks at most two thirds as much on the seventh as on the first. It averages about 1620 on the first and 670 on the seventh, and its least is 521.
 - That a player who obeys each line 0.2 seconds late wins the first two mornings of all 999 seasons. Other reserves, and lateness up to 0.4 seconds, are sampled.

@@ -434,6 +434,22 @@ test "hurrying to the burrow and then following the advice wins the first two mo
   }
 }
 
+test "turning back from the burrow within 3 seconds wins the first two mornings for a late player" (
+  seed: Int,
+  overlap: Overlap,
+) {
+  set_time_limit(120s)
+  var rng = random.new(seed)
+  habits = List.filled_by(Kind.all.size, _ => 24 * rng.below(2))
+  for morning in [Morning.first_fog, :sea_wind] {
+    var game = Game(morning)
+    play_while(edit game, walk_flat, now => not now.is_at_burrow())
+    for _ in 0..rng.between(0, 180) { _ = game.advance(walk_flat) }
+    reading = read_lines(game, overlap, (_, advice) => habits[Int(kind_of(advice))])
+    expect reading.game.outcome() == :home
+  }
+}
+
 // Drifts toward the burrow with no thought for the advice, and leaves the crests in any state.
 fn wander(morning: Morning, seed: Int) -> Game {
   var game = Game(morning), rng = random.new(seed)
