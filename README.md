@@ -28,7 +28,7 @@ The first star takes 400 units on First fog, 300 on Sea wind, 450 on Thin crust,
 On the five mornings the advice aims only for the first star, since the others are the player's own to find. It picks where to stand:
 
 - It leads to the next whole crust on the right. If there's none, it settles for the sand just past a worn crust, or for a broken crest.
-- It says to leave a crust that has a second more left than a flat walk off it takes.
+- It says to leave a crust once that will last only a second longer than a flat walk off it takes.
 - It says to leave a crest that has fewer than 20 units left, and sends nobody from another crest to one with fewer than 80. The burrow counts as part of the last crest.
 - It says to get low for each walk to a crest, since a headstand is over three times as slow. A beetle that's low already isn't stopped for a gust on the way.
 - A thirsty beetle that has passed all such places is told to walk left until it's up on the nearest, if there's time to drink for 3 seconds and be home with 4 to spare. It's led onto the top if the crust has 7 seconds left, and otherwise to the sand just past it. It's led away from a broken crest if there's time to go back to a whole one.

@@ -57,8 +57,7 @@ pub fn add(game: Game) {
 }
 
 // There may be room by now for a best that couldn't be saved. Its slot can't change what another
-// window has saved since, so it's set to the better of the two. This one came first, and keeps a
-// tie.
+// window has saved since, so it's set to the better of the two. This earlier one keeps a tie.
 fn retry_best() {
   if not @saved_best.has_failed { return }
   var better = copy @best
