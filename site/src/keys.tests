@@ -1,5 +1,6 @@
 import test_tabs { BrowserTab, css, wait }
-import ./helpers { open_page, start_clock }
+import ./helpers { go_on_with_season, load_season, open_page, open_season_menu, start_clock }
+import ./rules/season { season_after }
 
 with test_tabs
 
@@ -51,4 +52,45 @@ test "on every screen, the browser's own shortcuts are left to it" {
     tab.press(keys)
     expect screen_of(tab) == screen and not is_muted(tab)
   }
+}
+
+type SeasonDialog = chooser | progress | result | end
+
+fn open_on_dialog(dialog: SeasonDialog) -> BrowserTab {
+  tab = open_page()
+  if dialog != :chooser {
+    load_season(tab, season_after(42, List.filled(if dialog == :end { 7 } else { 1 }, 650)))
+  }
+
+  if dialog is :chooser | :progress { open_season_menu(tab) }
+  if dialog == :result {
+    go_on_with_season(tab)
+    start_clock(tab)
+    wait(76s)
+  }
+
+  tab
+}
+
+test "in each of a season's dialogs, M turns the sound off or on just once" {
+  set_time_limit(240s)
+  (dialog, heading) = each(
+    (SeasonDialog.chooser, "Dry season"),
+    (SeasonDialog.progress, "Season 42"),
+    (SeasonDialog.result, "Caught by the sun"),
+    (SeasonDialog.end, "Season survived"),
+  )
+  tab = open_on_dialog(dialog)
+  expect dialog != :chooser or tab.is_focused("Begin")
+  for is_off in [true, false] {
+    tab.press("m")
+    expect is_muted(tab) == is_off and tab.texts(css("dialog h2")) == [heading]
+  }
+}
+
+test "in the field for a season's number, M types an m and leaves the sound alone" {
+  tab = open_on_dialog(:chooser)
+  tab.type("Season number", "")
+  tab.press_in("Season number", "m")
+  expect tab.value("Season number") == "m" and not is_muted(tab)
 }

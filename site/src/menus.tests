@@ -1,7 +1,7 @@
 import test_tabs { BrowserTab, css, role, wait }
 import ./helpers {
-  figures, has_tilt, hold, open_game, open_page, readings, run_home, stand_on_first_crest,
-  start_clock,
+  buttons, drink_exactly, figures, has_tilt, hold, is_sun_waiting, open_game, open_page, readings,
+  run_home, stand_on_first_crest, start_clock,
 }
 import ./rules/beetle { Input }
 
@@ -99,6 +99,20 @@ test "drinking enough and getting home wins a star, and leads to the next mornin
   expect tab.texts(css("dialog dd")) == tab.texts(css("aside dd"))
   tab.click("Next: Sea wind")
   expect readings(tab) == ["0 / 300", "31 cm", "70 s"]
+}
+
+test "three stars on Gale are a feast, and with no next morning Enter tries it again" {
+  set_time_limit(480s)
+  tab = open_page()
+  tab.click(css("button", text: "Gale"))
+  tab.click("Start")
+  drink_exactly(tab, Game(:gale), 500)
+  wait(2s)
+  expect tab.name_of(css("dialog .stars")) == "3 of 3 stars"
+  expect tab.texts(css("dialog p")) is [sentence] and sentence.ends_with(" What a feast!")
+  expect buttons(tab) == ["Try again", "All mornings"] and tab.is_focused("Try again")
+  tab.press("enter")
+  expect readings(tab) == ["0 / 350", "46 cm", "80 s"] and is_sun_waiting(tab)
 }
 
 test "a thirsty beetle is kept out of the burrow until the sun catches it" {

@@ -82,6 +82,20 @@ test "a damaged best season doesn't harm the season in progress" {
   expect readings(tab)[0] == "0 / 350"
 }
 
+test "a damaged best season is left as it is until a win, which sets it aside" {
+  set_time_limit(480s)
+  tab = open_page()
+  tab.store(:local, "best_season", `{"sea`)
+  tab.reload()
+  expect news(tab) == []
+  begin_season(tab, "42")
+  start_clock(tab)
+  expect tab.stored(:local, "best_season") == `{"sea`
+  drink_exactly(tab, Game.of(:in_season(next_of(Season(42)))), 650)
+  expect tab.stored(:local, "best_season") == `{"season":42,"mornings":1,"drunk":650}`
+  expect tab.stored(:local, "best_season.unread") == `{"sea`
+}
+
 pub const season_unsaved = "This season isn’t saved on this device."
 pub const neither_saved = "Neither this season nor your best season is saved on this device."
 

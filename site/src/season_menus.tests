@@ -115,6 +115,33 @@ test "beginning another season asks first" {
   expect not is_sun_waiting(tab)
 }
 
+fn progress_on_title(tab: BrowserTab) -> List<Text> { tab.texts(css(".mornings small")) }
+
+test "the title and the question say how far a season has got, and \" 007 \" begins season 7" {
+  tab = open_page()
+  expect progress_on_title(tab) == ["Seven mornings"]
+  load_season(tab, season_after(42, [650]))
+  expect progress_on_title(tab) == ["Morning 2 of 7"]
+  open_season_menu(tab)
+  tab.click("New season")
+  tab.type("Season number", " 007 ")
+  tab.click("Begin")
+  expect tab.is_visible("Give up season 42?")
+  expect tab.is_visible("It’s at morning 2 of 7, and beginning another ends it.")
+  for button in ["Give it up", "Pause", "Quit"] { tab.click(button) }
+  expect progress_on_title(tab) == ["Morning 1 of 7"]
+  open_season_menu(tab)
+  expect tab.texts(css("dialog h2")) == ["Season 7"]
+}
+
+test "the dialog that begins a season gives its rules" {
+  tab = open_page()
+  open_season_menu(tab)
+  expect tab.texts(css("dialog p")) == [
+    "Seven mornings, each leaner than the last. A day uses 500 units, and up to 300 more are kept for the next. You have three spare tries.",
+  ]
+}
+
 test "the last morning has no next one to forecast" {
   tab = open_page()
   load_season(tab, season_after(42, [650, 900, 200, 520, 610, 380]))

@@ -142,6 +142,30 @@ test "a reload, starting over and the sun each spend a try, and giving up the la
   expect_end_after_two_mornings(tab)
 }
 
+test "a loss spends a try, and a key that's held ready in the season's dialog takes the next" {
+  set_time_limit(480s)
+  tab = open_page()
+  load_season(tab, season_after(42, [650]))
+  go_on_with_season(tab)
+  start_clock(tab)
+  wait(76s)
+  expect tab.is_visible(
+    "The beetle needed 350 more units to last the day. That spends a spare try."
+  )
+  tab.press("escape")
+  expect tab.is_visible("Headstand in the Fog")
+  open_season_menu(tab)
+  tab.key_down("right")
+  tab.press("enter")
+  expect standing(tab) == ["Morning 2 of 7", "2 spare tries"] and not is_sun_waiting(tab)
+  wait(1s)
+  expect readings(tab)[2] == "72 s"
+  tab.key_up("right")
+  tab.reload()
+  go_on_with_season(tab)
+  expect standing(tab) == ["Morning 2 of 7", "1 spare try"]
+}
+
 pub fn on_last_try(amounts: [Int]) -> Season {
   var season = season_after(42, amounts)
   for _ in 0..3 { expect season.take_try(next_of(season)) }

@@ -1,7 +1,10 @@
 // Saving the bests again after a save has failed, when another window has saved meanwhile.
 import json
 import test_tabs { BrowserTab, css, role, wait }
-import ./helpers { begin_season, drink_exactly, open_page, open_season_menu, start_clock }
+import ./helpers {
+  begin_season, drink_exactly, go_on_with_season, hold, is_sun_waiting, open_page, standing,
+  open_season_menu, start_clock,
+}
 import ./rules/best_season { Score }
 import ./rules/game { Game, season_game }
 import ./rules/morning { Morning }
@@ -131,4 +134,39 @@ test "whatever another window has saved, the better best season is saved, or the
   expect alerts(tab) == []
   expect saved_best(tab)
     == (if holder == 7 { theirs } else { Score { season: 42, mornings: 1, drunk: 650 } })
+}
+
+test "playing a morning again leaves the best season unsaved until its first move" {
+  set_time_limit(960s)
+  tab = open_with_unsaved_season()
+  for button in ["Play it again", "Spend a try"] { tab.click(button) }
+  expect is_sun_waiting(tab) and alerts(tab) == ["Your best season isn’t saved on this device."]
+  start_clock(tab)
+  tab.click("Pause")
+  expect alerts(tab) == []
+  tab.reload()
+  expect news(tab) == ["Your best season is number 42: 1 morning won, 650 drunk."]
+  go_on_with_season(tab)
+  expect standing(tab) == ["Morning 1 of 7", "1 spare try"]
+}
+
+test "with room again, even a loss saves a morning's best, and sets damaged bests aside" {
+  set_time_limit(960s)
+  damaged = `{"drunk": {"first_f`
+  tab = open_small()
+  tab.store(:local, "records", damaged)
+  tab.reload()
+  tab.set_storage_full(true)
+  tab.click("Start")
+  tab.key_down("up")
+  hold(tab, "right", 50s)
+  tab.key_up("up")
+  expect alerts(tab) == [result_unsaved] and tab.stored(:local, "records") == damaged
+  tab.set_storage_full(false)
+  tab.click("Try again")
+  start_clock(tab)
+  wait(62s)
+  expect tab.is_visible("Caught by the sun")
+  expect tab.stored(:local, "records") == `{"drunk":{"first_fog":731}}`
+  expect tab.stored(:local, "records.unread") == damaged
 }

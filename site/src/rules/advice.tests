@@ -144,6 +144,15 @@ test "a player who's 0.1, 0.2, 0.3 or 0.4 seconds late wins Gale, and sees few b
   expect reading.brief_lines() <= 5
 }
 
+test "the words win each morning with the same water as ever, answered at once or late" {
+  (ticks, amounts) = each((0, [656, 373, 456, 465, 437]), (24, [645, 419, 505, 501, 384]))
+  for i, morning in Morning.all {
+    reading =
+      read_lines(Game(morning), :keeps_order, (line, _) => if line == 0 { 0 } else { ticks })
+    expect reading.is_clean_win() and reading.game.shell.drunk == amounts[i]
+  }
+}
+
 // Whether the player was told to tilt twice running, in much the same wind.
 fn Reading.was_unsettled(self) -> Bool {
   orders = @lines.filter(line => keys_for(line.advice) != Input {})
