@@ -6,6 +6,7 @@ import ./play
 import ./rules/game { Game }
 import ./rules/morning { Morning }
 import ./rules/season { Attempt, morning_count }
+import ./saved_records
 import ./saved_season
 import ./season_menus
 import ./shell_panel { Account }
@@ -13,7 +14,7 @@ import ./shell_panel { Account }
 live morning = play.morning
 
 pub view Title() {
-  live best = play.records.best(@morning)
+  live best = saved_records.records.best(@morning)
 
   <div class="title">
     <header>
@@ -29,7 +30,7 @@ pub view Title() {
         for choice in Morning.all {
           <button aria-pressed={choice == @morning} on.click={play.show_title(choice)}>
             <span class="label">{choice.title}</span>
-            <Stars count={play.records.stars(choice)}/>
+            <Stars count={saved_records.records.stars(choice)}/>
           </button>
         }
         <button aria-haspopup="dialog" on.click={season_menus.open()}>
@@ -104,7 +105,7 @@ pub view Ending() {
         if @is_home { "Home before the sun" } else { "Caught by the sun" }
       </h2>
       <p>{verdict(play.game)}</p>
-      if @is_home and play.has_save_failed {
+      if @is_home and saved_records.has_failed {
         <p class="alarm" role="alert">"This result couldn’t be saved on this device."</p>
       }
       <Account shell={play.game.shell}/>

@@ -1,12 +1,11 @@
 // The game that's on the screen, and the loop that runs it.
-import storage
 import ./controls
 import ./draw/effects { Effects }
 import ./rules/advice { follow_advice }
 import ./rules/game { Event, Game, Outcome, Outing }
 import ./rules/morning { Morning, ticks_per_second }
-import ./rules/records { Records, read_records }
 import ./rules/season { Attempt }
+import ./saved_records
 import ./saved_season
 import ./sound
 
@@ -16,8 +15,6 @@ const tick_ms = 1000.0 / F64(ticks_per_second)
 const longest_frame_ms = 250.0
 
 const closing_ticks = 90
-
-const records_key = "records"
 
 // Behind the title, a beetle plays the chosen morning by itself. When a morning is over, its
 // closing scene plays out before the result is shown. In a season, that can lead to asking whether
@@ -41,11 +38,6 @@ var own_try: Attempt? = none
 
 // Whether the last game was stopped because its season had changed in another window.
 pub var was_overtaken = false
-
-// The result says if a save has failed, so that no notice is left over for the next morning.
-live saved = storage.slot(records_key, Records {}, from_text: read_records, shows_notice: false)
-pub live records = @saved.value
-pub live has_save_failed = @saved.has_failed
 
 pub fn show_title(morning: Morning) { begin(:single(morning), :title) }
 
@@ -136,7 +128,7 @@ fn is_overtaken() -> Bool {
   attempt = @game.attempt() else return false
   if @phase == :asking { return not can_replay() }
   if @is_waiting { return saved_season.next_attempt != attempt }
-  saved_season.season?.has_taken(attempt) != true
+  not saved_season.has_taken(attempt)
 }
 
 task keep_time {
@@ -161,7 +153,9 @@ fn tick() {
   events = @game.advance(if @phase == :title { follow_advice(@game) } else { controls.input })
   @effects.advance(@game, events)
   if @phase == :playing { make_sounds(events) }
-  if @game.outcome() is some(outcome) { wind_down(outcome) }
+  outcome = @game.outcome() else return
+  if @phase == :playing { finish(outcome) }
+  time_closing_scene()
 }
 
 fn make_sounds(events: [Event]) {
@@ -173,30 +167,19 @@ fn make_sounds(events: [Event]) {
   }
 }
 
-// After a failed save, a slot can't change what another window has saved since. It can only be set.
-fn retry_records() {
-  if not @has_save_failed { return }
-  var merged = read_records(Storage.get(:local, records_key) else "") else Records {}
-  merged.merge(@records)
-  @saved.set(merged)
-}
-
-fn wind_down(outcome: Outcome) {
-  if @phase == :playing {
-    finished = copy @game
-    match finished.outing {
-      :single(_) => {
-        retry_records()
-        @saved.change(it => it.add(finished))
-      }
-      :in_season(_) => saved_season.add(finished)
-    }
-
-    end_own_try()
-    sound.play_ending(outcome)
-    enter(:closing)
+// The result is saved at once, so that a reload during the closing scene doesn't lose it.
+fn finish(outcome: Outcome) {
+  match @game.outing {
+    :single(_) => saved_records.add(copy @game)
+    :in_season(_) => saved_season.add(copy @game)
   }
 
+  end_own_try()
+  sound.play_ending(outcome)
+  enter(:closing)
+}
+
+fn time_closing_scene() {
   @ticks_since_end += 1
   if @ticks_since_end < closing_ticks { return }
   if @phase == :title { show_title(@morning) } else { enter(:ended) }

@@ -4,6 +4,7 @@ import storage
 import ./rules/best_season { Score, keep_best, score_of }
 import ./rules/game { Game }
 import ./rules/season { Attempt, Season, SeasonNumber }
+import ./saving
 
 const season_key = "season"
 const best_key = "best_season"
@@ -23,60 +24,54 @@ pub live best = @saved_best.value
 // so the one on the device may be another window's.
 pub fn seasons_in_play() -> List<Season> {
   @saved.read_again()
-  on_device = json.try_decode<Season>(Storage.get(:local, season_key) else "")
+  on_device = saving.on_device(season_key, json.try_decode<Season>)
   [@season, on_device].filter_map(season => season).filter(season => season.may_be_in_play())
 }
 
 pub fn begin(number: SeasonNumber) { @saved.set(Season(number)) }
 
+// Changes the saved season and returns the answer, or returns none if there's no season.
+fn change<R: Owned>(make_change: pure fn(edit Season) -> R) -> ignorable R? {
+  @saved.change(it => if edit it is some(season) { some(make_change(edit season)) } else { none })
+}
+
 // Returns false if the try isn't the season's next, as when another window has taken it.
 pub fn take_try(attempt: Attempt) -> Bool {
-  is_taken =
-    @saved.change(it => if edit it is some(season) { season.take_try(attempt) } else { false })
-
+  is_taken = change(season => season.take_try(attempt)) == true
   retry_best()
   is_taken
 }
 
 pub fn end_try(attempt: Attempt) {
   // A window that has been overtaken writes nothing, since the other may be saving just now.
-  if @season?.has_taken(attempt) != true { return }
-  @saved.change(it => {
-    if edit it is some(season) { season.end_try(attempt) }
-  })
+  if has_taken(attempt) { change(season => season.end_try(attempt)) }
 }
 
-pub fn add(game: Game) {
-  @saved.change(it => {
-    if edit it is some(season) { season.add(game) }
-  })
+pub fn has_taken(attempt: Attempt) -> Bool { @season?.has_taken(attempt) == true }
 
+pub fn add(game: Game) {
+  change(season => season.add(game))
   retry_best()
   score = score_of(@season else return) else return
   @saved_best.change(it => keep_best(edit it, score))
 }
 
-// There may be room by now for a best that couldn't be saved. Its slot can't change what another
-// window has saved since, so it's set to the better of the two. This earlier one keeps a tie.
+// Returns false if the game's win still stands. The best is never lowered, so it's left alone. Nor
+// is it retried, since that's done at the first move of the morning that now begins.
+pub fn replay(game: Game) -> Bool { change(season => season.replay(game)) == true }
+
+pub fn see_end() { change(season => season.see_end()) }
+
+// A best that couldn't be saved is retried at both ends of a try: its first move and its result.
 fn retry_best() {
-  if not @saved_best.has_failed { return }
-  var better = copy @best
-  if json.try_decode<Score>(Storage.get(:local, best_key) else "") is some(on_device) {
-    keep_best(edit better, on_device)
-  }
-
-  @saved_best.set(better)
+  saving.retry_best(@saved_best, best_key, json.try_decode<Score?>, better_of)
 }
 
-// Returns false if the game's win still stands. The best is never lowered, so it's left alone.
-pub fn replay(game: Game) -> Bool {
-  @saved.change(it => if edit it is some(season) { season.replay(game) } else { false })
-}
-
-pub fn see_end() {
-  @saved.change(it => {
-    if edit it is some(season) { season.see_end() }
-  })
+// This window's best is the earlier, so it keeps a tie.
+fn better_of(own: Score?, on_device: Score??) -> Score? {
+  var better = own
+  if on_device is some(some(score)) { keep_best(edit better, score) }
+  better
 }
 
 pub fn drop_if_damaged() {
