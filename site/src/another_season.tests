@@ -1,14 +1,13 @@
 // Beginning another season while one may still be in play.
 import json
-import test_tabs { BrowserTab, css, wait }
-import ./helpers {
-  begin_season, open_season_menu, drink_exactly, go_on_with_season, load_season, open_page,
-  readings, standing, start_clock,
+import test_tabs { BrowserTab, wait }
+import ./helpers/moves { drink_exactly }
+import ./helpers/screen { readings, standing, was_stopped }
+import ./helpers/steps {
+  begin_season, go_on_with_season, load_season, open_page, open_season_menu, start_clock,
 }
-import ./rules/game { season_game }
-import ./rules/season { Season, next_of }
-import ./saved_season { was_stopped }
-import ./season_results { on_last_try }
+import ./rules/helpers/seasons { next_of, on_last_try, season_game }
+import ./rules/season { Season }
 
 with test_tabs
 

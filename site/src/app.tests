@@ -1,5 +1,5 @@
 import test_tabs { BrowserTab, TestColor, css, wait }
-import ./helpers { hold, open_game, open_page, stand_on_first_crest, start_clock }
+import ./helpers/steps { hold, open_game, open_page, stand_on_first_crest, start_clock }
 
 with test_tabs
 

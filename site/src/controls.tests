@@ -1,5 +1,6 @@
 import test_tabs { css, wait }
-import ./helpers { has_tilt, hold, open_game, open_page, readings }
+import ./helpers/screen { has_tilt, readings }
+import ./helpers/steps { hold, open_game, open_page }
 
 with test_tabs
 

@@ -1,5 +1,6 @@
 import test_tabs { BrowserTab, css, wait }
-import ./helpers { figures, hold, open_game, open_page, readings, stand_on_first_crest }
+import ./helpers/screen { figures, readings }
+import ./helpers/steps { hold, open_game, open_page, stand_on_first_crest }
 
 with test_tabs
 

@@ -1,6 +1,7 @@
 import test_tabs { BrowserTab, css, wait }
-import ./helpers { go_on_with_season, load_season, open_page, open_season_menu, start_clock }
-import ./rules/season { season_after }
+import ./helpers/screen { is_paused, is_sound_on }
+import ./helpers/steps { go_on_with_season, load_season, open_page, open_season_menu, start_clock }
+import ./rules/helpers/seasons { season_after }
 
 with test_tabs
 
@@ -25,11 +26,9 @@ fn open_on(screen: Screen) -> BrowserTab {
 
 fn screen_of(tab: BrowserTab) -> Screen {
   if tab.is_visible("Headstand in the Fog") { return :title }
-  if tab.is_visible("The sun will wait.") { return :paused }
+  if is_paused(tab) { return :paused }
   if tab.is_visible("Caught by the sun") { :result } else { :playing }
 }
-
-fn is_muted(tab: BrowserTab) -> Bool { tab.stored(:local, "sound") == "false" }
 
 test "on every screen, a command's key acts just once however long it's held" {
   set_time_limit(120s)
@@ -38,7 +37,7 @@ test "on every screen, a command's key acts just once however long it's held" {
   tab = open_on(screen)
   tab.key_down(key)
   for _ in 0..4 {
-    expect screen_of(tab) == after_press(screen, key) and is_muted(tab) == (key == "m")
+    expect screen_of(tab) == after_press(screen, key) and is_sound_on(tab) == (key != "m")
     wait(250ms)
     tab.key_repeat(key)
   }
@@ -50,7 +49,7 @@ test "on every screen, the browser's own shortcuts are left to it" {
   tab = open_on(screen)
   for keys in ["ctrl+p", "meta+p", "alt+p", "ctrl+m", "meta+m", "alt+m"] {
     tab.press(keys)
-    expect screen_of(tab) == screen and not is_muted(tab)
+    expect screen_of(tab) == screen and is_sound_on(tab)
   }
 }
 
@@ -82,9 +81,9 @@ test "in each of a season's dialogs, M turns the sound off or on just once" {
   )
   tab = open_on_dialog(dialog)
   expect dialog != :chooser or tab.is_focused("Begin")
-  for is_off in [true, false] {
+  for is_on in [false, true] {
     tab.press("m")
-    expect is_muted(tab) == is_off and tab.texts(css("dialog h2")) == [heading]
+    expect is_sound_on(tab) == is_on and tab.texts(css("dialog h2")) == [heading]
   }
 }
 
@@ -92,5 +91,5 @@ test "in the field for a season's number, M types an m and leaves the sound alon
   tab = open_on_dialog(:chooser)
   tab.type("Season number", "")
   tab.press_in("Season number", "m")
-  expect tab.value("Season number") == "m" and not is_muted(tab)
+  expect tab.value("Season number") == "m" and is_sound_on(tab)
 }

@@ -1,8 +1,9 @@
 // Keeping the beetle in the clear in laptop and desktop windows.
 import test_tabs { BoundingBox, BrowserTab, css }
-import ./helpers { go_on_with_season, hold, is_sun_waiting, load_season, open_page }
-import ./phone { beetles_room, highest_crest, is_inside, open_phone, parts_in_play }
-import ./rules/season { season_after }
+import ./helpers/screen { is_sun_waiting }
+import ./helpers/steps { go_on_with_season, hold, load_season, open_page, open_phone }
+import ./phone { beetles_room, highest_crest, is_inside, parts_in_play }
+import ./rules/helpers/seasons { season_after }
 
 with test_tabs
 

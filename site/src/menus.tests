@@ -1,8 +1,9 @@
-import test_tabs { BrowserTab, css, role, wait }
-import ./helpers {
-  buttons, drink_exactly, figures, has_tilt, hold, is_sun_waiting, open_game, open_page, readings,
-  run_home, stand_on_first_crest, start_clock,
+import test_tabs { css, role, wait }
+import ./helpers/moves { drink_exactly }
+import ./helpers/screen {
+  buttons, figures, has_tilt, is_paused, is_sun_waiting, readings, stars_on_title,
 }
+import ./helpers/steps { hold, open_game, open_page, run_home, stand_on_first_crest, start_clock }
 import ./rules/beetle { Input }
 
 with test_tabs
@@ -25,10 +26,10 @@ test "a pause stops the clock, and the same key resumes" {
   wait(2s)
   tab.press(key)
   wait(5s)
-  expect tab.is_visible("The sun will wait.") and readings(tab)[2] == "58 s"
+  expect is_paused(tab) and readings(tab)[2] == "58 s"
   tab.press(key)
   wait(1s)
-  expect not tab.is_visible("The sun will wait.") and readings(tab)[2] == "57 s"
+  expect not is_paused(tab) and readings(tab)[2] == "57 s"
 }
 
 test "Escape pauses the game while a tooltip shows" {
@@ -37,7 +38,7 @@ test "Escape pauses the game while a tooltip shows" {
   wait(1s)
   expect tab.is_visible(role(:tooltip))
   tab.press("escape")
-  expect tab.is_visible("The sun will wait.")
+  expect is_paused(tab)
 }
 
 test "holding Escape down leaves the game paused" {
@@ -48,7 +49,7 @@ test "holding Escape down leaves the game paused" {
   tab.key_repeat("escape")
   tab.key_up("escape")
   wait(5s)
-  expect tab.is_visible("The sun will wait.") and readings(tab)[2] == "60 s"
+  expect is_paused(tab) and readings(tab)[2] == "60 s"
 }
 
 test "Escape that's held from the closing scene doesn't dismiss the result" {
@@ -171,13 +172,6 @@ test "records that are damaged don't stop the game" {
   expect tab.name_of(css("[aria-pressed=true] .stars")) == "0 of 3 stars"
   tab.click("Start")
   expect readings(tab) == ["0 / 400", "23 cm", "60 s"]
-}
-
-pub fn stars_on_title(tab: BrowserTab) -> List<Text> {
-  List.filled_by(
-    5,
-    i => tab.name_of(css(".mornings button:nth-child({i + 1}) .stars")).first_bytes(1),
-  )
 }
 
 test "one damaged record doesn't hide the others, and a win keeps them" {

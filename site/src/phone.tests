@@ -1,26 +1,17 @@
-import test_tabs { BoundingBox, BrowserTab, css, open_blank_tab, wait }
+import test_tabs { BoundingBox, BrowserTab, css, wait }
 import ./draw/camera { Camera }
-import ./helpers {
-  buttons, drink_exactly, has_tilt, hold, is_sun_waiting, load_season, readings,
-  stand_on_first_crest, standing,
+import ./helpers/moves { drink_exactly }
+import ./helpers/screen {
+  buttons, has_tilt, is_paused, is_sound_on, is_sun_waiting, neither_saved, readings, standing,
 }
+import ./helpers/steps { hold, load_season, open_phone, stand_on_first_crest }
 import ./rules/advice { advise, follow_advice }
 import ./rules/beetle { Input }
-import ./rules/game { Game, season_game }
-import ./rules/season { season_after }
+import ./rules/game { Game }
+import ./rules/helpers/seasons { season_after, season_game }
 import ./rules/vector { Vector }
-import ./saved_season { neither_saved }
 
 with test_tabs
-
-pub fn open_phone(width: Int, height: Int) -> BrowserTab {
-  tab = open_blank_tab()
-  tab.add_touch_screen()
-  tab.resize(width, height)
-  tab.visit("/")
-  tab.set_frame_rate(4)
-  tab
-}
 
 // Plays the advice's next move in the rules' own game, and holds its pads for as many frames.
 fn make_move(tab: BrowserTab, edit game: Game) {
@@ -214,10 +205,6 @@ test "a morning can be won by touch alone, and each screen fits a phone either w
   tab.tap("Next: Sea wind")
   expect readings(tab) == ["0 / 300", "31 cm", "70 s"] and tab.count(css(".held")) == 0
 }
-
-fn is_sound_on(tab: BrowserTab) -> Bool { tab.stored(:local, "sound") != "false" }
-
-fn is_paused(tab: BrowserTab) -> Bool { tab.is_visible("The sun will wait.") }
 
 fn tap_with_second_finger(tab: BrowserTab, button: Str) {
   tab.finger_down(button, 20.0, 20.0, finger: 2)

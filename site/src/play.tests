@@ -1,6 +1,7 @@
 import random
 import test_tabs { BrowserTab, css, wait }
-import ./helpers { figures, has_tilt, hold, is_sun_waiting, open_game, open_page, readings }
+import ./helpers/screen { figures, has_tilt, is_paused, is_sun_waiting, readings }
+import ./helpers/steps { hold, open_game, open_page }
 import ./rules/beetle { Input }
 
 with test_tabs
@@ -155,7 +156,7 @@ fn expect_to_agree(tab: BrowserTab, edit model: Model, frames: Int) {
   }
 
   shell = model.game.shell
-  expect tab.is_visible("The sun will wait.") == model.is_paused
+  expect is_paused(tab) == model.is_paused
   expect model.is_paused or is_sun_waiting(tab) != model.has_moved
   expect has_tilt(tab, model.game.beetle.tilt)
   expect figures(tab) == [shell.caught, shell.held(), shell.drunk, shell.spilled, shell.evaporated]

@@ -1,14 +1,15 @@
 // Playing a season's won morning again.
 import test_tabs { BrowserTab, css, wait }
-import ./helpers {
-  begin_season, buttons, drink_exactly, go_on_with_season, is_sun_waiting, load_season, open_page,
-  open_season_menu, readings, standing, start_clock,
+import ./helpers/moves { drink_exactly }
+import ./helpers/screen {
+  buttons, is_sound_on, is_sun_waiting, news, readings, rows, standing, sum, totals, was_stopped,
 }
-import ./rules/game { season_game }
-import ./rules/season { MorningNumber, Season, next_of, season_after }
+import ./helpers/steps {
+  begin_season, go_on_with_season, load_season, open_page, open_season_menu, start_clock,
+}
+import ./rules/helpers/seasons { next_of, season_after, season_game }
 import ./rules/reserve { Reserve }
-import ./saved_season { news, was_stopped }
-import ./season_results { rows, sum, totals }
+import ./rules/season { MorningNumber, Season }
 
 with test_tabs
 
@@ -78,7 +79,7 @@ test "the keys alone can ask and answer, and one that's held acts once" {
   set_time_limit(480s)
   tab = open_on_first_win(520)
   for key in ["tab", "enter", "m", "p"] { tab.press(key) }
-  expect tab.is_focused("Keep the win") and tab.stored(:local, "sound") == "false"
+  expect tab.is_focused("Keep the win") and not is_sound_on(tab)
   tab.key_down("escape")
   tab.key_repeat("escape")
   tab.key_up("escape")

@@ -1,12 +1,13 @@
 import json
-import test_tabs { BrowserTab, css, role, wait }
-import ./helpers {
-  begin_season, drink_exactly, go_on_with_season, hold, load_season, open_page, open_season_menu,
-  readings, standing, start_clock,
+import test_tabs { BrowserTab, wait }
+import ./helpers/moves { drink_exactly }
+import ./helpers/screen {
+  alerts, neither_saved, news, readings, season_unsaved, standing, stars_on_title, was_stopped,
 }
-import ./menus { stars_on_title }
-import ./rules/season { next_of, season_after }
-import ./season_results { on_last_try }
+import ./helpers/steps {
+  begin_season, go_on_with_season, hold, load_season, open_page, open_season_menu, start_clock,
+}
+import ./rules/helpers/seasons { next_of, on_last_try, season_after }
 
 with test_tabs
 
@@ -21,8 +22,6 @@ fn open_with_bests() -> BrowserTab {
   tab.reload()
   tab
 }
-
-pub fn news(tab: BrowserTab) -> List<Text> { tab.texts(css(".news p")) }
 
 // Wins the fourth morning of a season that has drunk 1800 on its first three.
 fn win_fourth_morning(tab: BrowserTab, number: SeasonNumber, drunk: Int) {
@@ -96,32 +95,25 @@ test "a damaged best season is left as it is until a win, which sets it aside" {
   expect tab.stored(:local, "best_season.unread") == `{"sea`
 }
 
-pub const season_unsaved = "This season isn’t saved on this device."
-pub const neither_saved = "Neither this season nor your best season is saved on this device."
-
-fn is_told_of_no_save(tab: BrowserTab) -> Bool { tab.texts(role(:alert)) == [season_unsaved] }
-
-fn is_told_of_neither(tab: BrowserTab) -> Bool { tab.texts(role(:alert)) == [neither_saved] }
-
 test "with storage full, a season is played to its end, and the player is told that it isn't saved" {
   set_time_limit(480s)
   tab = open_page()
   tab.set_storage_full(true)
   begin_season(tab, "42")
-  expect is_told_of_no_save(tab)
+  expect alerts(tab) == [season_unsaved]
   drink_exactly(tab, Game.of(:in_season(next_of(Season(42)))), 650)
   wait(2s)
-  expect is_told_of_neither(tab)
+  expect alerts(tab) == [neither_saved]
   tab.click("Start morning 2")
   for _ in 0..4 {
     expect readings(tab)[0] == "0 / 350"
     start_clock(tab)
     tab.click("Pause")
-    expect is_told_of_neither(tab)
+    expect alerts(tab) == [neither_saved]
     tab.click("Start over")
   }
 
-  expect tab.is_visible("You won 1 of 7 mornings in season 42.") and is_told_of_neither(tab)
+  expect tab.is_visible("You won 1 of 7 mornings in season 42.") and alerts(tab) == [neither_saved]
   tab.click("Back to the title")
   expect news(tab) == ["Your best season is number 42: 1 morning won, 650 drunk."]
   expect tab.stored(:local, "season") is none
@@ -138,7 +130,7 @@ test "a damaged season can be replaced while storage is full" {
   expect news(tab) == []
   open_season_menu(tab)
   for button in ["New season", "Back", "Start morning 1"] { tab.click(button) }
-  expect standing(tab) == ["Morning 1 of 7", "2 spare tries"] and is_told_of_no_save(tab)
+  expect standing(tab) == ["Morning 1 of 7", "2 spare tries"] and alerts(tab) == [season_unsaved]
 }
 
 test "once there's room again, the next save has the season and the best that were missed" {
@@ -152,15 +144,11 @@ test "once there's room again, the next save has the season and the best that we
   tab.click("Start morning 2")
   start_clock(tab)
   tab.click("Pause")
-  expect tab.count(role(:alert)) == 0
+  expect alerts(tab) == []
   tab.reload()
   expect news(tab) == ["Your best season is number 42: 1 morning won, 650 drunk."]
   go_on_with_season(tab)
   expect standing(tab) == ["Morning 2 of 7", "2 spare tries"]
-}
-
-pub fn was_stopped(tab: BrowserTab) -> Bool {
-  tab.is_visible("That morning was stopped, since the season changed in another window.")
 }
 
 // Holding → and ↑ wins the third morning of season 42 with 611.

@@ -1,11 +1,8 @@
-import test_tabs { BrowserTab, css, open_tab, role, wait }
-import ./helpers {
-  begin_season, figures, go_on_with_season, hold, is_sun_waiting, load_season, open_page,
-  open_season_menu, readings, standing,
-}
+import test_tabs { BrowserTab, css, open_tab, wait }
+import ./helpers/screen { alerts, figures, is_sun_waiting, readings, standing }
+import ./helpers/steps { begin_season, hold, load_season, open_page, open_season_menu }
 import ./rules/beetle { Input }
-import ./rules/game { season_game }
-import ./rules/season { season_after }
+import ./rules/helpers/seasons { season_after, season_game }
 
 with test_tabs
 
@@ -85,7 +82,7 @@ test "anything else is refused with a reason, and leaves the season in progress 
   for typed in ["0", "1000", "4.5", "abc", ""] {
     tab.type("Season number", typed)
     tab.click("Begin")
-    expect tab.texts(role(:alert)) == ["A season’s number is a whole number from 1 to 999."]
+    expect alerts(tab) == ["A season’s number is a whole number from 1 to 999."]
     expect tab.stored(:local, "season") == saved and tab.is_focused("Season number")
   }
 

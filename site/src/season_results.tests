@@ -1,14 +1,12 @@
 import test_tabs { BrowserTab, css, wait }
-import ./helpers {
-  begin_season, buttons, drink_exactly, figures, go_on_with_season, hold, is_sun_waiting,
-  load_season, open_page, open_season_menu, readings, standing, start_clock,
+import ./helpers/moves { drink_exactly }
+import ./helpers/screen { buttons, figures, is_sun_waiting, readings, rows, standing, sum, totals }
+import ./helpers/steps {
+  begin_season, go_on_with_season, hold, load_season, open_page, open_season_menu, start_clock,
 }
-import ./rules/game { season_game }
-import ./rules/season { Season, next_of, season_after }
+import ./rules/helpers/seasons { on_last_try, season_after, season_game }
 
 with test_tabs
-
-pub fn sum(tab: BrowserTab) -> List<Text> { tab.texts(css(".sum dd")) }
 
 test "each win shows how the new reserve comes about, and leads to the next morning" {
   set_time_limit(480s)
@@ -64,13 +62,6 @@ test "a win outlasts a reload before its result shows, and a game of First fog" 
   for button in ["New season", "Begin", "Keep it", "Back"] { tab.click(button) }
   expect tab.is_visible(outlook)
 }
-
-pub fn rows(tab: BrowserTab) -> List<Text> {
-  tab.texts(css("dialog tbody td")).chunks(3).map(cells => cells.join(" "))
-}
-
-// The units drunk, used, overflowed and in reserve.
-pub fn totals(tab: BrowserTab) -> List<Text> { tab.texts(css(".totals dd")) }
 
 test "the seventh win leads to the season's end, which lists each morning and the totals" {
   set_time_limit(480s)
@@ -164,12 +155,6 @@ test "a loss spends a try, and a key that's held ready in the season's dialog ta
   tab.reload()
   go_on_with_season(tab)
   expect standing(tab) == ["Morning 2 of 7", "1 spare try"]
-}
-
-pub fn on_last_try(amounts: [Int]) -> Season {
-  var season = season_after(42, amounts)
-  for _ in 0..3 { expect season.take_try(next_of(season)) }
-  season
 }
 
 test "with no spare tries, a reload, starting over or the sun ends the season too" {

@@ -1,5 +1,6 @@
 import test_tabs { css, wait }
-import ./helpers { figures, hold, open_game, stand_on_first_crest }
+import ./helpers/screen { figures }
+import ./helpers/steps { hold, open_game, stand_on_first_crest }
 import ./rules/beetle { Input }
 import ./rules/game { Game }
 import ./rules/spot { bumps }

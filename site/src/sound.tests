@@ -1,5 +1,5 @@
 import test_tabs
-import ./helpers { open_game }
+import ./helpers/steps { open_game }
 
 with test_tabs
 

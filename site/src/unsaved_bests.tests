@@ -1,16 +1,17 @@
 // Saving the bests again after a save has failed, when another window has saved meanwhile.
 import json
-import test_tabs { BrowserTab, css, role, wait }
-import ./helpers {
-  begin_season, drink_exactly, go_on_with_season, hold, is_sun_waiting, open_page, standing,
-  open_season_menu, start_clock,
+import test_tabs { BrowserTab, css, wait }
+import ./helpers/moves { drink_exactly }
+import ./helpers/screen { alerts, is_sun_waiting, neither_saved, news, season_unsaved, standing }
+import ./helpers/steps {
+  begin_season, go_on_with_season, hold, open_page, open_season_menu, start_clock,
 }
 import ./rules/best_season { Score }
-import ./rules/game { Game, season_game }
+import ./rules/game { Game }
+import ./rules/helpers/seasons { next_of, season_game }
 import ./rules/morning { Morning }
 import ./rules/records { read_records }
-import ./rules/season { Season, next_of }
-import ./saved_season { neither_saved, news, season_unsaved }
+import ./rules/season { Season }
 
 with test_tabs
 
@@ -22,8 +23,6 @@ fn open_small() -> BrowserTab {
   tab.resize(568, 320)
   tab
 }
-
-fn alerts(tab: BrowserTab) -> List<Text> { tab.texts(role(:alert)) }
 
 // Plays a game that's waiting for its first move, as far as its result.
 fn win(tab: BrowserTab, game: Game, drunk: Int) {

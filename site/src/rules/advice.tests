@@ -1,6 +1,7 @@
 import random
 import ./beetle { Tilt, Walk, flat_pace }
-import ./game { carry_home, give, season_game }
+import ./game { carry_home, give }
+import ./helpers/seasons { season_game }
 import ./morning { Morning }
 import ./reserve { Reserve, Win }
 import ./season { Attempt, MorningNumber, SeasonNumber }

@@ -1,4 +1,4 @@
-import ./season { season_after }
+import ./helpers/seasons { season_after }
 
 test "more mornings beat more water, and the earlier season keeps a tie" {
   var best: Score? = Score { season: 7, mornings: 3, drunk: 2400 }

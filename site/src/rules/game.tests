@@ -1,5 +1,3 @@
-import ./reserve { Reserve }
-import ./season { MorningNumber, SpareTries }
 import ./spot { mouth }
 
 const walk = Input { walk: :forward }
@@ -119,20 +117,17 @@ test "the shell is steeper on the way down a crest than on the way up" {
   expect game.shell.slope > 15
 }
 
-// A morning of season 42 that begins with this reserve.
-pub fn season_game(morning: MorningNumber, reserve: Reserve, spare_tries: SpareTries = 3) -> Game {
-  Game.of(:in_season(Attempt { season: 42, morning, reserve, spare_tries }))
-}
-
 test "the play that's proved to catch little elsewhere reaches the burrow in a season too" {
-  game = season_game(each(1..=7), 0)
+  game =
+    Game.of(:in_season(Attempt { season: 42, morning: each(1..=7), reserve: 0, spare_tries: 3 }))
   for crest in 0..game.ridge.crests.size {
     played = play_one_crest(game.outing, crest, plan_to_drink(20)) else panic("there's no crest")
     expect played.is_at_burrow() and played.ridge.crests[crest].given > 50
   }
 }
 
-// Gives the beetle this much water from the crests, without any time passing.
+// Gives the beetle this much water from the crests, without any time passing. This and `carry_home`
+// aren't in helpers/, since only game.stet's own tests may change a Game's fields.
 pub fn give(edit game: Game, drunk: Int, on_shell: Int = 0) {
   for i in 0..drunk + on_shell {
     crest = game.ridge.crests.first_where(crest => crest.water_left() > 0) else panic("it's dry")
@@ -145,17 +140,4 @@ pub fn give(edit game: Game, drunk: Int, on_shell: Int = 0) {
 // Puts the beetle at its burrow, without any time passing.
 pub fn carry_home(edit game: Game) {
   while not game.is_at_burrow() { game.beetle.advance(walk, game.ridge.length()) }
-}
-
-test "with a reserve of 150, the gauge runs to 350 and then to 650, and beads don't count" {
-  var game = season_game(2, 150)
-  expect game.goal() == 350
-  give(edit game, 349, on_shell: 40)
-  carry_home(edit game)
-  expect game.shell.drunk == 349 and game.shell.held() == 40
-  expect game.outcome() is none and game.goal() == 350
-  give(edit game, 1)
-  expect game.outcome() == :home and game.goal() == 650
-  give(edit game, 1000)
-  expect game.goal() == 650 and game.stars() == 0
 }

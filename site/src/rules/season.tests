@@ -1,18 +1,6 @@
 import ./game { carry_home, give }
+import ./helpers/seasons { next_of, season_after, season_game, win_next }
 import ./records { Records }
-
-pub fn next_of(season: Season) -> Attempt { season.next_attempt() else panic("the season is over") }
-
-// A season whose mornings were won at the first try, with these amounts drunk.
-pub fn season_after(number: SeasonNumber, amounts: [Int]) -> Season {
-  var season = Season(number)
-  for drunk in amounts {
-    attempt = next_of(season)
-    expect season.take_try(attempt) and season.win(attempt, drunk)
-  }
-
-  season
-}
 
 test read_season_number {
   "1"                       => 1
@@ -75,15 +63,17 @@ test "a game counts for what was drunk once it's home, and sets none of the five
   expect season.morning == 3 and season.reserve == 250 and records == Records {}
 }
 
-// Takes the season's next try, and wins it with this much drunk.
-fn win_next(edit season: Season, drunk: Int) -> Game {
-  attempt = next_of(season)
-  var game = Game.of(:in_season(attempt))
-  expect season.take_try(attempt)
-  give(edit game, drunk)
+test "with a reserve of 150, the gauge runs to 350 and then to 650, and beads don't count" {
+  var game = season_game(2, 150)
+  expect game.goal() == 350
+  give(edit game, 349, on_shell: 40)
   carry_home(edit game)
-  season.add(game)
-  game
+  expect game.shell.drunk == 349 and game.shell.held() == 40
+  expect game.outcome() is none and game.goal() == 350
+  give(edit game, 1)
+  expect game.outcome() == :home and game.goal() == 650
+  give(edit game, 1000)
+  expect game.goal() == 650 and game.stars() == 0
 }
 
 test "a morning that's played again begins as it did, and its new win stands even if it's smaller" {
