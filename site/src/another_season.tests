@@ -1,7 +1,7 @@
 // Beginning another season while one may still be in play.
 import json
 import test_tabs { BrowserTab, wait }
-import ./helpers/moves { drink_exactly }
+import ./helpers/moves { win }
 import ./helpers/screen { readings, standing, was_stopped }
 import ./helpers/steps {
   begin_season, go_on_with_season, load_season, open_page, open_season_menu, start_clock,
@@ -44,8 +44,7 @@ test "a second window asks before it replaces a paused last try, which can then 
   second.click("Keep it")
   second.close()
   first.click("Resume")
-  drink_exactly(first, season_game(2, 236, spare_tries: 0), 400)
-  wait(2s)
+  win(first, season_game(2, 236, spare_tries: 0), 400)
   expect first.is_visible(
     "Morning 3 of 7 has a thirst of 364, with 136 in reserve. No spare tries left."
   )

@@ -1,5 +1,5 @@
 import test_tabs { css, role, wait }
-import ./helpers/moves { drink_exactly }
+import ./helpers/moves { win }
 import ./helpers/screen {
   buttons, figures, has_tilt, is_paused, is_sun_waiting, readings, stars_on_title,
 }
@@ -107,8 +107,7 @@ test "three stars on Gale are a feast, and with no next morning Enter tries it a
   tab = open_page()
   tab.click(css("button", text: "Gale"))
   tab.click("Start")
-  drink_exactly(tab, Game(:gale), 500)
-  wait(2s)
+  win(tab, Game(:gale), 500)
   expect tab.name_of(css("dialog .stars")) == "3 of 3 stars"
   expect tab.texts(css("dialog p")) is [sentence] and sentence.ends_with(" What a feast!")
   expect buttons(tab) == ["Try again", "All mornings"] and tab.is_focused("Try again")

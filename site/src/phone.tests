@@ -1,40 +1,17 @@
 import test_tabs { BoundingBox, BrowserTab, css, wait }
 import ./draw/camera { Camera }
-import ./helpers/moves { drink_exactly }
+import ./helpers/moves { follow_advice_by_touch, wait_for_result, win_first_morning }
 import ./helpers/screen {
   buttons, has_tilt, is_paused, is_sound_on, is_sun_waiting, neither_saved, readings, standing,
 }
-import ./helpers/steps { hold, load_season, open_phone, stand_on_first_crest }
-import ./rules/advice { advise, follow_advice }
+import ./helpers/steps { dry_season, hold, load_season, open_phone, stand_on_first_crest }
+import ./rules/advice { advise }
 import ./rules/beetle { Input }
 import ./rules/game { Game }
 import ./rules/helpers/seasons { season_after, season_game }
 import ./rules/vector { Vector }
 
 with test_tabs
-
-// Plays the advice's next move in the rules' own game, and holds its pads for as many frames.
-fn make_move(tab: BrowserTab, edit game: Game) {
-  input = follow_advice(game)
-  var frames = 0
-  while game.outcome() is none and follow_advice(game) == input {
-    for _ in 0..15 { _ = game.advance(input) }
-    frames += 1
-  }
-
-  var pads = List<Text>()
-  if input.walk != :stay {
-    pads.push(if input.walk == :back { "Walk back" } else { "Walk on" })
-  }
-
-  if input.lift != :hold {
-    pads.push(if input.lift == :lower { "Lower rear" } else { "Raise rear" })
-  }
-
-  for i, pad in pads { tab.finger_down(pad, 20.0, 20.0, finger: i + 1) }
-  wait(250ms * frames)
-  for i in 0..pads.size { tab.finger_up(finger: i + 1) }
-}
 
 pub fn is_inside(box: BoundingBox, frame: BoundingBox) -> Bool {
   box.x >= frame.x - 0.5
@@ -169,7 +146,10 @@ test "after hurrying home on Wisps, the beetle is told that the fog is gone, and
   var game = Game(:wisps)
   hold(tab, "right", 24s)
   for _ in 0..24 * 60 { _ = game.advance(Input { walk: :forward }) }
-  while game.outcome() is none and advise(game) != :fog_gone { make_move(tab, edit game) }
+  while game.outcome() is none and advise(game) != :fog_gone {
+    follow_advice_by_touch(tab, edit game)
+  }
+
   expect tab.has_text(css(".advice.urgent"), "The fog here is gone.")
   expect_beetle_to_show(tab, 0.0)
   expect_game_to_fit(tab)
@@ -194,12 +174,14 @@ test "a morning can be won by touch alone, and each screen fits a phone either w
 
   // The gauges are at their widest once the water has four digits.
   var game = Game(:first_fog)
-  while game.outcome() is none and game.shell.drunk < 1000 { make_move(tab, edit game) }
+  while game.outcome() is none and game.shell.drunk < 1000 {
+    follow_advice_by_touch(tab, edit game)
+  }
 
   expect game.shell.drunk >= 1000 and readings(tab)[0] == "{game.shell.drunk} / 1100"
   expect_game_to_fit(tab)
-  while game.outcome() is none { make_move(tab, edit game) }
-  wait(2s)
+  while game.outcome() is none { follow_advice_by_touch(tab, edit game) }
+  wait_for_result()
   expect tab.is_visible("Home before the sun")
   expect_to_fit(tab, ".award, dialog h2, dialog p, dialog dl div, dialog button", "dialog")
   tab.tap("Next: Sea wind")
@@ -325,8 +307,6 @@ fn expect_dialog_to_fit(tab: BrowserTab) {
   expect_to_fit(tab, "dialog :is(h2, p, label, dt, dd, th, td, button)", "dialog")
 }
 
-const dry_season = css("button", showing: "Dry season")
-
 test "a season can be begun, won and lost by touch alone, and each screen fits a phone" {
   set_time_limit(480s)
   tab = open_phone(320, 568)
@@ -340,14 +320,17 @@ test "a season can be begun, won and lost by touch alone, and each screen fits a
   tab.tap("Begin")
   expect_game_to_fit(tab)
   var game = season_game(1, 0)
-  while game.outcome() is none and game.shell.drunk < 1000 { make_move(tab, edit game) }
+  while game.outcome() is none and game.shell.drunk < 1000 {
+    follow_advice_by_touch(tab, edit game)
+  }
+
   expect game.shell.drunk >= 1000 and readings(tab)[0] == "{game.shell.drunk} / 800"
   expect_game_to_fit(tab)
   tab.tap("Pause")
   expect_dialog_to_fit(tab)
   tab.tap("Resume")
-  while game.outcome() is none { make_move(tab, edit game) }
-  wait(2s)
+  while game.outcome() is none { follow_advice_by_touch(tab, edit game) }
+  wait_for_result()
   expect tab.is_visible("Home before the sun")
   expect_dialog_to_fit(tab)
   tab.tap("Back to the title")
@@ -391,11 +374,7 @@ test "after a season's win that can't be saved, the next morning is in the clear
   set_time_limit(240s)
   tab = open_phone(568, 320)
   tab.set_storage_full(true)
-  tab.tap(dry_season)
-  tab.type("Season number", "42")
-  tab.tap("Begin")
-  drink_exactly(tab, season_game(1, 0), 650)
-  wait(2s)
+  win_first_morning(tab, 650, is_by_touch: true)
   tab.tap("Start morning 2")
   expect readings(tab)[0] == "0 / 350" and tab.is_visible(neither_saved)
   for (width, height) in [(568, 320), (320, 568), (800, 360), (390, 800), (1280, 800)] {
@@ -409,11 +388,7 @@ test "with storage full, a won morning can be played again by touch, on a phone 
   (width, height) = each((320, 568), (568, 320))
   tab = open_phone(width, height)
   tab.set_storage_full(true)
-  tab.tap(dry_season)
-  tab.type("Season number", "42")
-  tab.tap("Begin")
-  drink_exactly(tab, season_game(1, 0), 520)
-  wait(2s)
+  win_first_morning(tab, 520, is_by_touch: true)
   expect buttons(tab) == ["Start morning 2", "Play it again", "Back to the title"]
   for button in ["Play it again", "Keep the win", "Play it again", "Spend a try"] {
     expect tab.is_visible(neither_saved)
@@ -427,18 +402,6 @@ test "with storage full, a won morning can be played again by touch, on a phone 
   expect_game_in_the_clear(tab)
 }
 
-// Wins season 42's first morning with 520, and waits for its result.
-fn open_on_first_win(is_storage_full: Bool = false) -> BrowserTab {
-  tab = open_phone(568, 320)
-  tab.set_storage_full(is_storage_full)
-  tab.tap(dry_season)
-  tab.type("Season number", "42")
-  tab.tap("Begin")
-  drink_exactly(tab, season_game(1, 0), 520)
-  wait(2s)
-  tab
-}
-
 // Taps this point of the screen. Outside the dialog, that would do nothing.
 fn tap_at(tab: BrowserTab, x: F64, y: F64) {
   box = tab.bounding_box(css("dialog"))
@@ -449,7 +412,8 @@ fn tap_at(tab: BrowserTab, x: F64, y: F64) {
 
 test "two slow taps on Play it again keep the win, and Spend a try can still be tapped" {
   set_time_limit(480s)
-  tab = open_on_first_win()
+  tab = open_phone(568, 320)
+  win_first_morning(tab, 520, is_by_touch: true)
   saved = tab.stored(:local, "season")
   for (width, height) in [(844, 390), (740, 360), (667, 375), (568, 320), (320, 568)] {
     tab.resize(width, height)
@@ -487,7 +451,9 @@ fn places_of(tab: BrowserTab, button: Str) -> List<BoundingBox> {
 // A line more or less, or scrolling, moves a button up or down, so they have to be apart sideways.
 test "in any window, Spend a try is wholly to the right of where Play it again was" {
   set_time_limit(480s)
-  tab = open_on_first_win(is_storage_full: each(false, true))
+  tab = open_phone(568, 320)
+  tab.set_storage_full(each(false, true))
+  win_first_morning(tab, 520, is_by_touch: true)
   offers = places_of(tab, "Play it again")
   tab.tap("Play it again")
   for i, accept in places_of(tab, "Spend a try") {

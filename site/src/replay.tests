@@ -1,28 +1,18 @@
 // Playing a season's won morning again.
 import test_tabs { BrowserTab, css, wait }
-import ./helpers/moves { drink_exactly }
+import ./helpers/moves { win, win_first_morning }
 import ./helpers/screen {
   buttons, is_sound_on, is_sun_waiting, news, readings, rows, standing, sum, totals, was_stopped,
 }
-import ./helpers/steps {
-  begin_season, go_on_with_season, load_season, open_page, open_season_menu, start_clock,
-}
+import ./helpers/steps { go_on_with_season, load_season, open_page, open_season_menu, start_clock }
 import ./rules/helpers/seasons { next_of, season_after, season_game }
-import ./rules/reserve { Reserve }
-import ./rules/season { MorningNumber, Season }
+import ./rules/season { Season }
 
 with test_tabs
 
-// Wins this morning of season 42, and waits for its result.
-fn win(tab: BrowserTab, drunk: Int, morning: MorningNumber = 1, reserve: Reserve = 0) {
-  drink_exactly(tab, season_game(morning, reserve), drunk)
-  wait(2s)
-}
-
 fn open_on_first_win(drunk: Int) -> BrowserTab {
   tab = open_page()
-  begin_season(tab, "42")
-  win(tab, drunk)
+  win_first_morning(tab, drunk)
   tab
 }
 
@@ -44,7 +34,7 @@ test "a spare try buys another go, and the new win takes the old one's place" {
   wait(3s)
   expect standing(tab) == ["Morning 1 of 7", "2 spare tries"] and is_sun_waiting(tab)
   expect readings(tab) == ["0 / 500", "38 cm", "69 s"]
-  win(tab, 736)
+  win(tab, season_game(1, 0), 736)
   expect sum(tab) == ["0", "+ 736", "− 500", "− 0", "= 236"]
   tab.press("enter")
   expect standing(tab) == ["Morning 2 of 7", "2 spare tries"] and readings(tab)[0] == "0 / 264"
@@ -115,10 +105,10 @@ fn be_caught(tab: BrowserTab) {
 test "a smaller win stands, and the season's end knows nothing of the one that was struck off" {
   set_time_limit(480s)
   tab = open_below_best(season_after(42, [650]))
-  win(tab, 900, morning: 2, reserve: 150)
+  win(tab, season_game(2, 150), 900)
   play_again(tab)
   expect readings(tab)[0] == "0 / 350"
-  win(tab, 400, morning: 2, reserve: 150)
+  win(tab, season_game(2, 150), 400)
   tab.click("Start morning 3")
   expect standing(tab) == ["Morning 3 of 7", "2 spare tries"] and readings(tab)[0] == "0 / 450"
   for _ in 0..3 {
@@ -133,7 +123,7 @@ test "a smaller win stands, and the season's end knows nothing of the one that w
 test "the try is spent at once, and losing the morning then costs another" {
   set_time_limit(480s)
   tab = open_below_best(Season(42))
-  win(tab, 650)
+  win(tab, season_game(1, 0), 650)
   play_again(tab)
   tab.reload()
   open_season_menu(tab)
@@ -151,7 +141,7 @@ test "losing a morning that the last spare try bought ends the season, as the qu
   var season = season_after(42, [650])
   for _ in 0..2 { expect season.take_try(next_of(season)) }
   tab = open_below_best(season)
-  win(tab, 400, morning: 2, reserve: 150)
+  win(tab, season_game(2, 150), 400)
   tab.click("Play it again")
   expect tab.is_visible("It’s your last, so losing or giving up would then end the season.")
   tab.click("Spend a try")
@@ -166,7 +156,7 @@ test "three spare tries buy three more goes, and the fourth win has no offer" {
   tab = open_on_first_win(520)
   for drunk in [560, 600, 650] {
     play_again(tab)
-    win(tab, drunk)
+    win(tab, season_game(1, 0), drunk)
   }
 
   expect buttons(tab) == ["Start morning 2", "Back to the title"]
@@ -182,7 +172,7 @@ test "a best season that the old win set isn't lost by striking that off, or low
   tab.reload()
   expect news(tab) == [best]
   go_on_with_season(tab)
-  win(tab, 520)
+  win(tab, season_game(1, 0), 520)
   tab.reload()
   expect news(tab) == [best]
   go_on_with_season(tab)

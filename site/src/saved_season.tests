@@ -1,13 +1,13 @@
 import json
 import test_tabs { BrowserTab, wait }
-import ./helpers/moves { drink_exactly }
+import ./helpers/moves { drink_exactly, win }
 import ./helpers/screen {
   alerts, neither_saved, news, readings, season_unsaved, standing, stars_on_title, was_stopped,
 }
 import ./helpers/steps {
   begin_season, go_on_with_season, hold, load_season, open_page, open_season_menu, start_clock,
 }
-import ./rules/helpers/seasons { next_of, on_last_try, season_after }
+import ./rules/helpers/seasons { next_of, on_last_try, season_after, season_game }
 
 with test_tabs
 
@@ -90,7 +90,7 @@ test "a damaged best season is left as it is until a win, which sets it aside" {
   begin_season(tab, "42")
   start_clock(tab)
   expect tab.stored(:local, "best_season") == `{"sea`
-  drink_exactly(tab, Game.of(:in_season(next_of(Season(42)))), 650)
+  drink_exactly(tab, season_game(1, 0), 650)
   expect tab.stored(:local, "best_season") == `{"season":42,"mornings":1,"drunk":650}`
   expect tab.stored(:local, "best_season.unread") == `{"sea`
 }
@@ -101,8 +101,7 @@ test "with storage full, a season is played to its end, and the player is told t
   tab.set_storage_full(true)
   begin_season(tab, "42")
   expect alerts(tab) == [season_unsaved]
-  drink_exactly(tab, Game.of(:in_season(next_of(Season(42)))), 650)
-  wait(2s)
+  win(tab, season_game(1, 0), 650)
   expect alerts(tab) == [neither_saved]
   tab.click("Start morning 2")
   for _ in 0..4 {
@@ -138,8 +137,7 @@ test "once there's room again, the next save has the season and the best that we
   tab = open_page()
   begin_season(tab, "42")
   tab.set_storage_full(true)
-  drink_exactly(tab, Game.of(:in_season(next_of(Season(42)))), 650)
-  wait(2s)
+  win(tab, season_game(1, 0), 650)
   tab.set_storage_full(false)
   tab.click("Start morning 2")
   start_clock(tab)

@@ -1,6 +1,6 @@
 import test_tabs { BrowserTab, css, open_tab, wait }
 import ./helpers/screen { alerts, figures, is_sun_waiting, readings, standing }
-import ./helpers/steps { begin_season, hold, load_season, open_page, open_season_menu }
+import ./helpers/steps { begin_season, dry_season, hold, load_season, open_page, open_season_menu }
 import ./rules/beetle { Input }
 import ./rules/helpers/seasons { season_after, season_game }
 
@@ -68,7 +68,7 @@ test "the page suggests a season at random, which the keys alone can begin" {
   }
 
   expect suggested.size > 1
-  tab.press_in(css("button", showing: "Dry season"), "enter")
+  tab.press_in(dry_season, "enter")
   tab.press("enter")
   expect standing(tab) == ["Morning 1 of 7", "3 spare tries"]
 }

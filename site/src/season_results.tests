@@ -1,5 +1,5 @@
 import test_tabs { BrowserTab, css, wait }
-import ./helpers/moves { drink_exactly }
+import ./helpers/moves { drink_exactly, wait_for_result, win, win_first_morning }
 import ./helpers/screen { buttons, figures, is_sun_waiting, readings, rows, standing, sum, totals }
 import ./helpers/steps {
   begin_season, go_on_with_season, hold, load_season, open_page, open_season_menu, start_clock,
@@ -11,9 +11,7 @@ with test_tabs
 test "each win shows how the new reserve comes about, and leads to the next morning" {
   set_time_limit(480s)
   tab = open_page()
-  begin_season(tab, "42")
-  drink_exactly(tab, season_game(1, 0), 650)
-  wait(2s)
+  win_first_morning(tab, 650)
   expect tab.texts(css(".sum dt"))
     == ["Old reserve", "Drunk", "Used today", "Overflowed", "New reserve"]
   expect sum(tab) == ["0", "+ 650", "− 500", "− 0", "= 150"]
@@ -21,8 +19,7 @@ test "each win shows how the new reserve comes about, and leads to the next morn
   expect tab.count(css(".stars")) == 0 and not tab.screen().contains("star")
   tab.click("Start morning 2")
   expect readings(tab)[0] == "0 / 350" and standing(tab) == ["Morning 2 of 7", "3 spare tries"]
-  drink_exactly(tab, season_game(2, 150), 900)
-  wait(2s)
+  win(tab, season_game(2, 150), 900)
   expect sum(tab) == ["150", "+ 900", "− 500", "− 250", "= 300"]
   tab.click("Start morning 3")
   expect readings(tab)[0] == "0 / 200" and tab.stored(:local, "records") is none
@@ -68,8 +65,7 @@ test "the seventh win leads to the season's end, which lists each morning and th
   tab = open_page()
   load_season(tab, season_after(42, [650, 900, 200, 520, 610, 700]))
   go_on_with_season(tab)
-  drink_exactly(tab, season_game(7, 300), 380)
-  wait(2s)
+  win(tab, season_game(7, 300), 380)
   expect sum(tab) == ["300", "+ 380", "− 500", "− 0", "= 180"]
   expect buttons(tab) == ["See how the season went"]
   tab.click("See how the season went")
@@ -120,7 +116,7 @@ test "a reload, starting over and the sun each spend a try, and giving up the la
   tab.click("Start over")
   expect standing(tab)[1] == "1 spare try"
   drink_exactly(tab, season_game(3, 300), 600, goes_home: false)
-  wait(2s)
+  wait_for_result()
   expect tab.is_visible("Caught by the sun") and figures(tab)[2] == 600
   expect buttons(tab) == ["Try again", "Back to the title"]
   tab.click("Try again")

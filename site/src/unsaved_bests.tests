@@ -1,7 +1,7 @@
 // Saving the bests again after a save has failed, when another window has saved meanwhile.
 import json
 import test_tabs { BrowserTab, css, wait }
-import ./helpers/moves { drink_exactly }
+import ./helpers/moves { win, win_first_morning }
 import ./helpers/screen { alerts, is_sun_waiting, neither_saved, news, season_unsaved, standing }
 import ./helpers/steps {
   begin_season, go_on_with_season, hold, open_page, open_season_menu, start_clock,
@@ -22,13 +22,6 @@ fn open_small() -> BrowserTab {
   tab = open_page()
   tab.resize(568, 320)
   tab
-}
-
-// Plays a game that's waiting for its first move, as far as its result.
-fn win(tab: BrowserTab, game: Game, drunk: Int) {
-  drink_exactly(tab, game, drunk)
-  wait(2s)
-  expect tab.is_visible("Home before the sun")
 }
 
 fn win_morning(tab: BrowserTab, morning: Morning, drunk: Int) {
@@ -57,8 +50,7 @@ fn open_with_unsaved_record() -> BrowserTab {
 fn open_with_unsaved_season() -> BrowserTab {
   tab = open_small()
   tab.set_storage_full(true)
-  begin_season(tab, "42")
-  win(tab, season_game(1, 0), 650)
+  win_first_morning(tab, 650)
   expect alerts(tab) == [neither_saved]
   tab.set_storage_full(false)
   tab

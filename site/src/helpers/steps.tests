@@ -44,12 +44,14 @@ pub fn run_home(tab: BrowserTab) {
   hold(tab, "right", 15s)
 }
 
-pub fn open_season_menu(tab: BrowserTab) { tab.click(css("button", showing: "Dry season")) }
+pub const dry_season = css("button", showing: "Dry season")
 
-pub fn begin_season(tab: BrowserTab, number: Str) {
-  open_season_menu(tab)
+pub fn open_season_menu(tab: BrowserTab) { tab.click(dry_season) }
+
+pub fn begin_season(tab: BrowserTab, number: Str, is_by_touch: Bool = false) {
+  if is_by_touch { tab.tap(dry_season) } else { tab.click(dry_season) }
   tab.type("Season number", number)
-  tab.click("Begin")
+  if is_by_touch { tab.tap("Begin") } else { tab.click("Begin") }
 }
 
 pub fn load_season(tab: BrowserTab, season: Season) {
