@@ -1,18 +1,15 @@
 // Keeping the beetle in the clear in laptop and desktop windows.
 import test_tabs { BoundingBox, BrowserTab, css }
+import ./helpers/layout {
+  expect_beetle_to_show, highest_crest, is_beetle_covered, is_inside, larger_windows, windows_where,
+}
 import ./helpers/screen { is_sun_waiting }
 import ./helpers/steps { go_on_with_season, hold, load_season, open_page, open_phone }
-import ./phone { beetles_room, highest_crest, is_inside, parts_in_play }
 import ./rules/helpers/seasons { season_after }
 
 with test_tabs
 
 const parts_of_title = ".title h1, .title p, .title button"
-
-fn is_covered(tab: BrowserTab, ground: F64, parts: Str) -> Bool {
-  room = beetles_room(tab, ground)
-  tab.bounding_boxes(css(parts)).any(part => part.overlaps(room))
-}
 
 // Whether all of the title is on the screen, with no part over another.
 fn is_title_readable(tab: BrowserTab, width: Int, height: Int) -> Bool {
@@ -28,23 +25,9 @@ test "on a laptop, the title has all of its choices and keys in view, and doesn'
   tab = open_page()
   for (width, height) in [(1366, 650), (1280, 600), (1024, 600), (1536, 730), (1920, 950)] {
     tab.resize(width, height)
-    expect not is_covered(tab, highest_crest, parts_of_title)
+    expect not is_beetle_covered(tab, highest_crest, parts_of_title)
     expect is_title_readable(tab, width, height) and tab.is_visible(css(".keys"))
   }
-}
-
-// The windows in which something is wrong, of those that are too tall for a phone on its side.
-// They include both sides of each change of layout.
-fn windows_where(tab: BrowserTab, is_wrong: fn(Int, Int) -> Bool) -> List<(Int, Int)> {
-  var wrong = List<(Int, Int)>()
-  for width in [600, 760, 761, 900, 1000, 1001, 1024, 1280, 1366, 1536, 1920, 2560] {
-    for height in [541, 600, 650, 730, 800, 940, 941, 1300] {
-      tab.resize(width, height)
-      if is_wrong(width, height) { wrong.push((width, height)) }
-    }
-  }
-
-  wrong
 }
 
 test "with its longest text, the title fits and doesn't hide the beetle in any larger window" {
@@ -56,8 +39,9 @@ test "with its longest text, the title fits and doesn't hide the beetle in any l
   tab.store(:local, "season", "damaged")
   tab.click(css("button", text: "Gale"))
   expect tab.count(css(".news p")) == 2
-  expect windows_where(tab, (width, height) => {
-    is_covered(tab, highest_crest, parts_of_title) or not is_title_readable(tab, width, height)
+  expect windows_where(tab, larger_windows, (width, height) => {
+    is_beetle_covered(tab, highest_crest, parts_of_title)
+      or not is_title_readable(tab, width, height)
   }) == []
 }
 
@@ -67,9 +51,9 @@ test "in play, nothing covers the beetle or its arc in any larger window" {
   load_season(tab, season_after(42, [650, 900]))
   go_on_with_season(tab)
   expect is_sun_waiting(tab)
-  expect windows_where(tab, (_, _) => is_covered(tab, 0.0, parts_in_play)) == []
+  expect_beetle_to_show(tab, larger_windows, 0.0)
   tab.resize(1024, 600)
   hold(tab, "right", 15s)
   expect tab.has_text(css(".advice.urgent"), "too thirsty to go in. Get low and walk left")
-  expect windows_where(tab, (_, _) => is_covered(tab, highest_crest, parts_in_play)) == []
+  expect_beetle_to_show(tab, larger_windows, highest_crest)
 }

@@ -1,5 +1,8 @@
 import test_tabs { BoundingBox, BrowserTab, css, wait }
-import ./draw/camera { Camera }
+import ./helpers/layout {
+  expect_beetle_to_show, expect_dialog_to_fit, expect_game_in_the_clear, expect_game_to_fit,
+  expect_to_fit, highest_crest, phone_windows, windows_of,
+}
 import ./helpers/moves { follow_advice_by_touch, wait_for_result, win_first_morning }
 import ./helpers/screen {
   buttons, has_tilt, is_paused, is_sound_on, is_sun_waiting, neither_saved, readings, standing,
@@ -9,36 +12,8 @@ import ./rules/advice { advise }
 import ./rules/beetle { Input }
 import ./rules/game { Game }
 import ./rules/helpers/seasons { season_after, season_game }
-import ./rules/vector { Vector }
 
 with test_tabs
-
-pub fn is_inside(box: BoundingBox, frame: BoundingBox) -> Bool {
-  box.x >= frame.x - 0.5
-    and box.y >= frame.y - 0.5
-    and box.x + box.width <= frame.x + frame.width + 0.5
-    and box.y + box.height <= frame.y + frame.height + 0.5
-}
-
-// The page hides whatever overflows it, so each part has to be measured.
-fn expect_to_fit(tab: BrowserTab, parts: Str, frame: Str) {
-  for (width, height) in [(320, 568), (568, 320), (360, 640), (800, 360), (390, 800)] {
-    tab.resize(width, height)
-    screen = BoundingBox { x: 0.0, y: 0.0, width: F64(width), height: F64(height) }
-    around = tab.bounding_box(css(frame))
-    expect is_inside(around, screen) and not tab.overflows_horizontally(css("html, {parts}"))
-    boxes = tab.bounding_boxes(css(parts))
-    for i, box in boxes {
-      expect is_inside(box, around)
-      expect not boxes[..i].any(other => other.overlaps(box))
-    }
-  }
-}
-
-fn expect_game_to_fit(tab: BrowserTab) {
-  expect_to_fit(tab, ".gauge, .messages p, .overlay button, .standing", ".stage")
-  expect_to_fit(tab, ".lens, .slope, aside dl div", "aside")
-}
 
 test "the title fits a phone either way up, whichever morning is chosen" {
   tab = open_phone(390, 800)
@@ -61,7 +36,12 @@ test "even with news of a season, the title fits, and doesn't hide the beetle in
   tab.store(:local, "season", "damaged")
   expect tab.count(css(".news p")) == 2
   expect_title_to_fit(tab)
-  expect_beetle_to_show(tab, highest_crest, parts: ".title h1, .title p, .title footer")
+  expect_beetle_to_show(
+    tab,
+    phone_windows,
+    highest_crest,
+    parts: ".title h1, .title p, .title footer",
+  )
 }
 
 test "the title's buttons have room for their labels, and for a thumb, in the smallest windows" {
@@ -94,47 +74,13 @@ test "the warning of a gust doesn't hide the wobble's arc on the smallest phone"
   expect not tab.bounding_box(css(".advice")).overlaps(pixel)
 }
 
-// The part of the screen that the beetle and its arc can be in, from a hollow up to this height.
-pub fn beetles_room(tab: BrowserTab, ground: F64) -> BoundingBox {
-  height = ground + 187.0
-  scene = tab.bounding_box(css("#scene"))
-  camera = Camera(Vector(scene.width, scene.height), 0.0)
-  BoundingBox {
-    x: scene.x + (-100.0 - camera.left) * camera.scale,
-    y: scene.y + (-height - camera.top) * camera.scale,
-    width: 180.0 * camera.scale,
-    height: height * camera.scale,
-  }
-}
-
-pub const highest_crest = 129.0
-
-pub const parts_in_play = ".gauges, .messages p, .overlay button, .standing"
-
-fn expect_beetle_to_show(tab: BrowserTab, ground: F64, parts: Str = parts_in_play) {
-  var covered = List<(Int, Int)>()
-  for long in [568, 640, 667, 740, 844, 1024, 1280] {
-    for short in [320, 360, 400, 440, 480, 530] {
-      for (width, height) in [(long, short), (short, long)] {
-        tab.resize(width, height)
-        room = beetles_room(tab, ground)
-        if tab.bounding_boxes(css(parts)).any(part => part.overlaps(room)) {
-          covered.push((width, height))
-        }
-      }
-    }
-  }
-
-  expect covered == []
-}
-
 test "nothing covers the beetle or its arc in any window, even with long advice" {
   set_time_limit(240s)
   tab = open_phone(390, 800)
   tab.tap("Start")
   hold(tab, "right", 15s)
   expect tab.has_text(css(".advice.urgent"), "too thirsty to go in. Get low and walk left")
-  expect_beetle_to_show(tab, highest_crest)
+  expect_beetle_to_show(tab, phone_windows, highest_crest)
   expect_game_to_fit(tab)
 }
 
@@ -151,7 +97,7 @@ test "after hurrying home on Wisps, the beetle is told that the fog is gone, and
   }
 
   expect tab.has_text(css(".advice.urgent"), "The fog here is gone.")
-  expect_beetle_to_show(tab, 0.0)
+  expect_beetle_to_show(tab, phone_windows, 0.0)
   expect_game_to_fit(tab)
 }
 
@@ -160,7 +106,7 @@ test "nothing covers the beetle in any window while it waits in the first hollow
   tab = open_phone(390, 800)
   tab.tap("Start")
   expect is_sun_waiting(tab)
-  expect_beetle_to_show(tab, 0.0)
+  expect_beetle_to_show(tab, phone_windows, 0.0)
 }
 
 test "a morning can be won by touch alone, and each screen fits a phone either way up" {
@@ -257,15 +203,6 @@ test "a finger that slides off a button before it's lifted doesn't press it" {
   expect is_sound_on(tab) and not is_paused(tab)
 }
 
-fn expect_game_in_the_clear(tab: BrowserTab) {
-  notices = css("[role=alert], [role=status]:not(.messages p)")
-  if tab.texts(notices).is_empty() { return }
-  parts = tab.bounding_boxes(css(".overlay button, .gauge, .messages p, #close-up"))
-  for notice in tab.bounding_boxes(notices) {
-    expect parts.count(part => part.overlaps(notice)) == 0
-  }
-}
-
 fn tells_of_failed_save(tab: BrowserTab) -> Bool { tab.screen().contains("t be saved") }
 
 test "a win that can't be saved is reported, and the next morning is in the clear" {
@@ -301,10 +238,6 @@ test "on whichever screen a save fails, the player is told, and no notice covers
     tab.resize(width, height)
     expect_game_in_the_clear(tab)
   }
-}
-
-fn expect_dialog_to_fit(tab: BrowserTab) {
-  expect_to_fit(tab, "dialog :is(h2, p, label, dt, dd, th, td, button)", "dialog")
 }
 
 test "a season can be begun, won and lost by touch alone, and each screen fits a phone" {
@@ -364,10 +297,10 @@ test "in a season, nothing covers the beetle or its arc in any window" {
   load_season(tab, season_after(42, [650, 900]))
   tab.tap(dry_season)
   tab.tap("Start morning 3")
-  expect_beetle_to_show(tab, 0.0)
+  expect_beetle_to_show(tab, phone_windows, 0.0)
   hold(tab, "right", 15s)
   expect tab.has_text(css(".advice.urgent"), "too thirsty to go in. Get low and walk left")
-  expect_beetle_to_show(tab, highest_crest)
+  expect_beetle_to_show(tab, phone_windows, highest_crest)
 }
 
 test "after a season's win that can't be saved, the next morning is in the clear" {
@@ -437,15 +370,12 @@ test "two slow taps on Play it again keep the win, and Spend a try can still be 
 
 // Where this button is in windows of all shapes, from a watch's to a desktop's.
 fn places_of(tab: BrowserTab, button: Str) -> List<BoundingBox> {
-  var places = List<BoundingBox>()
-  for width in [240, 320, 390, 460, 519, 520, 568, 667, 844, 1000, 1366, 1920] {
-    for height in [240, 320, 390, 401, 520, 521, 568, 641, 950] {
-      tab.resize(width, height)
-      places.push(tab.bounding_box(button))
-    }
-  }
-
-  places
+  widths = [240, 320, 390, 460, 519, 520, 568, 667, 844, 1000, 1366, 1920]
+  heights = [240, 320, 390, 401, 520, 521, 568, 641, 950]
+  windows_of(widths, heights).map(((width, height)) => {
+    tab.resize(width, height)
+    tab.bounding_box(button)
+  })
 }
 
 // A line more or less, or scrolling, moves a button up or down, so they have to be apart sideways.
