@@ -14,7 +14,7 @@ const commands = [
 
 var listener = shortcuts.Listener()
 
-// A keydown never leaves a dialog, so each dialog has to call this too.
+// The page calls this, and so does GameDialog.
 pub fn press(event: KeyEvent) {
   // A control can be held ready on any screen. Outside play, the arrows still scroll.
   if controls.press_key(event) and play.phase == :playing {
@@ -44,7 +44,7 @@ fn catch_escape(event: KeyboardEvent) {
   event.prevent_default()
   if event.repeat { return }
   match play.phase {
-    :ended => play.show_title(play.morning)
+    :ended => play.show_title()
     :asking => play.keep_win()
     else => toggle_pause()
   }

@@ -1,7 +1,6 @@
 // The title screen, and the dialogs for a pause and for the end of a morning.
-import widgets/dialog
+import ./game_dialog { GameDialog }
 import ./gauges { Stars }
-import ./keys
 import ./play
 import ./rules/game { Game }
 import ./rules/morning { Morning }
@@ -28,7 +27,7 @@ pub view Title() {
     <footer>
       <div class="mornings" role="group" aria-label="Mornings">
         for choice in Morning.all {
-          <button aria-pressed={choice == @morning} on.click={play.show_title(choice)}>
+          <button aria-pressed={choice == @morning} on.click={play.choose(choice)}>
             <span class="label">{choice.title}</span>
             <Stars count={saved_records.records.stars(choice)}/>
           </button>
@@ -57,23 +56,21 @@ pub view Title() {
 }
 
 pub view Paused() {
-  <dialog.Dialog aria-label="Paused" on.close={play.resume()} on.keydown={keys.press(event)}>
-    <div class="sheet">
-      <h2>"Paused"</h2>
-      <p>"The sun will wait."</p>
-      if play.game.attempt() is some(attempt) {
-        <p class="cost">{cost_of_giving_up(attempt)}</p>
-        <saved_season.Unsaved/>
-      }
-      <div class="choices">
-        <button class="primary" autofocus on.click={play.resume()}>"Resume"</button>
-        <button on.click={play.start_over()}>"Start over"</button>
-        <button on.click={play.show_title(@morning)}>
-          if play.game.attempt() is none { "All mornings" } else { "Quit" }
-        </button>
-      </div>
+  <GameDialog label="Paused" on.close={play.resume()}>
+    <h2>"Paused"</h2>
+    <p>"The sun will wait."</p>
+    if play.game.attempt() is some(attempt) {
+      <p class="cost">{cost_of_giving_up(attempt)}</p>
+      <saved_season.Unsaved/>
+    }
+    <div class="choices">
+      <button class="primary" autofocus on.click={play.resume()}>"Resume"</button>
+      <button on.click={play.start_over()}>"Start over"</button>
+      <button on.click={play.show_title()}>
+        if play.game.attempt() is none { "All mornings" } else { "Quit" }
+      </button>
     </div>
-  </dialog.Dialog>
+  </GameDialog>
 }
 
 fn cost_of_giving_up(attempt: Attempt) -> Text {
@@ -92,32 +89,26 @@ pub view Ending() {
   live is_home = play.game.outcome() == :home
   live next = if @is_home { @morning.next() } else { none }
 
-  <dialog.AlertDialog
-    aria-label="The morning is over"
-    on.close={play.show_title(@morning)}
-    on.keydown={keys.press(event)}
-  >
-    <div class="sheet">
-      if @is_home {
-        <div class="award"><Stars count={play.game.stars()}/></div>
+  <GameDialog label="The morning is over" needs_answer on.close={play.show_title()}>
+    if @is_home {
+      <div class="award"><Stars count={play.game.stars()}/></div>
+    }
+    <h2>
+      if @is_home { "Home before the sun" } else { "Caught by the sun" }
+    </h2>
+    <p>{verdict(play.game)}</p>
+    if @is_home and saved_records.has_failed {
+      <p class="alarm" role="alert">"This result couldn’t be saved on this device."</p>
+    }
+    <Account shell={play.game.shell}/>
+    <div class="choices">
+      if @next is some(next) {
+        <button class="primary" on.click={play.start(next)}>"Next: {next.title}"</button>
       }
-      <h2>
-        if @is_home { "Home before the sun" } else { "Caught by the sun" }
-      </h2>
-      <p>{verdict(play.game)}</p>
-      if @is_home and saved_records.has_failed {
-        <p class="alarm" role="alert">"This result couldn’t be saved on this device."</p>
-      }
-      <Account shell={play.game.shell}/>
-      <div class="choices">
-        if @next is some(next) {
-          <button class="primary" on.click={play.start(next)}>"Next: {next.title}"</button>
-        }
-        <button class.primary={@next is none} on.click={play.start(@morning)}>"Try again"</button>
-        <button on.click={play.show_title(@morning)}>"All mornings"</button>
-      </div>
+      <button class.primary={@next is none} on.click={play.start(@morning)}>"Try again"</button>
+      <button on.click={play.show_title()}>"All mornings"</button>
     </div>
-  </dialog.AlertDialog>
+  </GameDialog>
 }
 
 pub fn verdict(game: Game) -> Text {

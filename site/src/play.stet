@@ -39,13 +39,16 @@ var own_try: Attempt? = none
 // Whether the last game was stopped because its season had changed in another window.
 pub var was_overtaken = false
 
-pub fn show_title(morning: Morning) { begin(:single(morning), :title) }
+pub fn show_title() { choose(@morning) }
+
+// Shows the title with this morning chosen.
+pub fn choose(morning: Morning) { begin(:single(morning), :title) }
 
 pub fn start(morning: Morning) { begin(:single(morning), :playing) }
 
 // If the season is over, this goes to the title.
 pub fn start_season_morning() {
-  attempt = saved_season.next_attempt else return show_title(@morning)
+  attempt = saved_season.next_attempt else return show_title()
   begin(:in_season(attempt), :playing)
 }
 
@@ -121,7 +124,7 @@ task leave_when_overtaken {
   run while @phase is :playing | :paused | :asking and is_overtaken()
 
   @was_overtaken = true
-  show_title(@morning)
+  show_title()
 }
 
 fn is_overtaken() -> Bool {
@@ -182,5 +185,5 @@ fn finish(outcome: Outcome) {
 fn time_closing_scene() {
   @ticks_since_end += 1
   if @ticks_since_end < closing_ticks { return }
-  if @phase == :title { show_title(@morning) } else { enter(:ended) }
+  if @phase == :title { show_title() } else { enter(:ended) }
 }

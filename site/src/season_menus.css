@@ -1,3 +1,6 @@
+/* The form's parts are spaced by the dialog. */
+form { display: contents }
+
 .season-number { display: flex; align-items: center; justify-content: center; gap: 0.8em; margin: 0 }
 .season-number input { width: 5em; font-size: 1rem; text-align: center }
 

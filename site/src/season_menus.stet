@@ -1,6 +1,6 @@
 // The dialogs that begin a dry season and go on with one.
 import widgets/dialog
-import ./keys
+import ./game_dialog { GameDialog }
 import ./play
 import ./rules/dry_morning { DryMorning }
 import ./rules/season {
@@ -83,13 +83,8 @@ view Chooser() {
     @menu = if saved_season.next_attempt is none { :closed } else { :progress }
   }
 
-  <dialog.Dialog
-    class="season"
-    aria-label="Dry season"
-    on.close={close()}
-    on.keydown={keys.press(event)}
-  >
-    <form class="sheet" on.submit={begin()}>
+  <GameDialog label="Dry season" is_in_season on.close={close()}>
+    <form on.submit={begin()}>
       <h2>"Dry season"</h2>
       <p>
         "Seven mornings, each leaner than the last. A day uses 500 units, and up to 300 more are "
@@ -116,7 +111,7 @@ view Chooser() {
         <button type="button" on.click={close()}>"Back"</button>
       </div>
     </form>
-  </dialog.Dialog>
+  </GameDialog>
 }
 
 fn is_given_up(season: Season) -> Bool {
@@ -136,25 +131,18 @@ fn is_given_up(season: Season) -> Bool {
 }
 
 view Progress(attempt: Attempt) {
-  <dialog.Dialog
-    class="season"
-    aria-label="Dry season"
-    on.close={@menu = :closed}
-    on.keydown={keys.press(event)}
-  >
-    <div class="sheet">
-      <h2>"Season {attempt.season}"</h2>
-      <Outlook attempt={attempt}/>
-      <Unsaved/>
-      <div class="choices">
-        <button class="primary" autofocus on.click={go_on()}>
-          "Start morning {attempt.morning}"
-        </button>
-        <button on.click={@menu = :chooser}>"New season"</button>
-        <button on.click={@menu = :closed}>"Back"</button>
-      </div>
+  <GameDialog label="Dry season" is_in_season on.close={@menu = :closed}>
+    <h2>"Season {attempt.season}"</h2>
+    <Outlook attempt={attempt}/>
+    <Unsaved/>
+    <div class="choices">
+      <button class="primary" autofocus on.click={go_on()}>
+        "Start morning {attempt.morning}"
+      </button>
+      <button on.click={@menu = :chooser}>"New season"</button>
+      <button on.click={@menu = :closed}>"Back"</button>
     </div>
-  </dialog.Dialog>
+  </GameDialog>
 }
 
 pub fn spare_tries(count: Int) -> Text {

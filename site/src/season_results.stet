@@ -1,8 +1,7 @@
 // The dialogs for the end of a season's morning, and of the season.
 import fields
 import extra/data_table
-import widgets/dialog
-import ./keys
+import ./game_dialog { GameDialog }
 import ./menus { verdict }
 import ./play
 import ./rules/reserve { Win, daily_use }
@@ -13,82 +12,74 @@ import ./season_menus { Outlook, spare_tries }
 pub view MorningResult(attempt: Attempt) {
   live is_home = play.game.outcome() == :home
 
-  <dialog.AlertDialog
-    class="season"
-    aria-label="The morning is over"
-    on.close={play.show_title(play.morning)}
-    on.keydown={keys.press(event)}
+  <GameDialog
+    class="result"
+    label="The morning is over"
+    needs_answer
+    is_in_season
+    on.close={play.show_title()}
   >
-    <div class="sheet">
-      if @is_home {
-        <h2>"Home before the sun"</h2>
-        <Sum win={Win { old_reserve: attempt.reserve, drunk: play.game.shell.drunk }}/>
-      } else {
-        <h2>"Caught by the sun"</h2>
-        <p>
-          {verdict(play.game)}
-          if attempt.spare_tries > 0 {
-            " That spends a spare try."
-          } else {
-            " That ends the season."
-          }
-        </p>
-      }
-      <Unsaved/>
-      if saved_season.next_attempt is some(next) {
-        <Outlook attempt={next}/>
-        <div class="choices" class.offer={play.can_replay()}>
-          <button class="primary" on.click={play.start_season_morning()}>
-            if @is_home { "Start morning {next.morning}" } else { "Try again" }
-          </button>
-          if play.can_replay() {
-            <button aria-haspopup="dialog" on.click={play.ask_to_replay()}>"Play it again"</button>
-          }
-          <button on.click={play.show_title(play.morning)}>"Back to the title"</button>
-        </div>
-      } else {
-        <div class="choices">
-          <button class="primary" on.click={play.show_title(play.morning)}>
-            "See how the season went"
-          </button>
-        </div>
-      }
-    </div>
-  </dialog.AlertDialog>
+    if @is_home {
+      <h2>"Home before the sun"</h2>
+      <Sum win={Win { old_reserve: attempt.reserve, drunk: play.game.shell.drunk }}/>
+    } else {
+      <h2>"Caught by the sun"</h2>
+      <p>
+        {verdict(play.game)}
+        if attempt.spare_tries > 0 { " That spends a spare try." } else { " That ends the season." }
+      </p>
+    }
+    <Unsaved/>
+    if saved_season.next_attempt is some(next) {
+      <Outlook attempt={next}/>
+      <div class="choices" class.offer={play.can_replay()}>
+        <button class="primary" on.click={play.start_season_morning()}>
+          if @is_home { "Start morning {next.morning}" } else { "Try again" }
+        </button>
+        if play.can_replay() {
+          <button aria-haspopup="dialog" on.click={play.ask_to_replay()}>"Play it again"</button>
+        }
+        <button on.click={play.show_title()}>"Back to the title"</button>
+      </div>
+    } else {
+      <div class="choices">
+        <button class="primary" on.click={play.show_title()}>"See how the season went"</button>
+      </div>
+    }
+  </GameDialog>
 }
 
 // This isn't dialog.confirm, which wouldn't hear M or a control that's held ready.
 pub view ReplayQuestion(attempt: Attempt) {
-  <dialog.AlertDialog
-    class="season"
-    aria-label="Play morning {attempt.morning} again?"
+  <GameDialog
+    class="result"
+    label="Play morning {attempt.morning} again?"
+    needs_answer
+    is_in_season
     on.close={play.keep_win()}
     on.keydown={
       // The Enter that opened this mustn't answer it by being held.
       if event.key == "Enter" and event.repeat { event.prevent_default() }
-      keys.press(event)
     }
   >
-    <div class="sheet">
-      <h2>"Play morning {attempt.morning} again?"</h2>
-      <p>
-        "This gives up the win and spends a spare try. The new win stands even if it’s less than "
-        "the {play.game.shell.drunk} that you drank."
-      </p>
-      <p class="cost">
-        if attempt.spare_tries > 1 {
-          "You’ll have {spare_tries(attempt.spare_tries - 1)} left."
-        } else {
-          "It’s your last, so losing or giving up would then end the season."
-        }
-      </p>
-      <Unsaved/>
-      <div class="choices answers">
-        <button class="primary" autofocus on.click={play.keep_win()}>"Keep the win"</button>
-        <button on.click={play.replay()}>"Spend a try"</button>
-      </div>
+    <h2>"Play morning {attempt.morning} again?"</h2>
+    <p>
+      "This gives up the win and spends a spare try. The new win stands even if it’s less than "
+      "the {play.game.shell.drunk} that you drank."
+    </p>
+    <p class="cost">
+      if attempt.spare_tries > 1 {
+        "You’ll have {spare_tries(attempt.spare_tries - 1)} left."
+      } else {
+        "It’s your last, so losing or giving up would then end the season."
+      }
+    </p>
+    <Unsaved/>
+    <div class="choices answers">
+      <button class="primary" autofocus on.click={play.keep_win()}>"Keep the win"</button>
+      <button on.click={play.replay()}>"Spend a try"</button>
     </div>
-  </dialog.AlertDialog>
+  </GameDialog>
 }
 
 // How the new reserve comes about.
@@ -120,44 +111,43 @@ pub view SeasonEnd(season: Season, on.new) {
   ]
   live table = data_table.table(@rows, row => "{row.morning}", @columns)
 
-  <dialog.AlertDialog
-    class="season"
-    aria-label="The season is over"
+  <GameDialog
+    class="end"
+    label="The season is over"
+    needs_answer
+    is_in_season
     on.close={saved_season.see_end()}
-    on.keydown={keys.press(event)}
   >
-    <div class="sheet end">
-      // The end is shown only once, so a stray Enter mustn't find a button.
-      <header tabindex="-1" autofocus>
-        <h2>
-          if season.is_survived() { "Season survived" } else { "The season is over" }
-        </h2>
-        <p>"You won {season.wins.size} of {morning_count} mornings in season {season.number}."</p>
-        <Unsaved/>
-      </header>
-      if not season.wins.is_empty() {
-        <div class="wins">
-          <data_table.Table table={@table} label="Mornings won" cards={false}/>
-        </div>
-      }
-      <dl class="totals">
-        <div><dt>"Drunk"</dt><dd>"{@totals.drunk}"</dd></div>
-        <div><dt>"Used"</dt><dd>"{@totals.used}"</dd></div>
-        <div><dt>"Overflowed"</dt><dd>"{@totals.overflowed}"</dd></div>
-        <div><dt>"In reserve"</dt><dd>"{@totals.reserve}"</dd></div>
-      </dl>
-      <div class="choices">
-        <button
-          class="primary"
-          on.click={
-            on.new()
-            saved_season.see_end()
-          }
-        >
-          "New season"
-        </button>
-        <button on.click={saved_season.see_end()}>"Back to the title"</button>
+    // The end is shown only once, so a stray Enter mustn't find a button.
+    <header tabindex="-1" autofocus>
+      <h2>
+        if season.is_survived() { "Season survived" } else { "The season is over" }
+      </h2>
+      <p>"You won {season.wins.size} of {morning_count} mornings in season {season.number}."</p>
+      <Unsaved/>
+    </header>
+    if not season.wins.is_empty() {
+      <div class="wins">
+        <data_table.Table table={@table} label="Mornings won" cards={false}/>
       </div>
+    }
+    <dl class="totals">
+      <div><dt>"Drunk"</dt><dd>"{@totals.drunk}"</dd></div>
+      <div><dt>"Used"</dt><dd>"{@totals.used}"</dd></div>
+      <div><dt>"Overflowed"</dt><dd>"{@totals.overflowed}"</dd></div>
+      <div><dt>"In reserve"</dt><dd>"{@totals.reserve}"</dd></div>
+    </dl>
+    <div class="choices">
+      <button
+        class="primary"
+        on.click={
+          on.new()
+          saved_season.see_end()
+        }
+      >
+        "New season"
+      </button>
+      <button on.click={saved_season.see_end()}>"Back to the title"</button>
     </div>
-  </dialog.AlertDialog>
+  </GameDialog>
 }
