@@ -8,6 +8,7 @@ import ./gauges { Gauges, Messages, Standing }
 import ./keys
 import ./menus
 import ./play
+import ./results
 import ./season_menus
 import ./season_results
 import ./shell_panel { ShellPanel }
@@ -48,7 +49,7 @@ view Page() {
       if play.game.attempt() is some(attempt) {
         <season_results.MorningResult attempt={attempt}/>
       } else {
-        <menus.Ending/>
+        <results.Ending/>
       }
     }
     if play.phase == :asking and play.game.attempt() is some(attempt) {

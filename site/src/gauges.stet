@@ -3,7 +3,7 @@ import icons { Icon }
 import ./play
 import ./rules/advice { advise }
 import ./rules/season { Attempt, morning_count }
-import ./season_menus { spare_tries }
+import ./words { spare_tries }
 
 pub view Gauges() {
   live drunk = play.game.shell.drunk

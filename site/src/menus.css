@@ -40,8 +40,6 @@ header p { max-width: 40em; font-size: 1.15em }
 .keys kbd:nth-child(odd) { margin: 0 0.2em 0 1.2em }
 .keys kbd:first-child { margin-left: 0 }
 
-.award { font-size: 2.4rem; line-height: 0 }
-
 @media (pointer: coarse), (max-width: 760px), (max-height: 540px) {
   .title { padding-block: 3vh 1.5vh }
   header, footer { gap: 0.5em }
@@ -81,8 +79,4 @@ header p { max-width: 40em; font-size: 1.15em }
   @media (orientation: portrait) {
     .title footer { align-self: end; min-height: 100% }
   }
-}
-
-@media (max-height: 400px) {
-  .award { font-size: 1.5rem }
 }

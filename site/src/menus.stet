@@ -1,14 +1,13 @@
-// The title screen, and the dialogs for a pause and for the end of a morning.
+// The title screen, and the dialog for a pause.
 import ./game_dialog { GameDialog }
 import ./gauges { Stars }
 import ./play
-import ./rules/game { Game }
 import ./rules/morning { Morning }
 import ./rules/season { Attempt, morning_count }
 import ./saved_records
 import ./saved_season
 import ./season_menus
-import ./shell_panel { Account }
+import ./words { season_length }
 
 live morning = play.morning
 
@@ -38,7 +37,7 @@ pub view Title() {
             if saved_season.next_attempt is some(attempt) {
               "Morning {attempt.morning} of {morning_count}"
             } else {
-              "Seven mornings"
+              {season_length}
             }
           </small>
         </button>
@@ -83,48 +82,4 @@ fn cost_of_giving_up(attempt: Attempt) -> Text {
     1 => "Starting over or quitting spends your last spare try."
     else => "Starting over or quitting spends one of your {attempt.spare_tries} spare tries."
   }
-}
-
-pub view Ending() {
-  live is_home = play.game.outcome() == :home
-  live next = if @is_home { @morning.next() } else { none }
-
-  <GameDialog label="The morning is over" needs_answer on.close={play.show_title()}>
-    if @is_home {
-      <div class="award"><Stars count={play.game.stars()}/></div>
-    }
-    <h2>
-      if @is_home { "Home before the sun" } else { "Caught by the sun" }
-    </h2>
-    <p>{verdict(play.game)}</p>
-    if @is_home and saved_records.has_failed {
-      <p class="alarm" role="alert">"This result couldn’t be saved on this device."</p>
-    }
-    <Account shell={play.game.shell}/>
-    <div class="choices">
-      if @next is some(next) {
-        <button class="primary" on.click={play.start(next)}>"Next: {next.title}"</button>
-      }
-      <button class.primary={@next is none} on.click={play.start(@morning)}>"Try again"</button>
-      <button on.click={play.show_title()}>"All mornings"</button>
-    </div>
-  </GameDialog>
-}
-
-pub fn verdict(game: Game) -> Text {
-  shortfall = game.goal() - game.shell.drunk
-  more = shortfall.with_noun("more unit", "more units")
-  if not game.is_quenched() { return "The beetle needed {more} to last the day." }
-  if not game.is_at_burrow() {
-    return "The beetle drank enough, but was still {game.centimeters_left()} cm from its burrow."
-  }
-
-  if game.outcome() != :home {
-    return "The beetle drank enough and reached its burrow, but a moment too late."
-  }
-
-  spare = game.seconds_left().with_noun("second", "seconds")
-  stumbles = game.stumbles.with_noun("stumble", "stumbles")
-  outlook = if shortfall > 0 { "The next star takes {more}." } else { "What a feast!" }
-  "You had {spare} to spare, after {stumbles}. {outlook}"
 }

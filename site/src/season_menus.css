@@ -4,10 +4,6 @@ form { display: contents }
 .season-number { display: flex; align-items: center; justify-content: center; gap: 0.8em; margin: 0 }
 .season-number input { width: 5em; font-size: 1rem; text-align: center }
 
-.forecasts { display: grid; grid-template-columns: auto 1fr; gap: 0.3em 0.8em; margin: 0; text-align: left }
-.forecasts dt { color: var(--water); font: inherit; white-space: nowrap }
-.forecasts dd { margin: 0 }
-
 /* This can be level with the beetle, so it keeps to the right of it. */
 .news { display: grid; justify-self: end; justify-items: end; gap: 0.4em; max-width: 52%; line-height: 1.2 }
 .news p { margin: 0; padding: 0.35em 0.9em; border-radius: 1em; background: var(--glass); color: var(--sun); text-wrap: balance }

@@ -1,13 +1,15 @@
 // The dialogs that begin a dry season and go on with one.
 import widgets/dialog
 import ./game_dialog { GameDialog }
+import ./outlook { Forecasts, Outlook }
 import ./play
-import ./rules/dry_morning { DryMorning }
+import ./rules/reserve { daily_use, full_reserve }
 import ./rules/season {
-  Attempt, MorningNumber, Season, SeasonNumber, morning_count, read_season_number, season_count,
+  Attempt, Season, SeasonNumber, first_spare_tries, morning_count, read_season_number, season_count,
 }
 import ./saved_season { Unsaved }
 import ./season_results { SeasonEnd }
+import ./words { season_length, spelled }
 
 type Menu = closed | progress | chooser
 
@@ -87,8 +89,8 @@ view Chooser() {
     <form on.submit={begin()}>
       <h2>"Dry season"</h2>
       <p>
-        "Seven mornings, each leaner than the last. A day uses 500 units, and up to 300 more are "
-        "kept for the next. You have three spare tries."
+        "{season_length}, each leaner than the last. A day uses {daily_use} units, and up to "
+        "{full_reserve} more are kept for the next. You have {spelled(first_spare_tries)} spare tries."
       </p>
       <label class="season-number">
         "Season number"
@@ -143,26 +145,4 @@ view Progress(attempt: Attempt) {
       <button on.click={@menu = :closed}>"Back"</button>
     </div>
   </GameDialog>
-}
-
-pub fn spare_tries(count: Int) -> Text {
-  if count == 0 { "No spare tries" } else { count.with_noun("spare try", "spare tries") }
-}
-
-// What the player is told before a morning.
-pub view Outlook(attempt: Attempt) {
-  <p class="outlook">
-    "Morning {attempt.morning} of {morning_count} has a thirst of {attempt.thirst()}, with "
-    "{attempt.reserve} in reserve. {spare_tries(attempt.spare_tries)} left."
-  </p>
-  <Forecasts season={attempt.season} morning={attempt.morning}/>
-}
-
-view Forecasts(season: SeasonNumber, morning: MorningNumber) {
-  <dl class="forecasts">
-    for number in morning..=min(morning + 1, morning_count) {
-      <dt>"Morning {number}"</dt>
-      <dd>{DryMorning(season, number).forecast()}</dd>
-    }
-  </dl>
 }

@@ -2,28 +2,19 @@
 import fields
 import extra/data_table
 import ./game_dialog { GameDialog }
-import ./menus { verdict }
+import ./outlook { Outlook }
 import ./play
+import ./results { Result, verdict }
 import ./rules/reserve { Win, daily_use }
 import ./rules/season { Attempt, Season, morning_count }
 import ./saved_season { Unsaved }
-import ./season_menus { Outlook, spare_tries }
+import ./words { spare_tries }
 
 pub view MorningResult(attempt: Attempt) {
-  live is_home = play.game.outcome() == :home
-
-  <GameDialog
-    class="result"
-    label="The morning is over"
-    needs_answer
-    is_in_season
-    on.close={play.show_title()}
-  >
-    if @is_home {
-      <h2>"Home before the sun"</h2>
+  <Result class="result">
+    if results.is_home {
       <Sum win={Win { old_reserve: attempt.reserve, drunk: play.game.shell.drunk }}/>
     } else {
-      <h2>"Caught by the sun"</h2>
       <p>
         {verdict(play.game)}
         if attempt.spare_tries > 0 { " That spends a spare try." } else { " That ends the season." }
@@ -34,7 +25,7 @@ pub view MorningResult(attempt: Attempt) {
       <Outlook attempt={next}/>
       <div class="choices" class.offer={play.can_replay()}>
         <button class="primary" on.click={play.start_season_morning()}>
-          if @is_home { "Start morning {next.morning}" } else { "Try again" }
+          if results.is_home { "Start morning {next.morning}" } else { "Try again" }
         </button>
         if play.can_replay() {
           <button aria-haspopup="dialog" on.click={play.ask_to_replay()}>"Play it again"</button>
@@ -46,7 +37,7 @@ pub view MorningResult(attempt: Attempt) {
         <button class="primary" on.click={play.show_title()}>"See how the season went"</button>
       </div>
     }
-  </GameDialog>
+  </Result>
 }
 
 // This isn't dialog.confirm, which wouldn't hear M or a control that's held ready.
