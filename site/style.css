@@ -48,6 +48,12 @@ dialog::backdrop { background: rgb(21 19 42 / 0.3); backdrop-filter: none }
 .choices button:not(.primary) { background: var(--track) }
 .choices button:hover { filter: brightness(1.2) }
 
+/* A list of figures, each in a row with its name. */
+.figures { display: grid; gap: 0.15em; margin: 0 }
+.figures div { display: flex; justify-content: space-between; gap: 0.5em }
+.figures dt { color: inherit; font: inherit; white-space: nowrap }
+.figures dd { margin: 0; font-weight: 600; font-variant-numeric: tabular-nums }
+
 @media (orientation: portrait) {
   main { grid-template: "stage" minmax(0, 1fr) "panel" 30% / minmax(0, 1fr) }
 }

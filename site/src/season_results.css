@@ -1,20 +1,18 @@
-dl { display: grid; gap: 0.15em; margin: 0 }
-dl div { display: flex; justify-content: space-between; gap: 0.5em }
-dt { color: var(--faint); font: inherit; white-space: nowrap }
-dd { margin: 0; font-weight: 600; font-variant-numeric: tabular-nums; white-space: nowrap }
-.answer dt, .answer dd { color: var(--water) }
+.figures dt { color: var(--faint) }
+.figures dd { white-space: nowrap }
+.new-reserve dt, .new-reserve dd { color: var(--water) }
 
-/* These have the same columns. "Spend a try" is in the last and "Play it again" never is, so a
-   second tap on the same spot can't give up a win. */
-.sheet:has(.offer, .answers) { grid-template-columns: minmax(0, 1fr) }
-.choices:is(.offer, .answers) { display: grid; grid-template-columns: repeat(2, minmax(0, 1fr)) }
-:is(.offer, .answers) button { padding-inline: 0.25rem; white-space: normal }
-.offer .primary { grid-column: span 2 }
+/* The offer and the question have the same columns of buttons. "Spend a try" is in the last and
+   "Play it again" never is, so a second tap on the same spot can't give up a win. */
+.replay-offer, .replay-question { grid-template-columns: minmax(0, 1fr) }
+:is(.replay-offer, .replay-question) .choices { display: grid; grid-template-columns: repeat(2, minmax(0, 1fr)) }
+:is(.replay-offer, .replay-question) button { padding-inline: 0.25rem; white-space: normal }
+.replay-offer .primary { grid-column: span 2 }
 
 @media (max-height: 520px) and (min-width: 520px) {
-  .choices:is(.offer, .answers) { grid-template-columns: repeat(3, minmax(0, 1fr)) }
-  .offer .primary { grid-column: auto }
-  .answers .primary { grid-column: span 2 }
+  :is(.replay-offer, .replay-question) .choices { grid-template-columns: repeat(3, minmax(0, 1fr)) }
+  .replay-offer .primary { grid-column: auto }
+  .replay-question .primary { grid-column: span 2 }
 }
 
 .end { gap: 0.6rem }

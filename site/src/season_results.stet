@@ -11,7 +11,7 @@ import ./saved_season { Unsaved }
 import ./words { spare_tries }
 
 pub view MorningResult(attempt: Attempt) {
-  <Result class="result">
+  <Result class.replay-offer={play.can_replay()}>
     if results.is_home {
       <Sum win={Win { old_reserve: attempt.reserve, drunk: play.game.shell.drunk }}/>
     } else {
@@ -23,7 +23,7 @@ pub view MorningResult(attempt: Attempt) {
     <Unsaved/>
     if saved_season.next_attempt is some(next) {
       <Outlook attempt={next}/>
-      <div class="choices" class.offer={play.can_replay()}>
+      <div class="choices">
         <button class="primary" on.click={play.start_season_morning()}>
           if results.is_home { "Start morning {next.morning}" } else { "Try again" }
         </button>
@@ -43,7 +43,7 @@ pub view MorningResult(attempt: Attempt) {
 // This isn't dialog.confirm, which wouldn't hear M or a control that's held ready.
 pub view ReplayQuestion(attempt: Attempt) {
   <GameDialog
-    class="result"
+    class="replay-question"
     label="Play morning {attempt.morning} again?"
     needs_answer
     is_in_season
@@ -66,7 +66,7 @@ pub view ReplayQuestion(attempt: Attempt) {
       }
     </p>
     <Unsaved/>
-    <div class="choices answers">
+    <div class="choices">
       <button class="primary" autofocus on.click={play.keep_win()}>"Keep the win"</button>
       <button on.click={play.replay()}>"Spend a try"</button>
     </div>
@@ -75,12 +75,12 @@ pub view ReplayQuestion(attempt: Attempt) {
 
 // How the new reserve comes about.
 view Sum(win: Win) {
-  <dl class="sum">
+  <dl class="figures sum">
     <div><dt>"Old reserve"</dt><dd>"{win.old_reserve}"</dd></div>
     <div><dt>"Drunk"</dt><dd>"+ {win.drunk}"</dd></div>
     <div><dt>"Used today"</dt><dd>"− {daily_use}"</dd></div>
     <div><dt>"Overflowed"</dt><dd>"− {win.overflow()}"</dd></div>
-    <div class="answer"><dt>"New reserve"</dt><dd>"= {win.reserve()}"</dd></div>
+    <div class="new-reserve"><dt>"New reserve"</dt><dd>"= {win.reserve()}"</dd></div>
   </dl>
 }
 
@@ -122,7 +122,7 @@ pub view SeasonEnd(season: Season, on.new) {
         <data_table.Table table={@table} label="Mornings won" cards={false}/>
       </div>
     }
-    <dl class="totals">
+    <dl class="figures totals">
       <div><dt>"Drunk"</dt><dd>"{@totals.drunk}"</dd></div>
       <div><dt>"Used"</dt><dd>"{@totals.used}"</dd></div>
       <div><dt>"Overflowed"</dt><dd>"{@totals.overflowed}"</dd></div>

@@ -20,16 +20,12 @@ aside { grid-area: panel; display: grid; grid-template-rows: minmax(0, 1fr) auto
 .slope span, .fates dt { color: var(--faint) }
 
 .account { display: grid; gap: 0.5em }
-dl { display: grid; grid-template-columns: 1fr; gap: 0.15em 1.4em; margin: 0 }
-dl div { display: flex; justify-content: space-between; gap: 0.5em }
-dt { color: inherit; font: inherit; white-space: nowrap }
-dd { margin: 0; font-weight: 600; font-variant-numeric: tabular-nums }
 .caught { font-weight: 600 }
 
 .shares { display: flex; height: 0.5rem; overflow: hidden; border-radius: 1rem; background: var(--track) }
 .shares span { background: var(--fate) }
 
-.fates { grid-template-columns: 1fr 1fr; font-size: 0.9em }
+.fates { grid-template-columns: 1fr 1fr; column-gap: 1.4em; font-size: 0.9em }
 .fates dt::before {
   content: "";
   display: inline-block;

@@ -71,13 +71,13 @@ fn units(shell: Shell, fate: Fate) -> Int {
 
 pub view Account(shell: Shell) {
   <div class="account">
-    <dl class="caught"><div><dt>"Units caught"</dt><dd>"{shell.caught}"</dd></div></dl>
+    <dl class="figures caught"><div><dt>"Units caught"</dt><dd>"{shell.caught}"</dd></div></dl>
     <div class="shares">
       for fate in Fate.all {
         <span class="fate-{fate.name}" style.flex-grow="{units(shell, fate)}"></span>
       }
     </div>
-    <dl class="fates">
+    <dl class="figures fates">
       for fate in Fate.all {
         <div class="fate-{fate.name}"><dt>{fate.label}</dt><dd>"{units(shell, fate)}"</dd></div>
       }
