@@ -1,8 +1,10 @@
 // What the page tells the player to do next, and a beetle that plays by it.
-import ./beetle { Input, Lift, footing, intercepted, max_tilt }
+import ./beetle { Input, Lift, Walk, footing, intercepted, max_tilt }
 import ./game { Game }
 import ./route { is_giving_way, is_on_dry_crest, is_time_to_leave, way_to_drink }
 import ./weather { Percent }
+
+part advice_claims
 
 // A gust is called this long before it's dangerous, which leaves time to read and to duck.
 const warning_ticks = 50
@@ -44,70 +46,48 @@ pub table Advice | text: Str                                         | is_urgent
   stocked        | "That fills the reserve, and any more will overflow. Head home when you like." | false
 }
 
+// Only one line can show, so these go from the most pressing to the least.
 pub fn advise(game: Game) -> Advice {
-  // A beetle isn't told "Hold it there" while it could safely go over 5° steeper.
-  claim if result == :hold and game.beetle.tilt <= 54 {
-    intercepted(game.beetle.tilt + 6, game.wind()) > footing
-  }
-
-  // It's told to start rising only if it could safely go over 25° steeper or all the way up, which
-  // leaves a late player room to stop. It's told to let go only if it couldn't.
-  spec has_room = intercepted(min(game.beetle.tilt + 26, 60), game.wind()) <= footing
-  claim if result == :rise and not game.beetle.is_rising { has_room }
-  claim if result == :let_go { not has_room }
-
-  // It's never told to stay as it is, or to go higher, while it wobbles.
-  claim if result is :rise | :let_go | :hold | :linger | :stock_up | :stocked {
-    intercepted(game.beetle.tilt, game.wind()) <= footing
-  }
-
-  // On a crest that has run dry, it's only ever sent away, or told of that, a stumble or a gust.
-  spec is_dry = any crest in game.ridge.crests {
-    crest.spans(game.beetle.x) and crest.water - crest.given < 20
-  }
-
-  spec is_sent_away = result is :run_home | :hurry | :thirsty | :move_on | :dry_go_on | :dry_go_back
-  claim if is_dry {
-    is_sent_away or result is :fog_gone | :all_gone | :get_up | :duck
-  }
-
-  claim if result is :fog_gone | :all_gone {
-    is_dry and game.is_at_burrow() and not game.is_quenched()
-  }
-
-  // In a season it's never told of stars, or of a try that it hasn't got. Only a season has a
-  // reserve, and it's said to be full just when it would be.
-  claim if game.outing is :in_season(attempt) {
-    result != :linger
-      and (result != :fog_gone or attempt.spare_tries > 0)
-      and (result != :stock_up or 500 <= attempt.reserve + game.shell.drunk < 800)
-      and (result != :stocked or attempt.reserve + game.shell.drunk >= 800)
-  } else {
-    result is not :all_gone | :stock_up | :stocked
-  }
-
+  // A dazed beetle can't obey any other line.
   if game.beetle.is_dazed() { return :get_up }
+
+  // The sun loses the morning, where a fall only costs some time and water.
   if is_time_to_leave(game) {
     return if game.is_quenched() { :run_home } else { :hurry }
   }
 
+  // A player who's kept out of the burrow has to be told why.
   way = way_to_drink(game)
-  if game.is_at_burrow() and not game.is_quenched() {
-    if way == :back { return :thirsty }
-    if not is_on_dry_crest(game) { return :shut_out }
-    return if game.attempt()?.spare_tries == 0 { :all_gone } else { :fog_gone }
-  }
+  if game.is_at_burrow() and not game.is_quenched() { return advise_at_burrow(game, way) }
 
+  // A crust comes before the wind, since ducking doesn't save a beetle from it. One that's being
+  // sent left isn't turned around.
   if way != :back and is_crust_going(game) { return :move_on }
 
-  // On the way to a crest, there's no time to wait out a gust that can't hurt.
-  if is_gust_near(game) and (way == :stay or not is_low(game)) { return :duck }
-  if way == :back {
-    return if is_on_dry_crest(game) { :dry_go_back } else { :go_back }
-  }
+  // On the way to a crest, there's no time to wait out a wind that can't hurt.
+  is_windy = is_gust_near(game) or is_too_windy_to_rise(game)
+  if is_windy and (way == :stay or not is_low(game)) { return :duck }
 
-  if is_on_dry_crest(game) { return :dry_go_on }
-  if way == :forward { return :climb }
+  // A stance only matters once the beetle is in the right place.
+  advise_walk(way, is_on_dry_crest(game)) else advise_stance(game)
+}
+
+fn advise_at_burrow(game: Game, way: Walk) -> Advice {
+  if way == :back { return :thirsty }
+  if not is_on_dry_crest(game) { return :shut_out }
+  if game.attempt()?.spare_tries == 0 { :all_gone } else { :fog_gone }
+}
+
+table advise_walk(way: Walk, is_dry: Bool) -> Advice? {
+  :back    | true  => :dry_go_back
+  :back    | false => :go_back
+  _        | true  => :dry_go_on
+  :forward | false => :climb
+  :stay    | false => none
+}
+
+// A beetle that has drunk enough is still warned of a wobble, but isn't coached any higher.
+fn advise_stance(game: Game) -> Advice {
   steepest = steepest_steady(game.wind())
   if game.beetle.tilt > steepest { return :ease }
   if game.is_quenched() { return advise_quenched(game) }
@@ -136,8 +116,9 @@ fn steepest_steady(wind: Percent) -> Int {
 
 fn is_gust_near(game: Game, after_ticks: Int = 0) -> Bool {
   game.wind_ahead(warning_ticks + after_ticks) > game.breeze() + gust_margin
-    or game.wind() > wind_to_rise
 }
+
+fn is_too_windy_to_rise(game: Game) -> Bool { game.wind() > wind_to_rise }
 
 fn is_crust_going(game: Game, after_ticks: Int = 0) -> Bool {
   game.ridge.crests.any(crest => is_giving_way(crest, game.beetle.x, after_ticks))
