@@ -1,7 +1,7 @@
 // What the page tells the player to do next, and a beetle that plays by it.
 import ./beetle { Input, Lift, Walk, footing, intercepted, max_tilt }
 import ./game { Game }
-import ./route { is_giving_way, is_on_dry_crest, is_time_to_leave, way_to_drink }
+import ./route { is_on_dry_crest, is_time_to_leave, must_step_off, way_to_drink }
 import ./weather { Percent }
 
 part advice_claims
@@ -121,7 +121,7 @@ fn is_gust_near(game: Game, after_ticks: Int = 0) -> Bool {
 fn is_too_windy_to_rise(game: Game) -> Bool { game.wind() > wind_to_rise }
 
 fn is_crust_going(game: Game, after_ticks: Int = 0) -> Bool {
-  game.ridge.crests.any(crest => is_giving_way(crest, game.beetle.x, after_ticks))
+  game.ridge.crests.any(crest => must_step_off(crest, game.beetle.x, after_ticks))
 }
 
 // Whether this stance can take any wind at all.

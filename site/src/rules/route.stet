@@ -8,46 +8,49 @@ import ./ridge { Crest, crust_reach, dregs }
 // still for each crust on the way that may not hold.
 const spare_ticks = 4 * ticks_per_second
 const stumble_ticks = 110
-const crust_to_cross = 2 * ticks_per_second
 
-// It takes more crust, water and time to be sent to a crest than to be kept there or on the way.
-// Getting there uses up some of each, and that mustn't change the advice.
-const crust_to_go = 7 * ticks_per_second / 2
+// It takes more water and time to be sent to a crest than to be kept there or on the way. Getting
+// there uses up some of each, and that mustn't change the advice.
 const water_to_go = 2 * dregs
 const water_to_stay = dregs / 2
 const visit_to_go = 3 * ticks_per_second
 const visit_to_keep_going = ticks_per_second
 
-// A beetle is sent off a crust with this much more left than a flat walk off it takes. That's for
-// reading the line, getting low and gathering speed.
-const crust_to_spare = ticks_per_second
+// What a beetle may need a crust for, and the ticks that the crust must have left for that.
+table Need      | ticks: Int {
+  // To read the line, get low and gather speed. The walk to the edge comes on top of this.
+  stepping_off  | ticks_per_second
+  crossing      | 2 * ticks_per_second
+  // This is more than stepping off takes, so a beetle that's sent to a top isn't sent straight on.
+  going_on_to   | 7 * ticks_per_second / 2
+  // With less, a beetle that came back to a top would be sent off it before it drank.
+  going_back_to | 7 * ticks_per_second
+}
 
-// With less crust than this, a beetle that came back to a top would be sent off it before it drank.
-const crust_to_go_back = 7 * ticks_per_second
+// A crust that has already broken can't fell anyone, so it isn't weak.
+fn is_too_weak(crest: Crest, need: Need, more_ticks: Int = 0) -> Bool {
+  not crest.is_broken() and crest.ticks_left() < need.ticks + more_ticks
+}
+
+// Whether it's time for a beetle at x to leave this crust, or will be after so many more ticks.
+pub fn must_step_off(crest: Crest, x: F64, after_ticks: Int = 0) -> Bool {
+  if not crest.bears(x) { return false }
+  ticks_to_edge = ((crest.center + crust_reach - x) / flat_pace).ceil().to_int_clamped()
+  is_too_weak(crest, :stepping_off, more_ticks: after_ticks + ticks_to_edge)
+}
 
 // The stretch of a crest to stand on, measured from its center. A beetle that's walking left goes
 // on to `aim`, which leaves a slow player room to stop short of a crust that won't hold.
 table Stretch     | from: F64 | aim: F64 | to: F64 {
   top             | -40.0     | 60.0     | 120.0
   rubble          | -40.0     | 60.0     | 120.0
-  past_thin_crust | 120.0     | 150.0    | 220.0
-  past_worn_crust | 120.0     | 200.0    | 220.0
+  just_past_crust | 120.0     | 150.0    | 220.0
+  well_past_crust | 120.0     | 200.0    | 220.0
 }
 
 data Perch { center: F64, stretch: Stretch }
 
 fn Perch.is_behind(self, x: F64) -> Bool { x - @center > @stretch.to }
-
-// Whether this crust may not last a walk across it.
-fn is_worn(crest: Crest) -> Bool {
-  not crest.is_broken() and crest.ticks_left() < crust_to_cross
-}
-
-// Whether it's time for a beetle at x to leave this crust, or will be after so many more ticks.
-pub fn is_giving_way(crest: Crest, x: F64, after_ticks: Int = 0) -> Bool {
-  ticks_to_edge = (crest.center + crust_reach - x) / flat_pace
-  crest.bears(x) and F64(crest.ticks_left() - after_ticks - crust_to_spare) < ticks_to_edge
-}
 
 pub fn is_on_dry_crest(game: Game) -> Bool {
   game.ridge.crests.any(crest => crest.spans(game.beetle.x) and crest.water_left() < water_to_stay)
@@ -59,7 +62,9 @@ pub fn is_time_to_leave(game: Game) -> Bool {
 
 // How long a beetle at this place could wait before it ran for home.
 fn ticks_to_linger(game: Game, x: F64) -> F64 {
-  stumbles = game.ridge.crests.count(crest => crest.center - crust_reach > x and is_worn(crest))
+  stumbles = game.ridge.crests.count(
+    crest => crest.center - crust_reach > x and is_too_weak(crest, :crossing)
+  )
   ticks_to_home = (game.ridge.length() - x) / flat_pace
   F64(game.ticks_left() - spare_ticks - stumbles * stumble_ticks) - ticks_to_home
 }
@@ -79,7 +84,7 @@ fn choose_perch(game: Game) -> Perch? {
   if next_top is not none { return next_top }
 
   // A broken crest gets too little fog to settle for while there's a whole one to go back to.
-  if perches.any(perch => perch.stretch is :top | :past_thin_crust and can_go_back(game, perch)) {
+  if perches.any(perch => perch.stretch is :top | :just_past_crust and can_go_back(game, perch)) {
     perches.retain(perch => perch.stretch != :rubble)
   }
 
@@ -97,16 +102,17 @@ fn perch_on(crest: Crest, x: F64) -> Perch? {
 fn stretch_on(crest: Crest, x: F64) -> Stretch {
   if crest.is_broken() { return :rubble }
   if crest.bears(x) {
-    return if is_giving_way(crest, x) { :past_worn_crust } else { :top }
+    return if must_step_off(crest, x) { :well_past_crust } else { :top }
   }
 
-  // A worn crust that has yet to be crossed is as good as broken.
-  if is_worn(crest) {
-    return if x < crest.center { :rubble } else { :past_worn_crust }
+  // A crust that's ahead and won't last the crossing is as good as broken.
+  is_ahead = x < crest.center
+  if is_too_weak(crest, :crossing) {
+    return if is_ahead { :rubble } else { :well_past_crust }
   }
 
-  crust = if x < crest.center { crust_to_go } else { crust_to_go_back }
-  if crest.ticks_left() < crust { :past_thin_crust } else { :top }
+  need = if is_ahead { Need.going_on_to } else { :going_back_to }
+  if is_too_weak(crest, need) { :just_past_crust } else { :top }
 }
 
 // Only a thirsty beetle is sent back, and only if it has time to drink there and come home.
