@@ -1,5 +1,5 @@
 // What the page tells the player to do next, and a beetle that plays by it.
-import ./beetle { Input, Lift, Walk, footing, intercepted, max_tilt }
+import ./beetle { Input, Lift, Walk, flat_walk, footing, intercepted, max_tilt }
 import ./game { Game }
 import ./route { is_on_dry_crest, is_time_to_leave, must_step_off, way_to_drink }
 import ./weather { Percent }
@@ -130,7 +130,7 @@ fn is_low(game: Game) -> Bool { intercepted(game.beetle.tilt, 100) <= footing }
 // This plays the game behind the title screen.
 pub fn follow_advice(game: Game) -> Input {
   match advise(game) {
-    :run_home | :hurry | :move_on | :dry_go_on | :climb => Input { walk: :forward, lift: :lower }
+    :run_home | :hurry | :move_on | :dry_go_on | :climb => flat_walk
     :thirsty | :dry_go_back | :go_back => Input { walk: :back, lift: :lower }
     :get_up | :duck => Input { lift: :lower }
     :shut_out | :fog_gone | :all_gone => Input { lift: lift_for_wind(game) }

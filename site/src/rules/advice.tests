@@ -1,22 +1,34 @@
 import random
-import ./beetle { Tilt, Walk, flat_pace }
+import ./beetle { Tilt, flat_pace }
 import ./game { carry_home, give }
 import ./helpers/seasons { season_game }
 import ./morning { Morning }
 import ./reserve { Reserve, Win }
 import ./season { Attempt, MorningNumber, SeasonNumber }
 
+// The advice allows for a player who takes 0.4 seconds to react, which is this many ticks.
+const slow_reaction = 24
+
+// A screen with 30 frames a second can show a line a tick after it's due.
+const longest_delay = slow_reaction + 1
+
+// The ticks from one look at the game to the next.
+type Gap = Int where 1 <= it <= longest_delay
+
+// The ticks from a line's showing to its being obeyed.
+type Lateness = Int where 0 <= it <= longest_delay
+
 // Plays to the end, and looks at the game only once in so many ticks.
-fn play_out(morning: Morning, every_ticks: Int, player: fn(Game) -> Input) -> Game {
+fn play_out(morning: Morning, gap: Gap, player: fn(Game) -> Input) -> Game {
   var game = Game(morning)
-  finish(edit game, every_ticks, player)
+  finish(edit game, gap, player)
   game
 }
 
-fn finish(edit game: Game, every_ticks: Int, player: fn(Game) -> Input) {
+fn finish(edit game: Game, gap: Gap, player: fn(Game) -> Input) {
   while game.outcome() is none {
     input = player(game)
-    for _ in 0..every_ticks { _ = game.advance(input) }
+    for _ in 0..gap { _ = game.advance(input) }
   }
 }
 
@@ -59,17 +71,17 @@ fn timid(game: Game) -> Input {
 // This player holds a headstand in one place, until it's time to leave.
 fn camper(game: Game, place: F64) -> Input {
   is_walking = game.beetle.x < place or advise(game) == :run_home
-  if is_walking { Input { walk: :forward, lift: :lower } } else { Input { lift: :raise } }
+  if is_walking { flat_walk } else { Input { lift: :raise } }
 }
 
 test "the advice gets a slow player home without a stumble" (morning: Morning) {
-  game = play_out(morning, 25, follow_advice)
+  game = play_out(morning, longest_delay, follow_advice)
   expect game.outcome() == :home and game.stumbles == 0
 }
 
 test "doing only what the advice's words say wins every morning without a stumble" {
   set_time_limit(120s)
-  game = play_out(Morning.all[each(0..Morning.all.size)], each(1..=25), reader)
+  game = play_out(Morning.all[each(0..Morning.all.size)], each(1..=longest_delay), reader)
   expect game.outcome() == :home and game.stumbles == 0
 }
 
@@ -82,13 +94,13 @@ test "trying a headstand first, and then doing what the words say, wins Wisps an
 
 test "the words win every morning from whatever stance the player has tried first" (
   tilt: Tilt,
-  every_ticks: Reaction,
+  gap: Gap,
 ) {
   set_time_limit(120s)
   for morning in Morning.all {
     var game = Game(morning)
     play_while(edit game, Input { lift: :raise }, now => now.beetle.tilt < tilt)
-    finish(edit game, every_ticks, reader)
+    finish(edit game, gap, reader)
     expect game.outcome() == :home and game.stumbles == 0
   }
 }
@@ -98,19 +110,12 @@ data Line { advice: Advice, wind: Int, obeyed_at: Int, ticks: Int = 0 }
 
 data Reading { game: Game, lines: List<Line> }
 
-// This player obeys every line in turn, so many ticks after it shows. `lateness` gets its number.
-fn read_late(morning: Morning, lateness: fn(Int) -> Int) -> Reading {
-  read_game_late(Game(morning), lateness)
-}
-
-fn read_game_late(take game: Game, lateness: fn(Int) -> Int) -> Reading {
-  read_lines(game, :skips, (line, _) => lateness(line))
-}
-
 // What a player does who's due to answer one line before the line that came ahead of it.
 type Overlap = skips | keeps_order
 
-fn read_lines(take game: Game, overlap: Overlap, lateness: fn(Int, Advice) -> Int) -> Reading {
+// This player obeys each line some ticks after it shows. `lateness` gets the line's number and what
+// it says.
+fn read_late(take game: Game, overlap: Overlap, lateness: fn(Int, Advice) -> Lateness) -> Reading {
   var lines = List<Line>()
   while game.outcome() is none {
     advice = advise(game)
@@ -139,17 +144,17 @@ fn Reading.is_clean_win(self) -> Bool { @game.outcome() == :home and @game.stumb
 fn Reading.brief_lines(self) -> Int { @lines.count(line => line.ticks < 18) }
 
 test "a player who's 0.1, 0.2, 0.3 or 0.4 seconds late wins Gale, and sees few brief lines" {
-  ticks = each(6, 12, 18, 24)
-  reading = read_late(:gale, _ => ticks)
+  ticks = each(6, 12, 18, slow_reaction)
+  reading = read_late(Game(:gale), :skips, (_, _) => ticks)
   expect reading.is_clean_win()
   expect reading.brief_lines() <= 5
 }
 
 test "the words win each morning with the same water as ever, answered at once or late" {
-  (ticks, amounts) = each((0, [656, 373, 456, 465, 437]), (24, [645, 419, 505, 501, 384]))
+  (ticks, amounts) =
+    each((0, [656, 373, 456, 465, 437]), (slow_reaction, [645, 419, 505, 501, 384]))
   for i, morning in Morning.all {
-    reading =
-      read_lines(Game(morning), :keeps_order, (line, _) => if line == 0 { 0 } else { ticks })
+    reading = read_late(Game(morning), :keeps_order, (line, _) => if line == 0 { 0 } else { ticks })
     expect reading.is_clean_win() and reading.game.shell.drunk == amounts[i]
   }
 }
@@ -165,14 +170,13 @@ fn Reading.was_unsettled(self) -> Bool {
 
 test "at every lateness up to 0.4 seconds, the words win, and from 0.1 they're steady too" {
   set_time_limit(120s)
-
-  // A screen with 30 frames a second can show a line a tick after it's due.
-  ticks = each(0..=25)
+  ticks = each(0..=longest_delay)
 
   // The sun waits for the first move, but that may not be the one that the advice asks for.
   first_ticks = each(0, ticks)
   for morning in Morning.all {
-    reading = read_late(morning, line => if line == 0 { first_ticks } else { ticks })
+    reading =
+      read_late(Game(morning), :skips, (line, _) => if line == 0 { first_ticks } else { ticks })
     expect reading.is_clean_win()
     if ticks >= 6 {
       expect reading.brief_lines() <= 5 and not reading.was_unsettled()
@@ -184,18 +188,18 @@ test "the words win for a player whose lateness varies from line to line" (seed:
   set_time_limit(120s)
   var rng = random.new(seed)
   for morning in Morning.all {
-    expect read_late(morning, _ => rng.between(0, 24)).is_clean_win()
+    expect read_late(Game(morning), :skips, (_, _) => rng.between(0, slow_reaction)).is_clean_win()
   }
 }
 
 test "being late for \"Raise your rear\" and quicker for the rest still wins" {
   (morning, slow_lines, slow, quick) = each(
-    (Morning.thin_crust, [Advice.rise].list(), 24, 0),
+    (Morning.thin_crust, [Advice.rise].list(), slow_reaction, 0),
     (Morning.thin_crust, [Advice.rise].list(), 18, 0),
-    (Morning.thin_crust, [Advice.rise, :duck].list(), 24, 6),
-    (Morning.gale, [Advice.rise, :move_on].list(), 24, 0),
+    (Morning.thin_crust, [Advice.rise, :duck].list(), slow_reaction, 6),
+    (Morning.gale, [Advice.rise, :move_on].list(), slow_reaction, 0),
   )
-  reading = read_lines(Game(morning), :keeps_order, (line, advice) => {
+  reading = read_late(Game(morning), :keeps_order, (line, advice) => {
     if line == 0 { 0 } else if slow_lines.has(advice) { slow } else { quick }
   })
 
@@ -222,8 +226,8 @@ test "the words win, whichever kinds of line are answered at once and whichever 
   // This has a bit for each kind.
   slow_kinds = each(0..128)
   for morning in Morning.all {
-    reading = read_lines(Game(morning), overlap, (line, advice) => {
-      if line > 0 and (slow_kinds >> Int(kind_of(advice))) & 1 == 1 { 24 } else { 0 }
+    reading = read_late(Game(morning), overlap, (line, advice) => {
+      if line > 0 and (slow_kinds >> Int(kind_of(advice))) & 1 == 1 { slow_reaction } else { 0 }
     })
 
     expect reading.is_clean_win()
@@ -237,10 +241,13 @@ test "the words win for a player who has a lateness for each kind, but doesn't k
 ) {
   set_time_limit(120s)
   var rng = random.new(seed)
-  habits = List.filled_by(Kind.all.size, _ => [0, 24, rng.between(0, 24)][rng.below(3)])
+  habits = List.filled_by(
+    Kind.all.size,
+    _ => [0, slow_reaction, rng.between(0, slow_reaction)][rng.below(3)],
+  )
   for morning in Morning.all {
-    reading = read_lines(Game(morning), overlap, (_, advice) => {
-      if rng.chance(0.8) { habits[Int(kind_of(advice))] } else { 24 * rng.below(2) }
+    reading = read_late(Game(morning), overlap, (_, advice) => {
+      if rng.chance(0.8) { habits[Int(kind_of(advice))] } else { slow_reaction * rng.below(2) }
     })
 
     expect reading.is_clean_win()
@@ -250,7 +257,7 @@ test "the words win for a player who has a lateness for each kind, but doesn't k
 // The quickest player stops lowest, and so has the least water to spare.
 test "the words win Gale for a player who's a tick late at most" {
   var rng = random.new(each(0..20))
-  expect read_late(:gale, _ => rng.between(0, 1)).is_clean_win()
+  expect read_late(Game(:gale), :skips, (_, _) => rng.between(0, 1)).is_clean_win()
 }
 
 // The route is timed at a flat pace. Only a beetle that's out of time has to drink as it walks.
@@ -273,7 +280,7 @@ test "a stance is too low, steep enough, good to hold or too steep, according to
   )
   var game = Game(:gale)
   play_while(edit game, Input {}, now => now.tick < 75)
-  play_while(edit game, walk_flat, now => now.beetle.x < 1130.0)
+  play_while(edit game, flat_walk, now => now.beetle.x < 1130.0)
   play_while(edit game, Input { lift: :raise }, now => now.beetle.tilt < tilt)
   expect game.wind() == 44 and advise(game) == advice
 }
@@ -302,8 +309,6 @@ test "a sheltered hollow never gives enough to drink" (morning: Morning) {
   expect play_out(morning, 10, timid).outcome() == :sunstruck
 }
 
-pub const walk_flat = Input { walk: :forward, lift: :lower }
-
 pub fn play_while(edit game: Game, input: Input, goes_on: fn(Game) -> Bool) {
   while game.outcome() is none and goes_on(game) { _ = game.advance(input) }
 }
@@ -316,7 +321,7 @@ pub fn drink_while(edit game: Game, goes_on: fn(Game) -> Bool) {
 
 // Walks flat to the burrow, and returns the stars that the water would earn there.
 fn stars_at_home(edit game: Game) -> Int {
-  play_while(edit game, walk_flat, now => not now.is_at_burrow())
+  play_while(edit game, flat_walk, now => not now.is_at_burrow())
   game.stars()
 }
 
@@ -328,7 +333,7 @@ test "standing just past one crust earns one star at most" {
     (Morning.first_fog, 456, 8),
   )
   var game = Game(morning)
-  play_while(edit game, walk_flat, now => now.tick < walking_ticks)
+  play_while(edit game, flat_walk, now => now.tick < walking_ticks)
   drink_while(edit game, now => now.seconds_left() > seconds_left)
   expect stars_at_home(edit game) <= 1
 }
@@ -336,9 +341,9 @@ test "standing just past one crust earns one star at most" {
 test "drinking on a top and then just past its crust earns one star at most" (morning: Morning) {
   for i, crest in morning.ridge().crests {
     var game = Game(morning)
-    play_while(edit game, walk_flat, now => now.beetle.x < crest.center)
+    play_while(edit game, flat_walk, now => now.beetle.x < crest.center)
     drink_while(edit game, now => now.ridge.crests[i].ticks_left() > 75)
-    play_while(edit game, walk_flat, now => now.beetle.x < crest.center + 120.0)
+    play_while(edit game, flat_walk, now => now.beetle.x < crest.center + 120.0)
     drink_while(edit game, now => not is_time_to_leave(now))
     expect stars_at_home(edit game) <= 1
   }
@@ -352,7 +357,7 @@ data Shuffle { place: Int, ticks: Int, daring: Int }
 fn stars_for_staying(morning: Morning, crest: Int, shuffles: [Shuffle]) -> Int {
   hollow = 760.0 * F64(crest)
   var game = Game(morning), turn = 0
-  play_while(edit game, walk_flat, now => now.beetle.x < hollow + F64(shuffles[0].place))
+  play_while(edit game, flat_walk, now => now.beetle.x < hollow + F64(shuffles[0].place))
   while can_stay(game) {
     shuffle = shuffles[turn % shuffles.size]
     place = hollow + F64(shuffle.place)
@@ -411,35 +416,32 @@ fn says_left(game: Game) -> Bool {
 
 test "a step back from the burrow on First fog doesn't change the advice, and following it wins" {
   var game = Game(:first_fog)
-  play_while(edit game, walk_flat, now => now.tick < 900)
+  play_while(edit game, flat_walk, now => now.tick < 900)
   play_while(edit game, Input { walk: :back }, now => now.tick < 915)
   expect says_left(game)
-  finish(edit game, each(1, 10, 25), follow_advice)
+  finish(edit game, each(1, 10, longest_delay), follow_advice)
   expect game.outcome() == :home
 }
 
 test "following the advice from the burrow wins Sea wind with 51 seconds left" {
   var game = Game(:sea_wind)
-  play_while(edit game, walk_flat, now => now.tick < 1140)
+  play_while(edit game, flat_walk, now => now.tick < 1140)
   expect game.is_at_burrow() and game.seconds_left() == 51
-  finish(edit game, each(1, 10, 25), follow_advice)
+  finish(edit game, each(1, 10, longest_delay), follow_advice)
   expect game.outcome() == :home
 }
 
-// The ticks between one look at the advice and the next.
-type Reaction = Int where 1 <= it <= 25
-
 test "hurrying to the burrow and then following the advice wins the first two mornings" (
   ticks_at_door: u8,
-  every_ticks: Reaction,
+  gap: Gap,
 ) {
   for morning in [Morning.first_fog, :sea_wind] {
     var game = Game(morning)
-    play_while(edit game, walk_flat, now => not now.is_at_burrow())
-    for _ in 0..Int(ticks_at_door) { _ = game.advance(walk_flat) }
+    play_while(edit game, flat_walk, now => not now.is_at_burrow())
+    for _ in 0..Int(ticks_at_door) { _ = game.advance(flat_walk) }
     var read_game = copy game
-    finish(edit game, every_ticks, follow_advice)
-    finish(edit read_game, every_ticks, reader)
+    finish(edit game, gap, follow_advice)
+    finish(edit read_game, gap, reader)
     expect game.outcome() == :home and read_game.outcome() == :home
   }
 }
@@ -450,12 +452,12 @@ test "turning back from the burrow within 3 seconds wins the first two mornings 
 ) {
   set_time_limit(120s)
   var rng = random.new(seed)
-  habits = List.filled_by(Kind.all.size, _ => 24 * rng.below(2))
+  habits = List.filled_by(Kind.all.size, _ => slow_reaction * rng.below(2))
   for morning in [Morning.first_fog, :sea_wind] {
     var game = Game(morning)
-    play_while(edit game, walk_flat, now => not now.is_at_burrow())
-    for _ in 0..rng.between(0, 180) { _ = game.advance(walk_flat) }
-    reading = read_lines(game, overlap, (_, advice) => habits[Int(kind_of(advice))])
+    play_while(edit game, flat_walk, now => not now.is_at_burrow())
+    for _ in 0..rng.between(0, 180) { _ = game.advance(flat_walk) }
+    reading = read_late(game, overlap, (_, advice) => habits[Int(kind_of(advice))])
     expect reading.game.outcome() == :home
   }
 }
@@ -499,7 +501,7 @@ test "a thirsty beetle past the last crest is told to walk left until it's up on
   set_time_limit(120s)
   for morning in Morning.all {
     var game = wander(morning, seed)
-    play_while(edit game, walk_flat, now => now.beetle.x < now.ridge.length() - 100.0)
+    play_while(edit game, flat_walk, now => now.beetle.x < now.ridge.length() - 100.0)
     if not ought_to_go_back(game) { continue }
     while says_left(game) or advise(game) is :get_up | :duck {
       _ = game.advance(follow_advice(game))
@@ -512,7 +514,7 @@ test "a thirsty beetle past the last crest is told to walk left until it's up on
 
 test "once it's been sent left and right, a beetle drinks before it's sent left again" (
   seed: Int,
-  every_ticks: Reaction,
+  gap: Gap,
 ) {
   set_time_limit(120s)
   for morning in Morning.all {
@@ -521,7 +523,7 @@ test "once it's been sent left and right, a beetle drinks before it's sent left 
       input = follow_advice(game)
       if input.walk != :stay and walks.last() != input.walk { walks.push(input.walk) }
       expect walks.count(walk => walk == :back) <= 1
-      for _ in 0..every_ticks {
+      for _ in 0..gap {
         if game.advance(input).any(event => event is :drank(_)) { walks.clear() }
       }
     }
@@ -530,7 +532,7 @@ test "once it's been sent left and right, a beetle drinks before it's sent left 
 
 test "a beetle that's sent back isn't led onto a crust too thin to drink on" {
   var game = Game(each(Morning.thin_crust, Morning.gale))
-  play_while(edit game, walk_flat, now => not now.is_at_burrow())
+  play_while(edit game, flat_walk, now => not now.is_at_burrow())
   while game.shell.drunk == 0 {
     expect follow_advice(game).walk != :forward and game.outcome() is none
     _ = game.advance(follow_advice(game))
@@ -539,16 +541,16 @@ test "a beetle that's sent back isn't led onto a crust too thin to drink on" {
 
 test "a thirsty beetle is led over a broken crest to a whole one" {
   var game = Game(:first_fog)
-  play_while(edit game, walk_flat, now => now.beetle.x < 1900.0)
+  play_while(edit game, flat_walk, now => now.beetle.x < 1900.0)
   play_while(edit game, Input {}, now => now.stumbles == 0)
-  play_while(edit game, walk_flat, now => now.beetle.is_dazed())
+  play_while(edit game, flat_walk, now => now.beetle.is_dazed())
   play_while(edit game, Input { walk: :back }, now => says_left(now))
   expect game.ridge.crust_at(game.beetle.x)?.center == 1140.0
 }
 
 test "a thirsty beetle isn't led on over a worn crust when there's a whole one behind" {
   var game = Game(:first_fog)
-  play_while(edit game, walk_flat, now => now.beetle.x < 1800.0)
+  play_while(edit game, flat_walk, now => now.beetle.x < 1800.0)
   play_while(edit game, Input {}, now => now.ridge.crests[2].ticks_left() > 60)
   play_while(edit game, Input { walk: :back }, now => now.beetle.x > 1700.0)
   play_while(edit game, Input { walk: :back }, now => says_left(now))
@@ -558,7 +560,7 @@ test "a thirsty beetle isn't led on over a worn crust when there's a whole one b
 test "a beetle that has drunk a crest dry is sent on, or back if it's the last" {
   (crest, advice) = each((3, Advice.dry_go_on), (5, Advice.dry_go_back))
   var game = Game(:gale)
-  play_while(edit game, walk_flat, now => now.beetle.x < now.ridge.crests[crest].center + 120.0)
+  play_while(edit game, flat_walk, now => now.beetle.x < now.ridge.crests[crest].center + 120.0)
   drink_while(edit game, now => advise(now) != advice)
   expect advise(game) == advice and 10 < game.ridge.crests[crest].water_left() < 20
 }
@@ -581,24 +583,24 @@ test "the advice never keeps a beetle drinking on a crest that has run dry" (see
 test "a beetle is only sent back while there's time to drink and come home" {
   // It's 1.9 seconds each way, with 3 to drink and 4 to spare.
   var game = Game(:first_fog)
-  play_while(edit game, walk_flat, now => now.seconds_left() > 11)
+  play_while(edit game, flat_walk, now => now.seconds_left() > 11)
   expect says_left(game)
-  play_while(edit game, walk_flat, now => now.seconds_left() > 10)
+  play_while(edit game, flat_walk, now => now.seconds_left() > 10)
   expect advise(game) == :shut_out
 }
 
 test "the run for home is called in time to stumble on every worn crust" {
   var game = Game(:thin_crust)
   for crest in 0..3 {
-    play_while(edit game, walk_flat, now => now.ridge.crust_at(now.beetle.x) is none)
+    play_while(edit game, flat_walk, now => now.ridge.crust_at(now.beetle.x) is none)
     play_while(edit game, Input {}, now => now.ridge.crests[crest].ticks_left() > 220)
-    play_while(edit game, walk_flat, now => now.ridge.crust_at(now.beetle.x) is not none)
+    play_while(edit game, flat_walk, now => now.ridge.crust_at(now.beetle.x) is not none)
   }
 
   play_while(edit game, Input { walk: :back }, now => now.beetle.x > 0.0)
   expect not is_time_to_leave(game)
   play_while(edit game, Input {}, now => not is_time_to_leave(now))
-  play_while(edit game, walk_flat, now => not now.is_at_burrow())
+  play_while(edit game, flat_walk, now => not now.is_at_burrow())
   expect game.stumbles == 3 and game.outcome() is none
 }
 
@@ -606,9 +608,9 @@ test "a beetle that's shut out is told to drink what it can, unless the fog ther
   // A few more units are caught on the way down to the burrow.
   (units_on_leaving, units) = each((11, 10), (24, 19), (25, 20), (106, 100))
   var game = Game(:wisps)
-  play_while(edit game, walk_flat, now => now.beetle.x < now.ridge.crests[4].center + 120.0)
+  play_while(edit game, flat_walk, now => now.beetle.x < now.ridge.crests[4].center + 120.0)
   drink_while(edit game, now => now.ridge.crests[4].water_left() > units_on_leaving)
-  play_while(edit game, walk_flat, now => now.seconds_left() > 5)
+  play_while(edit game, flat_walk, now => now.seconds_left() > 5)
   expect game.is_at_burrow() and game.ridge.crests[4].water_left() == units
   words = advise(game).text
   if units < 20 {
@@ -631,7 +633,7 @@ test "doing what the words say, 0.2 seconds late, wins the first two mornings of
   var reserve: Reserve = 0
   for morning in 1..=2 {
     start = first_try(season, morning, reserve)
-    game = read_game_late(start, line => if line == 0 { first_ticks } else { 12 }).game
+    game = read_late(start, :skips, (line, _) => if line == 0 { first_ticks } else { 12 }).game
     expect game.outcome() == :home
     reserve = Win { old_reserve: reserve, drunk: game.shell.drunk }.reserve()
   }
@@ -640,11 +642,11 @@ test "doing what the words say, 0.2 seconds late, wins the first two mornings of
 test "the words win a season's first two mornings with any reserve, up to 0.4 seconds late" (
   season: SeasonNumber,
   reserve: Reserve,
-  ticks: Reaction,
+  ticks: Lateness,
 ) {
   set_time_limit(120s)
   for start in [first_try(season, 1, 0), first_try(season, 2, reserve)] {
-    expect read_game_late(start, _ => ticks).game.outcome() == :home
+    expect read_late(start, :skips, (_, _) => ticks).game.outcome() == :home
   }
 }
 
@@ -656,7 +658,7 @@ test "in a season, the advice aims for the thirst, and then speaks of the reserv
     (650, "That fills the reserve"),
   )
   var game = season_game(2, 150)
-  play_while(edit game, walk_flat, now => now.beetle.x < 1900.0)
+  play_while(edit game, flat_walk, now => now.beetle.x < 1900.0)
   play_while(edit game, Input {}, now => advise(now) != :rise)
   give(edit game, drunk - game.shell.drunk)
   expect game.shell.drunk == drunk and advise(game).text.contains(words)

@@ -1,5 +1,5 @@
-import ./advice { drink_while, play_while, walk_flat }
-import ./beetle { flat_pace }
+import ./advice { drink_while, play_while }
+import ./beetle { flat_pace, flat_walk }
 import ./game { Game }
 import ./reserve { Reserve }
 import ./season { Attempt }
@@ -36,7 +36,7 @@ fn play_with_skill(edit game: Game) {
   count = game.ridge.crests.size
   for i in 0..count {
     center = game.ridge.crests[i].center
-    play_while(edit game, walk_flat, now => now.beetle.x < center)
+    play_while(edit game, flat_walk, now => now.beetle.x < center)
     ticks_to_home = ((game.ridge.length() - game.beetle.x) / flat_pace).to_int_clamped()
     until = game.tick + (game.ticks_left() - ticks_to_home - 120) / (count - i)
     drink_while(edit game, now => {
@@ -44,14 +44,14 @@ fn play_with_skill(edit game: Game) {
       now.tick < until and crest.water_left() > 10 and crest.ticks_left() > 90
     })
 
-    play_while(edit game, walk_flat, now => now.beetle.x < center + 120.0)
+    play_while(edit game, flat_walk, now => now.beetle.x < center + 120.0)
     drink_while(edit game, now => {
       is_rolling = now.shell.drops.any(drop => drop.is_rolling())
       now.tick < until and (now.ridge.crests[i].water_left() > 10 or is_rolling)
     })
   }
 
-  play_while(edit game, walk_flat, now => not now.is_at_burrow())
+  play_while(edit game, flat_walk, now => not now.is_at_burrow())
 }
 
 fn drunk_with_skill(season: SeasonNumber, morning: MorningNumber, reserve: Reserve = 0) -> Int {

@@ -2,7 +2,6 @@ import ./spot { mouth }
 
 const walk = Input { walk: :forward }
 const headstand = Input { lift: :raise }
-const run_home = Input { walk: :forward, lift: :lower }
 
 fn play(edit game: Game, input: Input, seconds: F64) -> List<Event> {
   var events = List<Event>()
@@ -61,7 +60,7 @@ test "a beetle that has drunk enough still has to reach the burrow" {
   expect game.is_quenched() and game.outcome() is none
 
   var dawdler = copy game
-  _ = play(edit game, run_home, 30.0)
+  _ = play(edit game, flat_walk, 30.0)
   _ = play(edit dawdler, headstand, 30.0)
   expect game.outcome() == :home and dawdler.outcome() == :sunstruck
 }
@@ -94,7 +93,7 @@ test "a flat walk over the whole ridge catches little, even in the thickest fog"
 
 // Walks over a crust, drinks just past it, and then walks on flat.
 fn plan_to_drink(seconds: Int) -> List<Input> {
-  List.filled(185, walk) + List.filled(60 * seconds, headstand) + List.filled(600, run_home)
+  List.filled(185, walk) + List.filled(60 * seconds, headstand) + List.filled(600, flat_walk)
 }
 
 test "the play that's proved to earn one star at most does drink, and does reach the burrow" {
