@@ -141,7 +141,7 @@ pub fn follow_advice(game: Game) -> Input {
 }
 
 // Seeks the steepest stance that doesn't wobble.
-fn lift_for_wind(game: Game) -> Lift {
+pub fn lift_for_wind(game: Game) -> Lift {
   to_spare = footing - intercepted(game.beetle.tilt, game.wind())
   if to_spare < 0 { :lower } else if to_spare > 100 { :raise } else { :hold }
 }

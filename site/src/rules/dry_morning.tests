@@ -1,6 +1,6 @@
-import ./advice { drink_while, play_while }
 import ./beetle { flat_pace, flat_walk }
 import ./game { Game }
+import ./helpers/players { drink_while, play_while }
 import ./reserve { Reserve }
 import ./season { Attempt }
 
