@@ -20,6 +20,7 @@ pub data Attempt {
   season: SeasonNumber,
   morning: MorningNumber,
   reserve: Reserve,
+  // The season's `tries_left` once this try has been taken.
   spare_tries: SpareTries,
 }
 
@@ -29,10 +30,9 @@ pub type Season {
   pub readonly number: SeasonNumber,
   pub readonly morning: MorningNumber,
   pub readonly reserve: Reserve,
-  // This counts the next try as well as the spare ones. A try is taken at its first move, and is
-  // given back while its win stands, so it stays spent however else it ends, even if the page is
-  // closed.
-  tries: Int where 0 <= it <= first_spare_tries + 1,
+  // The tries that haven't been taken. One is taken at its first move, and is given back while its
+  // win stands, so it stays spent however else it ends, even if the page is closed.
+  tries_left: Int where 0 <= it <= first_spare_tries + 1,
   // Whether the last try was taken, and hasn't been won, lost or given up. Its window may have been
   // closed since, but that looks the same as one that's paused.
   is_last_try_open: Bool = false,
@@ -49,7 +49,7 @@ pub type Season {
   // There's one win for each morning that has gone by.
   claim @wins.size <= 7 and @morning == min(@wins.size + 1, 7)
 
-pub Season is Json
+pub Season is Json { tries_left as "tries" }
 
 fn reserve_after(wins: [Win]) -> Int { wins.last()?.reserve() else 0 }
 
@@ -60,7 +60,7 @@ pub fn Season.new(number: SeasonNumber) -> Season {
     number,
     morning: 1,
     reserve: 0,
-    tries: first_spare_tries + 1,
+    tries_left: first_spare_tries + 1,
     wins: [],
     is_end_seen: false,
   }
@@ -70,9 +70,9 @@ pub fn Season.is_survived(self) -> Bool { @wins.size == morning_count }
 
 // This is none once the season is over.
 pub fn Season.next_attempt(self) -> Attempt? {
-  claim (result is none) == (@tries == 0 or @wins.size == 7)
+  claim (result is none) == (@tries_left == 0 or @wins.size == 7)
 
-  if @tries == 0 or @is_survived() { none } else { @attempt(@tries - 1) }
+  if @is_survived() { none } else { @attempt_leaving(@tries_left - 1) }
 }
 
 // Whether replacing this season could take a morning away from the player.
@@ -91,13 +91,15 @@ pub fn Season.see_end(edit self) {
   @is_end_seen = @next_attempt() is none
 }
 
-fn Season.attempt(self, spare_tries: SpareTries) -> Attempt {
+// The try at this morning that leaves so many more, or none if no try could.
+fn Season.attempt_leaving(self, tries_left: Int) -> Attempt? {
+  spare_tries = try SpareTries.of(tries_left)
   Attempt { season: @number, morning: @morning, reserve: @reserve, spare_tries }
 }
 
 // Whether this is the latest try to have been taken, and hasn't been won.
 pub fn Season.has_taken(self, attempt: Attempt) -> Bool {
-  not @is_survived() and attempt.spare_tries == @tries and attempt == @attempt(attempt.spare_tries)
+  not @is_survived() and @attempt_leaving(@tries_left) == attempt
 }
 
 // Takes the try at its first move, and returns false if it isn't the season's next.
@@ -116,8 +118,8 @@ pub fn Season.take_try(edit self, attempt: Attempt) -> Bool {
   }
 
   if @next_attempt() != attempt { return false }
-  @tries -= 1
-  @is_last_try_open = @tries == 0
+  @tries_left -= 1
+  @is_last_try_open = @tries_left == 0
   true
 }
 
@@ -160,7 +162,7 @@ fn Season.win(edit self, attempt: Attempt, drunk: Drunk) -> Bool {
   @reserve = win.reserve()
   @wins.push(win)
   @morning = min(@morning + 1, morning_count)
-  @tries += 1
+  @tries_left += 1
   @is_last_try_open = false
   @is_end_seen = false
   true
@@ -175,6 +177,14 @@ pub fn Season.add(edit self, game: Game) {
     @wins.size == attempt.morning and @wins[attempt.morning - 1].drunk == game.shell.drunk
   } else {
     identical(self, old self)
+  }
+
+  // Counting a win costs no try. The next morning has the spare tries that this one had.
+  claim if game.outing is :in_season(won)
+      and old @has_taken(won)
+      and game.outcome() == :home
+      and won.morning < 7 {
+    @next_attempt() == Attempt { ..won, morning: won.morning + 1, reserve: @reserve }
   }
 
   attempt = game.attempt() else return
@@ -196,10 +206,9 @@ pub fn Season.can_replay(self, game: Game) -> Bool {
   attempt = game.attempt() else return false
   win = @wins.last() else return false
   game.outcome() == :home
-    and not @is_survived()
     and attempt.spare_tries > 0
     and (@number, @wins.size) == (attempt.season, attempt.morning)
-    and @tries == attempt.spare_tries + 1
+    and @next_attempt()?.spare_tries == attempt.spare_tries
     and win.old_reserve == attempt.reserve
     and win.drunk == game.shell.drunk
 }
@@ -226,7 +235,7 @@ pub fn Season.replay(edit self, game: Game) -> Bool {
   win = @wins.pop() else panic("there's no win to strike off")
   @reserve = win.old_reserve
   @morning -= 1
-  @tries -= 1
+  @tries_left -= 1
   true
 }
 
