@@ -6,6 +6,19 @@ import ./rules/beetle { Input }
 
 with test_tabs
 
+test "README.md's example ends as it says" {
+  set_time_limit(120s)
+  tab = open_page()
+  for key in ["right", "up"] { tab.key_down(key) }
+  tab.press("enter")
+  wait(50s)
+  expect tab.texts(css("dialog :is(h2, p)")) == [
+    "Home before the sun",
+    "You had 13 seconds to spare, after 1 stumble. The next star takes 119 more units.",
+  ]
+  expect tab.name_of(css("dialog .stars")) == "1 of 3 stars" and figures(tab)[2] == 731
+}
+
 test "drinking enough and getting home wins a star, and leads to the next morning" {
   set_time_limit(120s)
   tab = open_game()
