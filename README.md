@@ -238,7 +238,7 @@ Everything is in site/src.
 
 rules/dry_morning.stet draws the seasons, so a change there changes the seasons that people have shared.
 
-Most claims stand beside their code. The advice's are in rules/advice_claims.stet. The proof about one crest is in rules/one_crest.stet and rules/shelter.stet, which the page doesn't run, and allows for six crests at most, none higher than 105.
+The claims stand on the code that they're about, and rules/advice_claims.stet defines the terms of the advice's. The proof about one crest is in rules/one_crest.stet and rules/shelter.stet, which the page doesn't run, and allows for six crests at most, none higher than 105.
 
 Some checks look like the code that they check, and have to stay apart from it. They are the claims' own figures, the spec functions, the `Model` in play.tests, and the player in rules/helpers/reader.tests.
 

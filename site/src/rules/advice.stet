@@ -1,5 +1,5 @@
 // What the page tells the player to do next, and a beetle that plays by it.
-import ./beetle { Input, Lift, Walk, flat_walk, footing, intercepted, max_tilt }
+import ./beetle { Input, Lift, Tilt, Walk, flat_walk, footing, intercepted, max_tilt }
 import ./game { Game }
 import ./route { is_on_dry_crest, is_time_to_leave, must_step_off, way_to_drink }
 import ./weather { Percent }
@@ -46,8 +46,19 @@ pub table Advice | text: Str                                         | is_urgent
   stocked        | "That fills the reserve, and any more will overflow. Head home when you like." | false
 }
 
-// Only one line can show, so these go from the most pressing to the least.
+// Only one line can show, so they're tried from the most pressing to the least.
 pub fn advise(game: Game) -> Advice {
+  claim if result == :hold { not could_go_steeper(game) }
+  claim if result == :rise and not game.beetle.is_rising { has_room_to_rise(game) }
+  claim if result == :let_go { not has_room_to_rise(game) }
+  claim if keeps_rear_up(result) { is_steady_at(game.beetle.tilt, game) }
+  claim if has_run_dry(game) { suits_a_dry_crest(result) }
+  claim if result is :fog_gone | :all_gone {
+    has_run_dry(game) and game.is_at_burrow() and not game.is_quenched()
+  }
+
+  claim suits_the_outing(result, game)
+
   // A dazed beetle can't obey any other line.
   if game.beetle.is_dazed() { return :get_up }
 

@@ -1,4 +1,3 @@
-import ./beetle { Tilt }
 import ./helpers/players { Gap, drink_while, finish, longest_delay, play_out, play_while }
 import ./helpers/reader { keys_for, reader, says }
 import ./morning { Morning }
